@@ -1,0 +1,30 @@
+// A plant as a network. Places and links are known by their positions in its lists.
+import ./volume { Tolerance }
+
+// All sources and destinations are one place, since nothing has to balance at any one of them.
+pub const outside = 0
+
+// A tank's storage is a link from the tank to the outside, and its flow is the rise in the tank's
+// contents. So a tank balances just as a junction does, and its gauge is one more meter.
+pub type Kind = pipe | storage
+
+pub data Link { name: Text, from: Size, to: Size, meter: Tolerance? = none, kind: Kind = :pipe }
+
+pub data Plant { places: List<Text>, links: List<Link> }
+  where places.size > outside
+    and every link in links { link.from < places.size and link.to < places.size }
+
+pub fn Link.is_metered(self) -> Bool { @meter is not none }
+
+pub fn Plant.meters(self) -> List<Size> { @links_where(link => link.is_metered()) }
+
+pub fn Plant.unmetered(self) -> List<Size> { @links_where(link => not link.is_metered()) }
+
+fn Plant.links_where(self, is_wanted: fn(Link) -> Bool) -> List<Size> {
+  var found = List<Size>()
+  for at, link in @links {
+    if is_wanted(link) { found.push(at) }
+  }
+
+  found
+}

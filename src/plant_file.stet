@@ -1,0 +1,101 @@
+// Reads the description of a plant, which has one declaration on each line:
+//
+//     outside NAME...
+//     junction NAME...
+//     tank NAME [gauge TOLERANCE]
+//     pipe NAME FROM -> TO [meter TOLERANCE]
+import ./plant { Link, Plant, outside }
+import ./problem { Problem }
+import ./volume { Tolerance }
+
+type Parser {
+  line: Int = 0,
+  places: List<Text> = ["outside"],
+  place_by_name: Map<Text, Size> = Map(),
+  links: List<Link> = [],
+  link_names: Set<Text> = Set(),
+}
+
+pub fn parse(text: Str) -> Plant {
+  var parser = Parser {}
+  for line in text.trim_prefix("\u{feff}").lines() {
+    parser.line += 1
+    (declaration, _comment) = line.cut('#')
+    parser.declare(declaration.words().list())
+  }
+
+  if not parser.links.any(link => link.is_metered()) {
+    fail Problem { line: none, message: "the plant has no meters" }
+  }
+
+  Plant { places: parser.places, links: parser.links }
+}
+
+fn Parser.declare(edit self, words: [Str]) {
+  match words {
+    [] => {}
+    ["outside", _, ..] => for name in words[1..] { @name_place(name, outside) }
+    ["junction", _, ..] => for name in words[1..] { _ = @add_place(name) }
+    ["tank", name, ..] => {
+      meter = @meter("gauge", words[2..])
+      tank = @add_place(name)
+      @add_link(Link { name, from: tank, to: outside, meter, kind: :storage })
+    }
+    ["pipe", name, from, "->", to, ..] => {
+      meter = @meter("meter", words[5..])
+      @add_link(Link { name, from: @place(from), to: @place(to), meter })
+    }
+    ["outside" | "junction" | "tank"] => fail @problem("expected a name after '{words[0]}'")
+    ["pipe", ..] => fail @problem("expected 'pipe NAME FROM -> TO'")
+    else => fail @problem("expected 'outside', 'junction', 'tank' or 'pipe', not '{words[0]}'")
+  }
+}
+
+fn Parser.meter(self, keyword: Str, words: [Str]) -> Tolerance? {
+  if words.is_empty() { return none }
+  if words[0] != keyword {
+    fail @problem("expected '{keyword} TOLERANCE', not '{words[0]}'")
+  }
+
+  tolerance = volume.parse_tolerance(words[1..].join(" "))
+    else fail @problem("expected a tolerance such as '2%', '15' or '2% + 15'")
+  tolerance
+}
+
+fn Parser.place(self, name: Str) -> Size {
+  @place_by_name.get(name) else fail @problem("no place named '{name}' is declared above this line")
+}
+
+fn Parser.add_place(edit self, name: Str) -> Size {
+  place = @places.size
+  @name_place(name, place)
+  @places.push(name)
+  place
+}
+
+fn Parser.name_place(edit self, name: Str, place: Size) {
+  @check_name(name)
+  if @place_by_name.has(name) { fail @problem("there's already a place named '{name}'") }
+  @place_by_name[name] = place
+}
+
+fn Parser.add_link(edit self, take link: Link) {
+  @check_name(link.name)
+  if @link_names.has(link.name) {
+    fail @problem("there's already a pipe or tank named '{link.name}'")
+  }
+
+  @link_names.add(link.name)
+  @links.push(link)
+}
+
+// The report prints names as they are, in lists that commas separate.
+fn Parser.check_name(self, name: Str) {
+  for char in name.chars {
+    if char == ',' or char.is_unsafe_to_print() {
+      fail @problem("a name can't contain a comma or a control character")
+    }
+  }
+}
+
+fn Parser.problem(self, message: Str) -> Problem { Problem { line: @line, message } }

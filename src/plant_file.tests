@@ -1,0 +1,53 @@
+fn refusal(text: Str) -> Text {
+  _ = parse(text) catch problem { return problem.describe() }
+  "accepted"
+}
+
+test "reads each kind of declaration" {
+  text = """
+    # Comments and blank lines are skipped.
+
+    outside river town
+    junction inlet
+    tank clearwell gauge 5
+    tank sump
+    pipe raw river -> inlet meter 1% + 2  # the intake
+    pipe supply clearwell -> town
+    """
+  expect parse(text) == Plant {
+    places: ["outside", "inlet", "clearwell", "sump"],
+    links: [
+      Link { name: "clearwell", from: 2, to: 0, meter: Tolerance { margin: 5000 }, kind: :storage },
+      Link { name: "sump", from: 3, to: 0, kind: :storage },
+      Link { name: "raw", from: 0, to: 1, meter: Tolerance { share: 1000, margin: 2000 } },
+      Link { name: "supply", from: 2, to: 0 },
+    ],
+  }
+}
+
+test "accepts a file from Windows" {
+  expect parse("\u{feff}tank a gauge 1\r\ntank b\r\n") == parse("tank a gauge 1\ntank b")
+}
+
+test "says where a mistake is, and what it is" {
+  expect refusal("") == "the plant has no meters"
+  expect refusal("\nvalve v")
+    == "line 2: expected 'outside', 'junction', 'tank' or 'pipe', not 'valve'"
+  expect refusal("junction") == "line 1: expected a name after 'junction'"
+  expect refusal("pipe p a b") == "line 1: expected 'pipe NAME FROM -> TO'"
+  expect refusal("junction a\npipe p a -> b")
+    == "line 2: no place named 'b' is declared above this line"
+  expect refusal("outside a\ntank a") == "line 2: there's already a place named 'a'"
+  expect refusal("tank a\npipe a a -> a") == "line 2: there's already a pipe or tank named 'a'"
+  expect refusal("tank a meter 1") == "line 1: expected 'gauge TOLERANCE', not 'meter'"
+  expect refusal(each("tank a gauge", "tank a gauge 1 2", "tank a gauge -1"))
+    == "line 1: expected a tolerance such as '2%', '15' or '2% + 15'"
+  expect refusal(each("junction a, b", "tank a\u{1b}[0m"))
+    == "line 1: a name can't contain a comma or a control character"
+}
+
+test "a damaged line is read or refused, with no panic" (position: u8, inserted: Text) {
+  text = "outside a\njunction b\ntank c gauge 1\npipe d a -> b meter 1% + 2\n"
+  at = Int(position) % text.size
+  _ = refusal(text[..at] + inserted + text[at + 1..])
+}
