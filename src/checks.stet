@@ -1,0 +1,101 @@
+// Eliminates the unmetered pipes. Places that they join form a zone, and as only meters cross a
+// zone's edge, those meters have to balance whatever flows within it.
+import graph
+import ./plant { Link, Plant, outside }
+
+// A set of places, with a flag for each. What enters it has to equal what leaves.
+pub data Check { is_inside: List<Bool> }
+
+pub type Crossing = enters | leaves | neither
+
+pub fn Check.crossing(self, link: Link) -> Crossing {
+  crossing(@is_inside[link.from], @is_inside[link.to])
+}
+
+table crossing(starts_inside: Bool, ends_inside: Bool) -> Crossing {
+  false | true  => :enters
+  true  | false => :leaves
+  _     | _     => :neither
+}
+
+// Each place's zone is named by the first place in it, so the outside's zone is `outside`.
+pub type Zones { pub readonly of_place: List<Size> }
+
+pub fn Zones.of(plant: Plant) -> Zones {
+  claim result.of_place.size == plant.places.size
+
+  // No unmetered pipe is left in any check.
+  claim every link in plant.links { link.is_metered() or not result.is_checked(link) }
+
+  var joined = graph.UnionFind.new()
+  for at, link in plant.links {
+    invariant every done in plant.links[..at] {
+      done.is_metered() or joined.smallest_in_set(done.from) == joined.smallest_in_set(done.to)
+    }
+
+    if not link.is_metered() { _ = joined.union(link.from, link.to) }
+  }
+
+  Zones { of_place: joined.labels(plant.places.size) }
+}
+
+// The outside's zone is left out, since it balances whenever all of the others do.
+pub fn Zones.checks(self) -> List<Check> {
+  var checks = List<Check>()
+  for place, zone in @of_place {
+    if place == zone and zone != outside {
+      checks.push(Check { is_inside: @of_place.map(other => other == zone) })
+    }
+  }
+
+  checks
+}
+
+pub fn Zones.covers(self, link: Link) -> Bool {
+  link.from < @of_place.size and link.to < @of_place.size
+}
+
+// The link's coefficient in a zone's check.
+pub spec fn Zones.weight(self, zone: Int, link: Link) -> Int {
+  (if @of_place[link.to] == zone { 1 } else { 0 })
+    - (if @of_place[link.from] == zone { 1 } else { 0 })
+}
+
+pub fn Zones.is_checked(self, link: Link) -> Bool {
+  require @covers(link)
+  claim result == any zone: Int { zone != outside and @weight(zone, link) != 0 }
+
+  proof weights_at_ends(self, link)
+  @of_place[link.from] != @of_place[link.to]
+}
+
+// Returns true if no check can tell an error in one of these meters from an error in the other.
+pub fn Zones.are_alike(self, a: Link, b: Link) -> Bool {
+  require @covers(a) and @covers(b)
+  claim result
+    == (every zone: Int { @weight(zone, a) == @weight(zone, b) }
+      or every zone: Int { @weight(zone, a) == -@weight(zone, b) })
+
+  proof weights_at_ends(self, a)
+  proof weights_at_ends(self, b)
+  @between(a) == @between(b)
+}
+
+proof fn weights_at_ends(zones: Zones, link: Link) {
+  require zones.covers(link)
+
+  spec from = zones.of_place[link.from]
+  spec to = zones.of_place[link.to]
+  claim from == to or (zones.weight(from, link) == -1 and zones.weight(to, link) == 1)
+}
+
+// The two zones that a link joins, whichever way it runs, or none if it stays within one.
+fn Zones.between(self, link: Link) -> (Size, Size)? {
+  (from, to) = (@of_place[link.from], @of_place[link.to])
+  if from == to { none } else { (min(from, to), max(from, to)) }
+}
+
+pub fn unchecked_meters(plant: Plant) -> List<Size> {
+  zones = Zones.of(plant)
+  plant.meters().filter(meter => not zones.is_checked(plant.links[meter]))
+}

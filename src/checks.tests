@@ -1,0 +1,26 @@
+import ./model { Sketch }
+
+test "the same meters are unchecked as in the model" (sketches: List<Sketch>) {
+  plant = model.plant_of(sketches)
+  expect unchecked_meters(plant) == plant.meters().filter(at => not model.is_checked(plant, at))
+}
+
+test "the same meters are alike as in the model" (sketches: List<Sketch>) {
+  plant = model.plant_of(sketches)
+  zones = Zones.of(plant)
+  for a in plant.meters() {
+    for b in plant.meters() {
+      expect zones.are_alike(plant.links[a], plant.links[b]) == model.are_alike(plant, a, b)
+    }
+  }
+}
+
+test "the checks that are listed hold every checked meter, and nothing else" (
+  sketches: List<Sketch>,
+) {
+  plant = model.plant_of(sketches)
+  listed = Zones.of(plant).checks()
+  for at, link in plant.links {
+    expect listed.any(check => check.crossing(link) != :neither) == model.is_checked(plant, at)
+  }
+}
