@@ -1,0 +1,42 @@
+import ./plant_file
+
+fn read_days(text: Str) -> List<Day> {
+  plant = plant_file.parse("outside o\ntank t gauge 1\npipe a o -> t meter 10%\npipe b t -> o")
+  parse(plant, text)
+}
+
+fn refusal(text: Str) -> Text {
+  _ = read_days(text) catch problem { return problem.describe() }
+  "accepted"
+}
+
+test "columns are found by name, and each reading gets its meter's tolerance" {
+  text = each("day,t,a\nMon,-2,50", "\u{feff}date, a, t\r\n\"Mon\", 50, -2\r\n,,\r\n")
+  bands: List<Band?> = [Band { low: -3000, high: -1000 }, Band { low: 45_000, high: 55_000 }, none]
+  expect read_days(text) == [Day { name: "Mon", bands }]
+}
+
+test "a header has to name each meter once" {
+  expect refusal("") == "the file is empty"
+  expect refusal("day,t,a") == "there are no days below the header"
+  expect refusal("t,a") == "line 1: expected a column for 't' after the day's column"
+  expect refusal("day,t,a,a") == "line 1: there are two columns for 'a'"
+  expect refusal("day,t,a,b") == "line 1: 'b' has no meter or gauge in the plant"
+  expect refusal("day,t,a,c") == "line 1: the plant has no pipe or tank named 'c'"
+}
+
+test "a row has to have a new day and every reading" {
+  expect refusal("day,t,a\nMon,1") == "line 2: expected 3 cells, not 2"
+  expect refusal("day,t,a\nMon,1,1,200") == "line 2: expected 3 cells, not 4"
+  expect refusal("day,t,a\n,1,2") == "line 2: the day has no name"
+  expect refusal("day,t,a\nMon,1,") == "line 2: 'a' has no reading"
+  expect refusal("day,t,a\nMon,1,2\n\nMon,1,2") == "line 4: there's already a row for 'Mon'"
+  expect refusal("day,t,a\nMon,1,n/a").starts_with("line 2: 'a' reads 'n/a': expected a number")
+  expect refusal("day,t,a\nMon,1,\"2").starts_with("line 2: ")
+}
+
+test "a damaged file is read or refused, with no panic" (position: u8, inserted: Text) {
+  text = "day,t,a\nMon,-2,50\nTue,1.5,0\n"
+  at = Int(position) % text.size
+  _ = refusal(text[..at] + inserted + text[at + 1..])
+}
