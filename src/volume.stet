@@ -54,4 +54,8 @@ pub fn Tolerance.band(self, reading: Reading) -> Band {
 
 pub fn Band.has(self, volume: Volume) -> Bool { @low <= volume <= @high }
 
+pub fn Band.middle(self) -> Volume { @low + @reach() }
+
+pub fn Band.reach(self) -> Volume { (@high - @low) / 2 }
+
 pub fn text(volume: Volume) -> Text { decimal.text(volume, places) }
