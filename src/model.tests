@@ -1,7 +1,8 @@
 // A slow, plain model of the spec, and small plants to try it on. It uses the program's records
 // but none of its logic: where the program finds zones, this tries every set of places.
+import random
 import ./plant { Link, Plant }
-import ./volume { Tolerance }
+import ./volume { Band, Tolerance, Volume }
 
 const place_count = 5
 const max_links = 9
@@ -51,4 +52,91 @@ pub fn are_alike(plant: Plant, a: Int, b: Int) -> Bool {
   checks = all_checks(plant)
   checks.all(weights => weights[a] == weights[b])
     or checks.all(weights => weights[a] == -weights[b])
+}
+
+// By Hoffman's theorem, flows can balance exactly when no check is out by more than its meters
+// allow.
+pub fn can_balance(plant: Plant, bands: [Band?]) -> Bool {
+  all_checks(plant).all(weights => least_total(weights, bands) <= 0)
+}
+
+fn least_total(weights: [Int], bands: [Band?]) -> Volume {
+  var total: Volume = 0
+  for at, weight in weights {
+    if bands[at] is some(band) { total += min(weight * band.low, weight * band.high) }
+  }
+
+  total
+}
+
+pub fn is_balanced(plant: Plant, flows: [Volume]) -> Bool {
+  var totals: List<Volume> = List.filled(plant.places.size, 0)
+  for at, link in plant.links {
+    totals[link.to] += flows[at]
+    totals[link.from] -= flows[at]
+  }
+
+  totals.all(total => total == 0)
+}
+
+// A plant in which most links are metered and most meters are checked, as few generated ones are.
+pub fn busy_plant(edit rng: random.Rng) -> Plant {
+  var sketches = List<Sketch>()
+  for at in 0..5 + rng.below(5) {
+    from = at % place_count
+    to = if at < place_count { (at + 1) % place_count } else { rng.below(place_count) }
+    (from_end, to_end) = if rng.below(4) == 0 { (to, from) } else { (from, to) }
+    accuracy = Accuracy.all[rng.below(4)]
+    sketches.push(Sketch { from: from_end, to: to_end, accuracy, margin: rng.below(4) })
+  }
+
+  plant_of(sketches)
+}
+
+// Flows that balance, made by sending water around random loops.
+pub fn true_flows(plant: Plant, edit rng: random.Rng) -> List<Int> {
+  var flows = List.filled(plant.links.size, 0)
+  for _ in 0..12 {
+    start = rng.below(plant.places.size)
+    amount = rng.below(200)
+    var place = start, walked = copy flows
+    for _ in 0..40 {
+      at = rng.below(plant.links.size)
+      link = plant.links[at]
+      if link.from == place {
+        walked[at] += amount
+        place = link.to
+      } else if link.to == place {
+        walked[at] -= amount
+        place = link.from
+      }
+
+      if place == start { flows = walked }
+    }
+  }
+
+  flows
+}
+
+// A reading that's within the meter's tolerance of `flow`, and often at the very edge of it.
+pub fn honest_reading(tolerance: Tolerance, flow: Int, edit rng: random.Rng) -> Int {
+  step = rng.below(3) - 1
+  var reading = flow
+  for _ in 0..rng.below(60) {
+    next = reading + step
+    if ((next - flow).abs() - tolerance.margin) * 100_000 > next.abs() * tolerance.share { break }
+    reading = next
+  }
+
+  reading
+}
+
+// One day's bands, from honest readings of these flows.
+pub fn bands_for(plant: Plant, flows: [Int], edit rng: random.Rng) -> List<Band?> {
+  var bands = List<Band?>()
+  for at, link in plant.links {
+    bands.push(link.meter.map(meter => meter.band(honest_reading(meter, flows[at], edit rng))))
+  }
+
+  bands
 }

@@ -1,0 +1,119 @@
+// Decides whether one day's readings can all be right. The answer comes with its evidence: flows
+// that balance, or a check that no such flows could pass.
+part proofs/balance
+
+import ./checks { Check }
+import ./circulation { Circulation, gain }
+import ./plant { Link, Plant }
+import ./volume { Band, Volume }
+
+pub type Outcome = balanced(List<Volume>) | mismatched(Check)
+
+pub spec fn balances(plant: Plant, flows: [Volume]) -> Bool {
+  flows.size == plant.links.size
+    and every place in 0..plant.places.size { gain(plant.links, flows, place, flows.size) == 0 }
+}
+
+pub spec fn is_within(bands: [Band?], flows: [Volume]) -> Bool {
+  flows.size == bands.size and every at in 0..bands.size {
+    if bands[at] is some(band) { band.low <= flows[at] <= band.high }
+  }
+}
+
+pub spec fn can_balance(plant: Plant, bands: [Band?]) -> Bool {
+  any flows: List<Volume> { balances(plant, flows) and is_within(bands, flows) }
+}
+
+// The bands are opened in this many stages, so that a mismatch is shared among the meters in
+// proportion to their tolerances, and doesn't all fall on the first that has room for it.
+const stages = 20
+
+pub fn settle(plant: Plant, bands: [Band?]) -> Outcome {
+  require bands.size == plant.links.size
+  claim if result is :balanced(flows) { balances(plant, flows) and is_within(bands, flows) }
+  claim if result is :mismatched(check) { is_refuted(plant, bands, check) }
+
+  // If any flows balance and are within every tolerance, the day isn't called a mismatch.
+  claim if can_balance(plant, bands) { result is :balanced(_) }
+
+  var circulation = Circulation.new(plant, bands), trap: Check? = none
+  for stage in 0..=stages {
+    trap = circulation.drain(bands.map(band => band.map(whole => narrowed(whole, stage))))
+    if trap is none { break }
+  }
+
+  if trap is some(check) {
+    if not refutes(plant, bands, check) { panic("water is only trapped where a check fails") }
+    prove every flows: List<Volume> {
+      not (balances(plant, flows) and is_within(bands, flows))
+    } by {
+      if balances(plant, flows) and is_within(bands, flows) {
+        nothing_passes(plant, bands, check, flows)
+      }
+    }
+
+    return :mismatched(check)
+  }
+
+  if circulation.surplus.any(surplus => surplus != 0) { panic("the surpluses add up to 0") }
+  if not fits(bands, circulation.flows) { panic("no flow is moved out of its band") }
+  :balanced(circulation.flows)
+}
+
+fn narrowed(band: Band, stage: Int) -> Band {
+  Band {
+    low: band.middle() - (band.middle() - band.low) * stage / stages,
+    high: band.middle() + (band.high - band.middle()) * stage / stages,
+  }
+}
+
+fn fits(bands: [Band?], flows: [Volume]) -> Bool {
+  require bands.size == flows.size
+  claim result == is_within(bands, flows)
+
+  for at, band in bands {
+    if band is some(metered) and not metered.has(flows[at]) { return false }
+  }
+
+  true
+}
+
+fn refutes(plant: Plant, bands: [Band?], check: Check) -> Bool {
+  require bands.size == plant.links.size and check.is_inside.size == plant.places.size
+  claim if result { is_refuted(plant, bands, check) }
+
+  imbalance(plant, bands, check) is some(band) and band.low > 0
+}
+
+// What enters the check's places less what leaves, by the meters. It's none if an unmetered link
+// crosses their edge.
+pub fn imbalance(plant: Plant, bands: [Band?], check: Check) -> Band? {
+  require bands.size == plant.links.size and check.is_inside.size == plant.places.size
+  claim if result is some(total) {
+    is_enclosed(plant, bands, check) and total.low == least_gain(plant, bands, check, bands.size)
+  }
+
+  var low: Volume = 0, high: Volume = 0
+  for at, link in plant.links {
+    invariant low == least_gain(plant, bands, check, at)
+    invariant every done in 0..at {
+      bands[done] is not none or weight(check, plant.links[done]) == 0
+    }
+
+    match check.crossing(link) {
+      :enters => {
+        band = try bands[at]
+        low += band.low
+        high += band.high
+      }
+      :leaves => {
+        band = try bands[at]
+        low -= band.high
+        high -= band.low
+      }
+      :neither => {}
+    }
+  }
+
+  Band { low, high }
+}

@@ -1,0 +1,78 @@
+// Why a failed check rules out every set of flows: its places' balances add up to the flow across
+// its edge, which therefore has to be 0, and the bands say that it's more.
+part of balance
+
+spec fn member(check: Check, place: Int) -> Int {
+  if check.is_inside.get(place) == true { 1 } else { 0 }
+}
+
+pub spec fn weight(check: Check, link: Link) -> Int {
+  member(check, link.to) - member(check, link.from)
+}
+
+pub spec fn is_enclosed(plant: Plant, bands: [Band?], check: Check) -> Bool {
+  bands.size == plant.links.size
+    and every at in 0..bands.size { bands[at] is not none or weight(check, plant.links[at]) == 0 }
+}
+
+// The least that the first `count` links can bring across the check's edge.
+pub spec fn least_gain(plant: Plant, bands: [Band?], check: Check, count: Int) -> Int {
+  if count <= 0 or count > plant.links.size or count > bands.size { return 0 }
+  before = least_gain(plant, bands, check, count - 1)
+  band = bands[count - 1] else return before
+  sign = weight(check, plant.links[count - 1])
+  if sign > 0 { before + band.low } else if sign < 0 { before - band.high } else { before }
+}
+
+pub spec fn is_refuted(plant: Plant, bands: [Band?], check: Check) -> Bool {
+  is_enclosed(plant, bands, check) and least_gain(plant, bands, check, bands.size) > 0
+}
+
+// What the first `count` links bring to those of the first `places` places that are in the check.
+spec fn joint_gain(plant: Plant, flows: [Volume], check: Check, places: Int, count: Int) -> Int {
+  if places <= 0 { return 0 }
+  joint_gain(plant, flows, check, places - 1, count)
+    + (if member(check, places - 1) == 1 { gain(plant.links, flows, places - 1, count) } else { 0 })
+}
+
+proof fn no_gains(plant: Plant, flows: [Volume], check: Check, places: Int, count: Int) {
+  require every place in 0..places { gain(plant.links, flows, place, count) == 0 }
+  claim joint_gain(plant, flows, check, places, count) == 0
+
+  if places > 0 { no_gains(plant, flows, check, places - 1, count) }
+}
+
+proof fn one_more_link(plant: Plant, flows: [Volume], check: Check, places: Int, at: Int) {
+  require flows.size == plant.links.size and 0 <= at < flows.size
+
+  spec link = plant.links[at]
+  claim joint_gain(plant, flows, check, places, at + 1)
+    == joint_gain(plant, flows, check, places, at)
+      + (if link.to < places and member(check, link.to) == 1 { flows[at] } else { 0 })
+      - (if link.from < places and member(check, link.from) == 1 { flows[at] } else { 0 })
+
+  if places > 0 { one_more_link(plant, flows, check, places - 1, at) }
+}
+
+proof fn at_least(plant: Plant, bands: [Band?], check: Check, flows: [Volume], count: Int) {
+  require is_enclosed(plant, bands, check) and is_within(bands, flows) and 0 <= count <= bands.size
+  claim least_gain(plant, bands, check, count)
+    <= joint_gain(plant, flows, check, plant.places.size, count)
+
+  if count == 0 {
+    no_gains(plant, flows, check, plant.places.size, 0)
+  } else {
+    at_least(plant, bands, check, flows, count - 1)
+    one_more_link(plant, flows, check, plant.places.size, count - 1)
+  }
+}
+
+proof fn nothing_passes(plant: Plant, bands: [Band?], check: Check, flows: [Volume]) {
+  require balances(plant, flows) and is_within(bands, flows)
+  claim not is_refuted(plant, bands, check)
+
+  if is_enclosed(plant, bands, check) {
+    at_least(plant, bands, check, flows, bands.size)
+    no_gains(plant, flows, check, plant.places.size, bands.size)
+  }
+}
