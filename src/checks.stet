@@ -2,6 +2,7 @@
 // zone's edge, those meters have to balance whatever flows within it.
 import graph
 import ./plant { Link, Plant, outside }
+import ./volume { Tolerance }
 
 // A set of places, with a flag for each. What enters it has to equal what leaves.
 pub data Check { is_inside: List<Bool> }
@@ -10,6 +11,11 @@ pub type Crossing = enters | leaves | neither
 
 pub fn Check.crossing(self, link: Link) -> Crossing {
   crossing(@is_inside[link.from], @is_inside[link.to])
+}
+
+// A set of places and the rest of them give the same check, and this is the one within the plant.
+pub fn Check.within_plant(self) -> Check {
+  Check { is_inside: @is_inside.map(is_inside => is_inside != @is_inside[outside]) }
 }
 
 table crossing(starts_inside: Bool, ends_inside: Bool) -> Crossing {
@@ -98,4 +104,15 @@ fn Zones.between(self, link: Link) -> (Size, Size)? {
 pub fn unchecked_meters(plant: Plant) -> List<Size> {
   zones = Zones.of(plant)
   plant.meters().filter(meter => not zones.is_checked(plant.links[meter]))
+}
+
+// The zones that there would be with a new meter on this link. Its tolerance doesn't affect them.
+pub fn Zones.if_metered(plant: Plant, link: Size) -> Zones {
+  Zones.of(plant.with_meter(link, Tolerance {}))
+}
+
+// An unmetered link's flow follows from the readings exactly when they'd check a meter on it.
+// Otherwise it's on a loop of unmetered links, around which any amount could flow unseen.
+pub fn is_determined(plant: Plant, link: Size) -> Bool {
+  plant.links[link].is_metered() or Zones.if_metered(plant, link).is_checked(plant.links[link])
 }

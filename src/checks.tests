@@ -24,3 +24,12 @@ test "the checks that are listed hold every checked meter, and nothing else" (
     expect listed.any(check => check.crossing(link) != :neither) == model.is_checked(plant, at)
   }
 }
+
+test "a flow is determined exactly when some balance has it as its only unknown" (
+  sketches: List<Sketch>,
+) {
+  plant = model.plant_of(sketches)
+  for link in plant.unmetered() {
+    expect is_determined(plant, link) == model.is_determined(plant, link)
+  }
+}

@@ -2,17 +2,21 @@
 import cli
 import io
 import system
+import ./balance
 import ./plant_file
 import ./problem { Problem }
+import ./readings
 import ./report
 
-// Lists the checks that a plant's meters give.
+// Balances a plant's metered flows, and infers the unmetered ones.
 data Options {
-  plant: cli.File,  // the pipes, tanks, junctions and meters
+  plant: cli.File,      // the pipes, tanks, junctions and meters
+  readings: cli.File?,  // the daily totals as CSV; without them, only the checks are listed
 }
 
-Options is cli.Cli { plant as "PLANT" }
+Options is cli.Cli { plant as "PLANT", readings as "READINGS" }
 
+const exit_mismatch = 1
 const exit_bad_input = 2
 const exit_lost_output = 3
 
@@ -25,7 +29,11 @@ fn load<T: Owned>(file: cli.File, parse: fn(Str) -> T fails Problem) -> T {
 
 fn run(options: Options) -> u8 {
   plant = load(options.plant, text => plant_file.parse(text))
-  print(report.of_plant(plant), 0)
+  readings_file = options.readings else return print(report.of_plant(plant), 0)
+  days = load(readings_file, text => readings.parse(plant, text))
+  outcomes = days.map(day => balance.settle(plant, day.bands))
+  has_mismatch = outcomes.any(outcome => outcome is :mismatched(_))
+  print(report.of_days(plant, days, outcomes), if has_mismatch { exit_mismatch } else { 0 })
 }
 
 fn print(text: Str, exit_code: u8) -> u8 {

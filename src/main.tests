@@ -37,6 +37,85 @@ test "says so if there are no checks" with scenarios {
   })
 }
 
+// Runs the command on these two files.
+fn run_on(description: Str, totals: Str) -> CommandResult {
+  write_file("plant", description)
+  write_file("readings", totals)
+  run_command("plant readings")
+}
+
+const bypassed = """
+  outside river town
+  junction inlet pumps
+  tank well gauge 1
+  pipe raw river -> inlet meter 2%
+  pipe feed inlet -> well
+  pipe duty well -> pumps
+  pipe standby well -> pumps
+  pipe supply pumps -> town meter 1
+  """
+
+test "a mismatch within the tolerances is balanced, and accuses nobody" with scenarios {
+  with_tool(() => {
+    expect run_on(bypassed, "day,raw,well,supply\nMon,100,10,90\nTue,100,-5,101") == CommandResult {
+      stdout: """
+        Every day balances within the tolerances. Nobody is accused.
+
+        Checks (in = out)
+          inlet, pumps, well:  raw = change(well) + supply
+
+        Flows
+          day  change(well)      raw    feed*  duty*  standby*   supply
+          Mon        10.000  100.000  100.000      ?         ?   90.000
+          Tue        -4.000   98.000   98.000      ?         ?  102.000
+          * inferred from the meters
+          ? unknown, as it's on a loop that has no meter
+
+        """,
+    }
+  })
+}
+
+const chain = """
+  outside river town
+  junction j k
+  pipe a river -> j meter 1
+  pipe b j -> k meter 10
+  pipe c k -> town meter 1
+  """
+
+test "shows each check that fails, or their sum if only that does" with scenarios {
+  with_tool(() => {
+    result = run_on(chain, "day,a,b,c\n1,9,9,9\n2,100,120,100\n3,105,100,95\n4,95,100,105")
+    expect result.exit_code == 1
+    expect result.stdout.starts_with("The mismatch is beyond the tolerances on 3 of 4 days.\n")
+    expect result.stdout.ends_with("""
+      Mismatches
+        day  check  in - out  allowed
+        2    j       -20.000   11.000
+        2    k        20.000   11.000
+        3    j, k     10.000    2.000
+        4    j, k    -10.000    2.000
+
+      Flows
+        day      a      b      c
+        1    9.000  9.000  9.000
+        2        -      -      -
+        3        -      -      -
+        4        -      -      -
+        - no flows fit that day's readings
+
+      """)
+  })
+}
+
+test "bad readings are refused" with scenarios {
+  with_tool(() => {
+    expect run_on(chain, "day,a,b,c\n1,9,,9") == refusal("readings: line 2: 'b' has no reading")
+    expect run_command("works x") == refusal("x: no such file or folder")
+  })
+}
+
 test "a bad plant is refused" with scenarios {
   with_tool(() => {
     write_file("bad", "\npipe p")

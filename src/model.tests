@@ -48,6 +48,12 @@ pub fn is_checked(plant: Plant, meter: Int) -> Bool {
   all_checks(plant).any(weights => weights[meter] != 0)
 }
 
+pub fn is_determined(plant: Plant, link: Int) -> Bool {
+  var links = copy plant.links
+  links[link].meter = Tolerance {}
+  is_checked(Plant { places: plant.places, links }, link)
+}
+
 pub fn are_alike(plant: Plant, a: Int, b: Int) -> Bool {
   checks = all_checks(plant)
   checks.all(weights => weights[a] == weights[b])

@@ -20,6 +20,13 @@ pub fn Plant.meters(self) -> List<Size> { @links_where(link => link.is_metered()
 
 pub fn Plant.unmetered(self) -> List<Size> { @links_where(link => not link.is_metered()) }
 
+// The same plant, with a meter added to one link or taken off it.
+pub fn Plant.with_meter(self, link: Size, meter: Tolerance?) -> Plant {
+  var links = copy @links
+  links[link].meter = meter
+  Plant { places: @places, links }
+}
+
 fn Plant.links_where(self, is_wanted: fn(Link) -> Bool) -> List<Size> {
   var found = List<Size>()
   for at, link in @links {

@@ -1,11 +1,33 @@
 // Words the results for the operator.
 import unicode
+import ./balance { Outcome }
 import ./checks { Check, Crossing, Zones }
 import ./plant { Link, Plant }
+import ./readings { Day }
+import ./volume
 
 // What the meters can check, whatever they read.
 pub fn of_plant(plant: Plant) -> Text {
   join_sections([checks_section(plant), unchecked_section(plant)])
+}
+
+pub fn of_days(plant: Plant, days: [Day], outcomes: [Outcome]) -> Text {
+  join_sections([
+    headline(outcomes),
+    of_plant(plant),
+    mismatches_section(plant, days, outcomes),
+    flows_section("Flows", plant, days, outcomes),
+  ])
+}
+
+fn headline(outcomes: [Outcome]) -> Text {
+  mismatches = outcomes.count(outcome => outcome is :mismatched(_))
+  if mismatches == 0 {
+    return "Every day balances within the tolerances. Nobody is accused.\n"
+  }
+
+  days = outcomes.size.with_noun("day", "days")
+  "The mismatch is beyond the tolerances on {mismatches} of {days}.\n"
 }
 
 fn checks_section(plant: Plant) -> Text {
@@ -26,6 +48,63 @@ fn unchecked_section(plant: Plant) -> Text {
     "Unchecked meters (in no check, so a fault in one would go unseen)",
     checks.unchecked_meters(plant).map(meter => row([label(plant.links[meter])])),
   )
+}
+
+fn mismatches_section(plant: Plant, days: [Day], outcomes: [Outcome]) -> Text {
+  zone_checks = Zones.of(plant).checks()
+  var rows: List<List<Text>> = [["day", "check", "in - out", "allowed"]]
+  for at, day in days {
+    :mismatched(evidence) = outcomes[at] else continue
+    var failed = zone_checks.filter(check => not imbalance(plant, day, check).has(0))
+
+    // Checks that each pass can still fail when they're added up, as the meters between them
+    // cancel.
+    if failed.is_empty() { failed.push(evidence.within_plant()) }
+    for check in failed {
+      band = imbalance(plant, day, check)
+      rows.push([
+        day.name,
+        place_names(plant, check),
+        volume.text(band.middle()),
+        volume.text(band.reach()),
+      ])
+    }
+  }
+
+  if rows.size == 1 { "" } else { section("Mismatches", rows, [:left, :left, :right, :right]) }
+}
+
+fn imbalance(plant: Plant, day: Day, check: Check) -> volume.Band {
+  balance.imbalance(plant, day.bands, check) else panic("only meters cross a check's edge")
+}
+
+fn flows_section(heading: Str, plant: Plant, days: [Day], outcomes: [Outcome]) -> Text {
+  is_determined = List.filled_by(plant.links.size, link => checks.is_determined(plant, link))
+  names = plant.links.map(link => if link.is_metered() { label(link) } else { label(link) + "*" })
+  var rows: List<List<Text>> = [row(["day"]) + names]
+  for at, day in days {
+    cells = List.filled_by(plant.links.size, link => match outcomes[at] {
+      :balanced(flows) => if is_determined[link] { volume.text(flows[link]) } else { "?" }
+      :mismatched(_) => "-"
+    })
+
+    rows.push(row([day.name]) + cells)
+  }
+
+  var alignments = List.filled(plant.links.size + 1, unicode.Align.right)
+  alignments[0] = :left
+
+  var text = section(heading, rows, alignments)
+  if not plant.unmetered().is_empty() { text.add("  * inferred from the meters\n") }
+  if is_determined.has(false) {
+    text.add("  ? unknown, as it's on a loop that has no meter\n")
+  }
+
+  if outcomes.any(outcome => outcome is :mismatched(_)) {
+    text.add("  - no flows fit that day's readings\n")
+  }
+
+  text
 }
 
 fn place_names(plant: Plant, check: Check) -> Text {
