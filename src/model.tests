@@ -2,6 +2,7 @@
 // but none of its logic: where the program finds zones, this tries every set of places.
 import random
 import ./plant { Link, Plant }
+import ./readings { Day }
 import ./volume { Band, Tolerance, Volume }
 
 const place_count = 5
@@ -145,4 +146,31 @@ pub fn bands_for(plant: Plant, flows: [Int], edit rng: random.Rng) -> List<Band?
   }
 
   bands
+}
+
+// Whether every day balances if the meter reads `numerator / denominator` times its true flow. To
+// keep to whole numbers, every flow is scaled by the numerator.
+pub fn explains(
+  plant: Plant,
+  days: [Day],
+  meter: Int,
+  numerator: Volume,
+  denominator: Volume,
+) -> Bool {
+  days.all(day => can_balance(plant, List.filled_by(day.bands.size, at => {
+    scale = if at == meter { denominator } else { numerator }
+    day.bands[at].map(band => Band { low: band.low * scale, high: band.high * scale })
+  })))
+}
+
+// A few days on which one meter reads `percent` percent of its flow, and the rest are honest.
+pub fn days_with_fault(plant: Plant, meter: Int, percent: Int, edit rng: random.Rng) -> List<Day> {
+  var days = List<Day>()
+  for number in 0..1 + rng.below(3) {
+    var flows = true_flows(plant, edit rng).map(flow => flow * 100)
+    flows[meter] = flows[meter] / 100 * percent
+    days.push(Day { name: "{number}", bands: bands_for(plant, flows, edit rng) })
+  }
+
+  days
 }

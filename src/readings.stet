@@ -8,6 +8,13 @@ import ./volume { Band, Tolerance }
 // What each link's flow could have been, or none for a link that has no meter.
 pub data Day { name: Text, bands: List<Band?> }
 
+// The same day, with one meter's reading set aside.
+pub fn Day.without(self, meter: Size) -> Day {
+  var bands = copy @bands
+  bands[meter] = none
+  Day { name: @name, bands }
+}
+
 type Column { name: Text, link: Size, tolerance: Tolerance }
 
 pub fn parse(plant: Plant, text: Str) -> List<Day> {

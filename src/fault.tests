@@ -1,0 +1,55 @@
+import random
+import ./model
+import ./plant_file
+import ./ratios { Ratio }
+
+fn fit_of_first(totals: Str) -> Ratios? {
+  plant = plant_file.parse("outside o\njunction j\npipe a o -> j meter 1\npipe b j -> o meter 1")
+  fitting_ratios(plant, readings.parse(plant, "day,a,b\n{totals}"), 0)
+}
+
+test "one ratio has to fit every day, even those that balance" {
+  expect fit_of_first("1,110,100\n2,220,200")?.least
+    == Ratio { numerator: 219_000, denominator: 201_000 }
+  expect fit_of_first("1,110,100\n2,210,200") is none
+  expect fit_of_first("1,110,100\n2,200,200") is none
+  expect fit_of_first("1,110,100\n2,0,0") is not none
+}
+
+type Percent = Int where 50 <= it <= 200
+
+test "the ratios are exactly those that explain the days in the model" (
+  seed: u32,
+  percent: Percent,
+) {
+  var rng = random.new(seed)
+  plant = model.busy_plant(edit rng)
+  faulty = rng.below(plant.links.size)
+  days = model.days_with_fault(plant, faulty, percent, edit rng)
+  for meter in plant.meters().filter(link => model.is_checked(plant, link)) {
+    fit = fitting_ratios(plant, days, meter)
+    if meter == faulty { expect fit is not none }
+
+    // Each end of the range is tried, and so is a ratio just to either side of it.
+    var ends: List<Ratio> = [Ratio { numerator: percent, denominator: 100 }]
+    ends.push(Ratio { numerator: 100, denominator: percent })
+    if fit is some(ratios) { ends.extend([ratios.least, ratios.most else ratios.least]) }
+    for end in ends {
+      for nudge in -1..=1 {
+        (numerator, denominator) = (end.numerator * 1000 + nudge, end.denominator * 1000)
+        if numerator <= 0 { continue }
+        expect includes(fit, numerator, denominator)
+          == model.explains(plant, days, meter, numerator, denominator)
+      }
+    }
+  }
+}
+
+fn includes(fit: Ratios?, numerator: Volume, denominator: Volume) -> Bool {
+  ratios = fit else return false
+  if ratios.most is some(most) and numerator * most.denominator > most.numerator * denominator {
+    return false
+  }
+
+  numerator * ratios.least.denominator >= ratios.least.numerator * denominator
+}

@@ -1,0 +1,59 @@
+// Exact ranges for the ratio of a meter's reading to its true flow.
+import ./volume { Band, Volume }
+
+pub data Ratio { numerator: Volume, denominator: Volume } where denominator > 0
+
+// Includes both ends, and has no upper end if `most` is none.
+pub data Ratios { least: Ratio, most: Ratio? }
+
+// A meter may read anything from nothing upward, but not the opposite of its flow.
+pub fn Ratios.all() -> Ratios {
+  Ratios { least: Ratio { numerator: 0, denominator: 1 }, most: none }
+}
+
+pub fn Ratios.are_high(self) -> Bool { @least.numerator > @least.denominator }
+
+// Keeps the ratios that turn some flow in `truth` into one in `reading`, or returns none if none
+// do.
+pub fn Ratios.fitting(self, truth: Band, reading: Band) -> Ratios? {
+  (try @scaling_to_at_most(truth.low, reading.high)).scaling_to_at_most(-truth.high, -reading.low)
+}
+
+spec fn is_at_most(a: Ratio, b: Ratio) -> Bool {
+  a.numerator * b.denominator <= b.numerator * a.denominator
+}
+
+spec fn has(range: Ratios?, ratio: Ratio) -> Bool {
+  ratios = range else return false
+  most = ratios.most else return is_at_most(ratios.least, ratio)
+  is_at_most(ratios.least, ratio) and is_at_most(ratio, most)
+}
+
+fn Ratios.scaling_to_at_most(self, factor: Volume, limit: Volume) -> Ratios? {
+  claim every ratio: Ratio {
+    has(result, ratio)
+      == (has(self, ratio) and ratio.numerator * factor <= limit * ratio.denominator)
+  }
+
+  var ratios = self
+  if factor > 0 {
+    bound = Ratio { numerator: limit, denominator: factor }
+    if not (@most is some(most) and most.is_below(bound)) { ratios.most = bound }
+  } else if factor < 0 {
+    bound = Ratio { numerator: -limit, denominator: -factor }
+    if @least.is_below(bound) { ratios.least = bound }
+  } else if limit < 0 {
+    return none
+  }
+
+  if ratios.most is some(most) and most.is_below(ratios.least) { none } else { ratios }
+}
+
+fn Ratio.is_below(self, other: Ratio) -> Bool {
+  @numerator * other.denominator < other.numerator * @denominator
+}
+
+// How far above 1 the ratio is, in hundredths of a percent.
+pub fn Ratio.basis_points(self, rounding: Round) -> i128 {
+  ((@numerator - @denominator) * 10_000).div_round(@denominator, rounding) else never
+}

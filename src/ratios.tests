@@ -1,0 +1,29 @@
+fn band(low: Int, high: Int) -> Band { Band { low, high } }
+
+fn ratio(numerator: Int, denominator: Int) -> Ratio { Ratio { numerator, denominator } }
+
+test "a day bounds the ratio on both sides, whichever way the water runs" {
+  expected = Ratios { least: ratio(109, 102), most: ratio(111, 98) }
+  expect Ratios.all().fitting(band(98, 102), band(109, 111)) == expected
+  expect Ratios.all().fitting(band(-102, -98), band(-111, -109)) == expected
+  expect expected.are_high()
+}
+
+test "days that need different ratios leave none, unless they just touch" {
+  double = Ratios.all().fitting(band(10, 10), band(20, 22)) else panic("2 fits")
+  expect double.fitting(band(100, 100), band(221, 230)) is none
+  expect double.fitting(band(100, 100), band(220, 230)) is not none
+}
+
+test "flows at or near 0" {
+  expect Ratios.all().fitting(band(0, 0), band(-1, 1)) == Ratios.all()
+  expect Ratios.all().fitting(band(0, 0), band(1, 2)) is none
+  expect Ratios.all().fitting(band(-3, -2), band(1, 2)) is none
+  expect Ratios.all().fitting(band(-1, 1), band(5, 6)) == Ratios { least: ratio(5, 1), most: none }
+  expect Ratios.all().fitting(band(5, 6), band(0, 0))?.most == ratio(0, 5)
+}
+
+test "a ratio is rounded as asked" {
+  expect ratio(4, 3).basis_points(:floor) == 3333 and ratio(4, 3).basis_points(:ceiling) == 3334
+  expect ratio(2, 3).basis_points(:floor) == -3334
+}
