@@ -96,7 +96,7 @@ proof fn weights_at_ends(zones: Zones, link: Link) {
 }
 
 // The two zones that a link joins, whichever way it runs, or none if it stays within one.
-fn Zones.between(self, link: Link) -> (Size, Size)? {
+pub fn Zones.between(self, link: Link) -> (Size, Size)? {
   (from, to) = (@of_place[link.from], @of_place[link.to])
   if from == to { none } else { (min(from, to), max(from, to)) }
 }

@@ -1,0 +1,64 @@
+import random
+import ./model
+import ./plant_file
+
+fn accused_in(description: Str, totals: Str) -> Text {
+  plant = plant_file.parse(description)
+  diagnosis = diagnose(plant, Zones.of(plant), readings.parse(plant, totals))
+  plant.meters().filter(at => diagnosis.is_accused[at]).map(at => plant.links[at].name).join(" ")
+}
+
+const chain = """
+  outside o
+  junction j k
+  pipe a o -> j meter 1%
+  pipe b j -> k meter 1%
+  pipe c k -> o meter 1%
+  """
+
+test "a meter between two checks is accused alone" {
+  expect accused_in(chain, "day,a,b,c\n1,100,110,100\n2,200,221,201") == "b"
+  expect accused_in(chain, "day,a,b,c\n1,-100,-110,-100") == "b"
+}
+
+test "nobody is accused of a low reading, a changing ratio or a second meter's fault" {
+  expect accused_in(chain, "day,a,b,c\n1,100,90,100") == ""
+  expect accused_in(chain, "day,a,b,c\n1,100,110,100\n2,100,130,100") == ""
+  expect accused_in(chain, "day,a,b,c\n1,100,110,100\n2,100,100,110") == ""
+}
+
+test "meters side by side are accused together, though the ratio fits only one" {
+  split = "{chain}\npipe b2 j -> k meter 1%"
+  expect accused_in(split, "day,a,b,b2,c\n1,100,108,10,100\n2,100,12,90,100") == "b b2"
+}
+
+test "a tank's gauge can be accused" {
+  tank = "outside o\njunction j\ntank t gauge 0.1\npipe a o -> j meter 0\npipe b j -> t meter 0"
+  expect accused_in(tank, "day,t,a,b\n1,12,10,10\n2,-24,-20,-20") == "t"
+}
+
+type Percent = Int where 50 <= it <= 200
+
+test "a meter that reads high is accused with its likes, unless the days balance" (
+  seed: u32,
+  percent: Percent,
+) {
+  var rng = random.new(seed)
+  plant = model.busy_plant(edit rng)
+  faulty = rng.below(plant.links.size)
+  days = model.days_with_fault(plant, faulty, percent, edit rng)
+  diagnosis = diagnose(plant, Zones.of(plant), days)
+  has_mismatch = not days.all(day => model.can_balance(plant, day.bands))
+  expect diagnosis.has_mismatch() == has_mismatch
+  if percent > 100 { expect diagnosis.is_accused[faulty] == has_mismatch }
+
+  for meter in plant.meters() {
+    // Skipping the meters that aren't in a failed check loses no fit.
+    if has_mismatch and model.is_checked(plant, meter) {
+      expect diagnosis.fits[meter] == fault.fitting_ratios(plant, days, meter)
+    }
+
+    likes = plant.meters().filter(other => model.are_alike(plant, meter, other))
+    expect diagnosis.is_accused[meter] == likes.any(other => reads_high(diagnosis.fits[other]))
+  }
+}
