@@ -14,6 +14,17 @@ pub data Diagnosis {
 
 pub fn Diagnosis.has_mismatch(self) -> Bool { @outcomes.any(outcome => outcome is :mismatched(_)) }
 
+pub fn Diagnosis.suspects(self) -> List<Size> {
+  claim every link: Size { result.has(link) == (@is_accused.get(link) == true) }
+
+  var suspects = List<Size>()
+  for link, is_accused in @is_accused {
+    if is_accused { suspects.push(link) }
+  }
+
+  suspects
+}
+
 pub fn diagnose(plant: Plant, zones: Zones, days: [Day]) -> Diagnosis {
   require every link in plant.links { zones.covers(link) }
   claim result.is_accused.size == plant.links.size

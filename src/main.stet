@@ -2,13 +2,15 @@
 import cli
 import io
 import system
-import ./balance
+import ./checks { Zones }
+import ./diagnosis { diagnose }
 import ./plant_file
 import ./problem { Problem }
 import ./readings
 import ./report
 
-// Balances a plant's metered flows, and infers the unmetered ones.
+// Balances a plant's metered flows, infers the unmetered ones, and finds which single faulty meter
+// could explain a mismatch. Exits with 0 if every day balances, 1 if not, and 2 for bad input.
 data Options {
   plant: cli.File,      // the pipes, tanks, junctions and meters
   readings: cli.File?,  // the daily totals as CSV; without them, only the checks are listed
@@ -31,9 +33,9 @@ fn run(options: Options) -> u8 {
   plant = load(options.plant, text => plant_file.parse(text))
   readings_file = options.readings else return print(report.of_plant(plant), 0)
   days = load(readings_file, text => readings.parse(plant, text))
-  outcomes = days.map(day => balance.settle(plant, day.bands))
-  has_mismatch = outcomes.any(outcome => outcome is :mismatched(_))
-  print(report.of_days(plant, days, outcomes), if has_mismatch { exit_mismatch } else { 0 })
+  diagnosis = diagnose(plant, Zones.of(plant), days)
+  exit_code: u8 = if diagnosis.has_mismatch() { exit_mismatch } else { 0 }
+  print(report.of_days(plant, days, diagnosis), exit_code)
 }
 
 fn print(text: Str, exit_code: u8) -> u8 {

@@ -109,6 +109,75 @@ test "shows each check that fails, or their sum if only that does" with scenario
   })
 }
 
+const pair = """
+  outside river town
+  junction j k
+  pipe a river -> j meter 1
+  pipe b j -> k
+  pipe c k -> town meter 1
+  """
+
+test "meters in line are accused together, with the flows for each case" with scenarios {
+  with_tool(() => {
+    expect run_on(pair, "day,a,c\nMon,110,100\nTue,11,10") == CommandResult {
+      exit_code: 1,
+      stdout: """
+        The mismatch is beyond the tolerances on 1 of 2 days.
+
+        Suspects
+          a  explains every day if it reads 7.92% to 12.13% high
+             the checks can't tell it from c
+          c  explains every day if it reads 7.33% to 10.82% low
+             the checks can't tell it from a
+
+        Checks (in = out)
+          j, k:  a = c
+
+        Mismatches
+          day  check  in - out  allowed
+          Mon  j, k     10.000    2.000
+
+        Flows if a is at fault (its readings are set aside)
+          day       a*       b*        c
+          Mon  100.000  100.000  100.000
+          Tue   10.000   10.000   10.000
+          * inferred from the meters
+
+        Flows if c is at fault (its readings are set aside)
+          day        a       b*       c*
+          Mon  110.000  110.000  110.000
+          Tue   11.000   11.000   11.000
+          * inferred from the meters
+
+        """,
+    }
+  })
+}
+
+test "a suspect that no ratio fits is still listed, and a ratio may have no end" with scenarios {
+  with_tool(() => {
+    expect run_on(pair, "day,a,c\nMon,50,0\nTue,0,0").stdout
+      .contains("a  explains every day if it reads at least 4800.00% high\n")
+    split = "{pair}\npipe d k -> town meter 1"
+    expect run_on(split, "day,a,c,d\nMon,110,100,0\nTue,110,0,100").stdout
+      .contains("c  no constant ratio fits it\n     the checks can't tell it from a, d\n")
+  })
+}
+
+test "a meter that could only be reading low is named, but not accused" with scenarios {
+  with_tool(() => {
+    expect run_on(chain, "day,a,b,c\nMon,100,50,100").stdout.starts_with("""
+      The mismatch is beyond the tolerances on 1 of 1 day.
+      No one meter reading high by a constant ratio explains it. Nobody is accused.
+
+      Not accused, but could be reading low
+        b  explains every day if it reads 39.39% to 60.40% low
+
+      Checks
+      """)
+  })
+}
+
 test "bad readings are refused" with scenarios {
   with_tool(() => {
     expect run_on(chain, "day,a,b,c\n1,9,,9") == refusal("readings: line 2: 'b' has no reading")

@@ -1,8 +1,11 @@
 // Words the results for the operator.
+import decimal
 import unicode
 import ./balance { Outcome }
 import ./checks { Check, Crossing, Zones }
+import ./diagnosis { Diagnosis, settle_days }
 import ./plant { Link, Plant }
+import ./ratios { Ratios }
 import ./readings { Day }
 import ./volume
 
@@ -11,24 +14,77 @@ pub fn of_plant(plant: Plant) -> Text {
   join_sections([checks_section(plant), unchecked_section(plant)])
 }
 
-pub fn of_days(plant: Plant, days: [Day], outcomes: [Outcome]) -> Text {
+pub fn of_days(plant: Plant, days: [Day], diagnosis: Diagnosis) -> Text {
   join_sections([
-    headline(outcomes),
+    headline(diagnosis),
+    suspects_section(plant, diagnosis),
+    low_meters_section(plant, diagnosis),
     of_plant(plant),
-    mismatches_section(plant, days, outcomes),
-    flows_section("Flows", plant, days, outcomes),
+    mismatches_section(plant, days, diagnosis.outcomes),
+    flows_sections(plant, days, diagnosis),
   ])
 }
 
-fn headline(outcomes: [Outcome]) -> Text {
-  mismatches = outcomes.count(outcome => outcome is :mismatched(_))
-  if mismatches == 0 {
+fn headline(diagnosis: Diagnosis) -> Text {
+  if not diagnosis.has_mismatch() {
     return "Every day balances within the tolerances. Nobody is accused.\n"
   }
 
-  days = outcomes.size.with_noun("day", "days")
-  "The mismatch is beyond the tolerances on {mismatches} of {days}.\n"
+  mismatches = diagnosis.outcomes.count(outcome => outcome is :mismatched(_))
+  days = diagnosis.outcomes.size.with_noun("day", "days")
+  var text = "The mismatch is beyond the tolerances on {mismatches} of {days}.\n"
+  if diagnosis.suspects().is_empty() {
+    text.add("No one meter reading high by a constant ratio explains it. Nobody is accused.\n")
+  }
+
+  text
 }
+
+fn suspects_section(plant: Plant, diagnosis: Diagnosis) -> Text {
+  zones = Zones.of(plant)
+  suspects = diagnosis.suspects()
+  var rows = List<List<Text>>()
+  for suspect in suspects {
+    link = plant.links[suspect]
+    finding = match diagnosis.fits[suspect] {
+      some(ratios) => "explains every day if it reads {error_range(ratios)}"
+      none => "no constant ratio fits it"
+    }
+
+    likes = suspects.filter(other => other != suspect and zones.are_alike(link, plant.links[other]))
+    rows.push([label(link), finding])
+    if not likes.is_empty() {
+      rows.push(["", "the checks can't tell it from {labels(plant, likes)}"])
+    }
+  }
+
+  section("Suspects", rows)
+}
+
+fn low_meters_section(plant: Plant, diagnosis: Diagnosis) -> Text {
+  var rows = List<List<Text>>()
+  for at, link in plant.links {
+    if diagnosis.fits[at] is some(ratios) and not diagnosis.is_accused[at] {
+      rows.push([label(link), "explains every day if it reads {error_range(ratios)}"])
+    }
+  }
+
+  section("Not accused, but could be reading low", rows)
+}
+
+// The ends are rounded outward, so that the range holds every ratio that fits.
+fn error_range(ratios: Ratios) -> Text {
+  least = ratios.least.basis_points(:floor)
+  most = ratios.most.map(ratio => ratio.basis_points(:ceiling))
+    else return "at least {percent(least)} high"
+  if ratios.are_high() { "{span(least, most)} high" } else { "{span(-most, -least)} low" }
+}
+
+fn span(from: i128, to: i128) -> Text {
+  if from == to { percent(from) } else { "{percent(from)} to {percent(to)}" }
+}
+
+fn percent(basis_points: i128) -> Text { decimal.text(basis_points, 2) + "%" }
 
 fn checks_section(plant: Plant) -> Text {
   rows = Zones.of(plant).checks().map(check => row([
@@ -78,6 +134,21 @@ fn imbalance(plant: Plant, day: Day, check: Check) -> volume.Band {
   balance.imbalance(plant, day.bands, check) else panic("only meters cross a check's edge")
 }
 
+// The flows depend on which suspect is to blame, so each that could be gets a table of its own.
+fn flows_sections(plant: Plant, days: [Day], diagnosis: Diagnosis) -> Text {
+  culprits = diagnosis.suspects().filter(suspect => diagnosis.fits[suspect] is not none)
+  if culprits.is_empty() {
+    return flows_section("Flows", plant, days, diagnosis.outcomes)
+  }
+
+  join_sections(culprits.map(culprit => {
+    trusted = plant.with_meter(culprit, none)
+    outcomes = settle_days(trusted, days.map(day => day.without(culprit)))
+    heading = "Flows if {label(plant.links[culprit])} is at fault (its readings are set aside)"
+    flows_section(heading, trusted, days, outcomes)
+  }))
+}
+
 fn flows_section(heading: Str, plant: Plant, days: [Day], outcomes: [Outcome]) -> Text {
   is_determined = List.filled_by(plant.links.size, link => checks.is_determined(plant, link))
   names = plant.links.map(link => if link.is_metered() { label(link) } else { label(link) + "*" })
@@ -114,6 +185,10 @@ fn place_names(plant: Plant, check: Check) -> Text {
   }
 
   names.join(", ")
+}
+
+fn labels(plant: Plant, links: [Size]) -> Text {
+  links.map(link => label(plant.links[link])).join(", ")
 }
 
 fn label(link: Link) -> Text {
