@@ -130,6 +130,10 @@ test "meters in line are accused together, with the flows for each case" with sc
           c  explains every day if it reads 7.33% to 10.82% low
              the checks can't tell it from a
 
+        Another meter
+          on b                    would tell a from c
+          in line with a suspect  would tell that one from all the others
+
         Checks (in = out)
           j, k:  a = c
 
@@ -151,6 +155,14 @@ test "meters in line are accused together, with the flows for each case" with sc
 
         """,
     }
+  })
+}
+
+test "once the advised meter is fitted, only the faulty one is accused" with scenarios {
+  with_tool(() => {
+    improved = pair.replace("j -> k", "j -> k meter 1")
+    expect run_on(improved, "day,a,b,c\nMon,110,100,100").stdout
+      .contains("Suspects\n  a  explains every day if it reads 7.92% to 12.13% high\n\nChecks")
   })
 }
 

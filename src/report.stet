@@ -1,6 +1,7 @@
 // Words the results for the operator.
 import decimal
 import unicode
+import ./advice
 import ./balance { Outcome }
 import ./checks { Check, Crossing, Zones }
 import ./diagnosis { Diagnosis, settle_days }
@@ -18,6 +19,7 @@ pub fn of_days(plant: Plant, days: [Day], diagnosis: Diagnosis) -> Text {
   join_sections([
     headline(diagnosis),
     suspects_section(plant, diagnosis),
+    advice_section(plant, diagnosis.suspects()),
     low_meters_section(plant, diagnosis),
     of_plant(plant),
     mismatches_section(plant, days, diagnosis.outcomes),
@@ -59,6 +61,18 @@ fn suspects_section(plant: Plant, diagnosis: Diagnosis) -> Text {
   }
 
   section("Suspects", rows)
+}
+
+fn advice_section(plant: Plant, suspects: [Size]) -> Text {
+  if suspects.size < 2 { return "" }
+  var rows = advice.advise(plant, suspects).map(item => row([
+    "on {label(plant.links[item.link])}",
+    "would tell {labels(plant, item.these)} from {labels(plant, item.those)}",
+  ]))
+
+  // This always works, since it gives that suspect a check that no other is in.
+  rows.push(["in line with a suspect", "would tell that one from all the others"])
+  section("Another meter", rows)
 }
 
 fn low_meters_section(plant: Plant, diagnosis: Diagnosis) -> Text {

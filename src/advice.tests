@@ -1,0 +1,42 @@
+import random
+import ./model
+import ./plant_file
+import ./volume { Tolerance }
+
+test "the pipe that splits the suspects most evenly comes first" {
+  plant = plant_file.parse("""
+    outside o
+    junction j k l spur
+    pipe a o -> j meter 1
+    pipe b o -> k meter 1
+    pipe c l -> o meter 1
+    pipe d l -> o meter 1
+    pipe jk j -> k
+    pipe kl k -> l
+    pipe dead_end l -> spur
+    """)
+  expect advise(plant, [0, 1, 2, 3]) == [
+    Advice { link: 5, these: [0, 1], those: [2, 3] },
+    Advice { link: 4, these: [0], those: [1, 2, 3] },
+  ]
+}
+
+test "a pipe is advised for two meters exactly when metering it tells them apart" (seed: u32) {
+  var rng = random.new(seed)
+  plant = model.busy_plant(edit rng)
+  suspects = plant.meters().filter(meter => model.is_checked(plant, meter))
+  advice = advise(plant, suspects)
+  for link in plant.unmetered() {
+    improved = plant.with_meter(link, Tolerance {})
+    for a in suspects {
+      for b in suspects.filter(other => other < a) {
+        is_advised = advice.any(
+          item => item.link == link
+            and ((item.these.has(a) and item.those.has(b))
+              or (item.these.has(b) and item.those.has(a)))
+        )
+        expect is_advised == (model.are_alike(plant, a, b) and not model.are_alike(improved, a, b))
+      }
+    }
+  }
+}
