@@ -40,3 +40,19 @@ test "a pipe is advised for two meters exactly when metering it tells them apart
     }
   }
 }
+
+test "a second meter in line with a suspect tells it from all the others" (seed: u32) {
+  var rng = random.new(seed)
+  plant = model.busy_plant(edit rng)
+  for suspect in plant.meters().filter(meter => model.is_checked(plant, meter)) {
+    joint = plant.places.size
+    var links = copy plant.links
+    links.push(plant.links[suspect])
+    links[suspect].to = joint
+    links[plant.links.size].from = joint
+    improved = Plant { places: plant.places + ["joint"], links }
+    for other in plant.meters() {
+      expect model.are_alike(improved, suspect, other) == (other == suspect)
+    }
+  }
+}

@@ -50,6 +50,7 @@ pub fn is_checked(plant: Plant, meter: Int) -> Bool {
 }
 
 pub fn is_determined(plant: Plant, link: Int) -> Bool {
+  if plant.links[link].meter is not none { return true }
   var links = copy plant.links
   links[link].meter = Tolerance {}
   is_checked(Plant { places: plant.places, links }, link)

@@ -23,6 +23,9 @@ examples=$(dirname "$0")/../examples
 expect_exit 0 "$PROGRAM" "$examples/works.plant"
 expect_text out 'raw = sludge + filtered'
 
+expect_exit 1 "$PROGRAM" "$examples/works.plant" "$examples/week.csv"
+expect_text out 'would tell raw from sludge'
+
 expect_exit 2 "$PROGRAM" missing
 expect_text err 'no such file or folder'
 
