@@ -105,6 +105,7 @@ fn Circulation.search(self, bands: [Band?], start: Size) -> Search {
     if @surplus[place] < 0 { return :found(path_to(place, arrivals)) }
 
     for step in @steps_from[place] {
+      if is_inside[step.to] { continue }
       match @room(bands, step) {
         none => pending.push_front(step)
         some(room) => if room > 0 { pending.push_back(step) }
