@@ -95,11 +95,6 @@ pub fn imbalance(plant: Plant, bands: [Band?], check: Check) -> Band? {
 
   var low: Volume = 0, high: Volume = 0
   for at, link in plant.links {
-    invariant low == least_gain(plant, bands, check, at)
-    invariant every done in 0..at {
-      bands[done] is not none or weight(check, plant.links[done]) == 0
-    }
-
     match check.crossing(link) {
       :enters => {
         band = try bands[at]

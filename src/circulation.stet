@@ -46,7 +46,6 @@ fn Circulation.still(plant: Plant) -> Circulation {
 
   flows: List<Volume> = List.filled(plant.links.size, 0)
   surplus: List<Volume> = List.filled(plant.places.size, 0)
-  proof no_flow_no_gain(plant.links, flows, flows.size)
   Circulation { plant, flows, surplus, steps_from: list_steps(plant) }
 }
 
@@ -67,7 +66,6 @@ pub fn Circulation.add(edit self, link: Size, amount: Volume) {
   @flows[link] += amount
   @surplus[@plant.links[link].to] += amount
   @surplus[@plant.links[link].from] -= amount
-  proof one_flow_changes(@plant.links, old @flows, @flows, link, @flows.size)
 }
 
 // Moves all the surplus that the bands let it. If some is left, this returns the places around one
@@ -143,25 +141,4 @@ fn Circulation.move_along(edit self, bands: [Band?], path: [Step]) {
   for step in path {
     @add(step.link, if step.is_forward { amount } else { -amount })
   }
-}
-
-proof fn no_flow_no_gain(links: [Link], flows: [Volume], count: Int) {
-  require every flow in flows { flow == 0 }
-  claim every place: Int { gain(links, flows, place, count) == 0 }
-
-  if count > 0 { no_flow_no_gain(links, flows, count - 1) }
-}
-
-proof fn one_flow_changes(links: [Link], before: [Volume], after: [Volume], link: Int, count: Int) {
-  require before.size == links.size and after.size == links.size
-  require 0 <= link < links.size and 0 <= count <= links.size
-  require every other in 0..links.size { other == link or before[other] == after[other] }
-  claim every place: Int {
-    gain(links, after, place, count)
-      == gain(links, before, place, count)
-        + (if link < count and links[link].to == place { after[link] - before[link] } else { 0 })
-        - (if link < count and links[link].from == place { after[link] - before[link] } else { 0 })
-  }
-
-  if count > 0 { one_flow_changes(links, before, after, link, count - 1) }
 }

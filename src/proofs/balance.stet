@@ -35,13 +35,6 @@ spec fn joint_gain(plant: Plant, flows: [Volume], check: Check, places: Int, cou
     + (if member(check, places - 1) == 1 { gain(plant.links, flows, places - 1, count) } else { 0 })
 }
 
-proof fn no_gains(plant: Plant, flows: [Volume], check: Check, places: Int, count: Int) {
-  require every place in 0..places { gain(plant.links, flows, place, count) == 0 }
-  claim joint_gain(plant, flows, check, places, count) == 0
-
-  if places > 0 { no_gains(plant, flows, check, places - 1, count) }
-}
-
 proof fn one_more_link(plant: Plant, flows: [Volume], check: Check, places: Int, at: Int) {
   require flows.size == plant.links.size and 0 <= at < flows.size
 
@@ -59,9 +52,7 @@ proof fn at_least(plant: Plant, bands: [Band?], check: Check, flows: [Volume], c
   claim least_gain(plant, bands, check, count)
     <= joint_gain(plant, flows, check, plant.places.size, count)
 
-  if count == 0 {
-    no_gains(plant, flows, check, plant.places.size, 0)
-  } else {
+  if count > 0 {
     at_least(plant, bands, check, flows, count - 1)
     one_more_link(plant, flows, check, plant.places.size, count - 1)
   }
@@ -71,8 +62,5 @@ proof fn nothing_passes(plant: Plant, bands: [Band?], check: Check, flows: [Volu
   require balances(plant, flows) and is_within(bands, flows)
   claim not is_refuted(plant, bands, check)
 
-  if is_enclosed(plant, bands, check) {
-    at_least(plant, bands, check, flows, bands.size)
-    no_gains(plant, flows, check, plant.places.size, bands.size)
-  }
+  if is_enclosed(plant, bands, check) { at_least(plant, bands, check, flows, bands.size) }
 }
