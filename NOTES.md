@@ -17,3 +17,22 @@
 5. If one meter reading high by a constant ratio explains a mismatch on every day, it's accused.
 6. I'm never shown a flow that the meters don't determine.
 7. A new meter in a place that I'm advised does tell those suspects apart.
+
+## Other rules
+- A day balances only if all of its checks can pass at once. Checks that each pass may still fail
+  together, and then the report shows their sum.
+- A suspect's reading has to be within its tolerance of the ratio times its true flow, on every day,
+  including those that balance. The range of ratios is printed rounded outward.
+- A mismatch within the tolerances is shared among the meters roughly in proportion to their
+  tolerances. It isn't a least-squares fit. An unchecked meter keeps its reading.
+- A suspect's table of flows ignores that meter's readings, and infers its flow from the others.
+- If nobody is accused, a day with a mismatch gets no flows.
+- An unmetered pipe on a loop of unmetered pipes has no known flow. All of the outside counts as one
+  place, so an unmetered way in and an unmetered way out make such a loop.
+- Water may run either way in any pipe, so a negative inferred flow is shown and isn't a mismatch.
+- An unmetered pipe is only advised for suspects that the checks can't tell apart. For the others,
+  the advice is a second meter in line with a suspect, which for a tank means a second gauge.
+- A missing reading, a repeated day, a column that isn't a meter's and a plant with no meters are
+  refused. Nothing is guessed or skipped, apart from rows that are wholly blank.
+- A name is one word with no comma, `#` or control character. No two places share one, and nor do two
+  pipes or tanks.

@@ -1,5 +1,6 @@
 // A slow, plain model of the spec, and small plants to try it on. It uses the program's records
-// but none of its logic: where the program finds zones, this tries every set of places.
+// and `Tolerance.band`, but no other logic: where the program finds zones, this tries every set of
+// places.
 import random
 import ./plant { Link, Plant }
 import ./readings { Day }
