@@ -34,6 +34,7 @@ pub fn diagnose(plant: Plant, zones: Zones, days: [Day]) -> Diagnosis {
     not result.has_mismatch() and not result.is_accused.has(true)
   }
 
+  claim result.has_mismatch() or not result.is_accused.has(true)
   claim are_accused_together(plant, zones, result.is_accused)
   claim are_only_checked_accused(plant, zones, result.is_accused)
 
