@@ -24,6 +24,12 @@ pub spec fn can_balance(plant: Plant, bands: [Band?]) -> Bool {
   any flows: List<Volume> { balances(plant, flows) and is_within(bands, flows) }
 }
 
+spec fn are_centered(bands: [Band?]) -> Bool {
+  every band in bands {
+    if band is some(metered) { metered.is_centered() }
+  }
+}
+
 // The bands are opened in this many stages, so that a mismatch is shared among the meters in
 // proportion to their tolerances, and doesn't all fall on the first that has room for it.
 const stages = 20
@@ -89,9 +95,14 @@ fn refutes(plant: Plant, bands: [Band?], check: Check) -> Bool {
 // crosses their edge.
 pub fn imbalance(plant: Plant, bands: [Band?], check: Check) -> Band? {
   require bands.size == plant.links.size and check.is_inside.size == plant.places.size
+  claim (result is not none) == is_enclosed(plant, bands, check)
   claim if result is some(total) {
-    is_enclosed(plant, bands, check) and total.low == least_gain(plant, bands, check, bands.size)
+    total.low == least_gain(plant, bands, check, bands.size)
+      and total.high == most_gain(plant, bands, check, bands.size)
   }
+
+  // The report prints the total's middle and reach, and so neither is rounded.
+  claim if result is some(total) and are_centered(bands) { total.is_centered() }
 
   var low: Volume = 0, high: Volume = 0
   for at, link in plant.links {

@@ -54,8 +54,19 @@ pub fn Tolerance.band(self, reading: Reading) -> Band {
 
 pub fn Band.has(self, volume: Volume) -> Bool { @low <= volume <= @high }
 
-pub fn Band.middle(self) -> Volume { @low + @reach() }
+// Whether the band's middle is a whole number of thousandths, as a reading is.
+pub spec fn Band.is_centered(self) -> Bool { (@high - @low) % 2 == 0 }
 
-pub fn Band.reach(self) -> Volume { (@high - @low) / 2 }
+pub fn Band.middle(self) -> Volume {
+  claim if @is_centered() { 2 * result == @low + @high }
+
+  @low + @reach()
+}
+
+pub fn Band.reach(self) -> Volume {
+  claim if @is_centered() { 2 * result == @high - @low }
+
+  (@high - @low) / 2
+}
 
 pub fn text(volume: Volume) -> Text { decimal.text(volume, places) }

@@ -24,6 +24,15 @@ pub spec fn least_gain(plant: Plant, bands: [Band?], check: Check, count: Int) -
   if sign > 0 { before + band.low } else if sign < 0 { before - band.high } else { before }
 }
 
+// The most that they can bring.
+pub spec fn most_gain(plant: Plant, bands: [Band?], check: Check, count: Int) -> Int {
+  if count <= 0 or count > plant.links.size or count > bands.size { return 0 }
+  before = most_gain(plant, bands, check, count - 1)
+  band = bands[count - 1] else return before
+  sign = weight(check, plant.links[count - 1])
+  if sign > 0 { before + band.high } else if sign < 0 { before - band.low } else { before }
+}
+
 pub spec fn is_refuted(plant: Plant, bands: [Band?], check: Check) -> Bool {
   is_enclosed(plant, bands, check) and least_gain(plant, bands, check, bands.size) > 0
 }
