@@ -2,9 +2,9 @@
 // that balance, or a check that no such flows could pass.
 part proofs/balance
 
-import ./checks { Check }
+import ./checks { Check, member, weight }
 import ./circulation { Circulation, gain }
-import ./plant { Link, Plant }
+import ./plant { Plant }
 import ./volume { Band, Volume }
 
 pub type Outcome = balanced(List<Volume>) | mismatched(Check)

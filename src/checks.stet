@@ -1,5 +1,7 @@
 // Eliminates the unmetered pipes. Places that they join form a zone, and as only meters cross a
 // zone's edge, those meters have to balance whatever flows within it.
+part proofs/checks
+
 import graph
 import ./plant { Link, Plant, outside }
 import ./volume { Tolerance }
@@ -7,9 +9,41 @@ import ./volume { Tolerance }
 // A set of places, with a flag for each. What enters it has to equal what leaves.
 pub data Check { is_inside: List<Bool> }
 
+pub spec fn member(check: Check, place: Int) -> Int {
+  if check.is_inside.get(place) == true { 1 } else { 0 }
+}
+
+// The link's coefficient in a check: 1 if it enters, and -1 if it leaves.
+pub spec fn weight(check: Check, link: Link) -> Int {
+  member(check, link.to) - member(check, link.from)
+}
+
+// A plant's checks are all the sets of places whose edge only meters cross. These three
+// definitions don't mention zones, so that the zones can be judged by them.
+pub spec fn is_check_of(plant: Plant, check: Check) -> Bool {
+  every link in plant.links { link.meter is not none or weight(check, link) == 0 }
+}
+
+pub spec fn is_in_a_check(plant: Plant, link: Link) -> Bool {
+  any check: Check { is_check_of(plant, check) and weight(check, link) != 0 }
+}
+
+// An error in one of these links has the same effect on every check as some error in the other.
+pub spec fn are_alike_in(plant: Plant, a: Link, b: Link) -> Bool {
+  every check: Check {
+    not is_check_of(plant, check) or weight(check, a) == weight(check, b)
+  }
+    or every check: Check {
+      not is_check_of(plant, check) or weight(check, a) == -weight(check, b)
+    }
+}
+
 pub type Crossing = enters | leaves | neither
 
 pub fn Check.crossing(self, link: Link) -> Crossing {
+  claim (result == :enters) == (weight(self, link) == 1)
+  claim (result == :leaves) == (weight(self, link) == -1)
+
   crossing(@is_inside[link.from], @is_inside[link.to])
 }
 
@@ -33,16 +67,37 @@ pub fn Zones.of(plant: Plant) -> Zones {
   // No unmetered pipe is left in any check.
   claim every link in plant.links { link.is_metered() or not result.is_checked(link) }
 
+  // The zones say of each link just what all of the plant's checks do.
+  claim result.describe(plant)
+
   var joined = graph.UnionFind.new()
   for at, link in plant.links {
     invariant every done in plant.links[..at] {
       done.is_metered() or joined.smallest_in_set(done.from) == joined.smallest_in_set(done.to)
     }
 
+    invariant every check: Check {
+      if is_check_of(plant, check) {
+        every place: Int {
+          member(check, joined.smallest_in_set(place)) == member(check, place)
+        }
+      }
+    }
+
     if not link.is_metered() { _ = joined.union(link.from, link.to) }
   }
 
-  Zones { of_place: joined.labels(plant.places.size) }
+  zones = Zones { of_place: joined.labels(plant.places.size) }
+  proof smallest_zones_describe(plant, zones)
+  zones
+}
+
+pub spec fn Zones.describe(self, plant: Plant) -> Bool {
+  @of_place.size == plant.places.size
+    and every link in plant.links { @is_checked(link) == is_in_a_check(plant, link) }
+    and every a in plant.links {
+      every b in plant.links { @are_alike(a, b) == are_alike_in(plant, a, b) }
+    }
 }
 
 // The outside's zone is left out, since it balances whenever all of the others do.
@@ -102,6 +157,13 @@ pub fn Zones.between(self, link: Link) -> (Size, Size)? {
 }
 
 pub fn unchecked_meters(plant: Plant) -> List<Size> {
+  claim every at: Size {
+    result.has(at)
+      == (plant.links.get(at) is some(link)
+        and link.meter is not none
+        and not is_in_a_check(plant, link))
+  }
+
   zones = Zones.of(plant)
   plant.meters().filter(meter => not zones.is_checked(plant.links[meter]))
 }

@@ -16,7 +16,13 @@ pub data Plant { places: List<Text>, links: List<Link> }
 
 pub fn Link.is_metered(self) -> Bool { @meter is not none }
 
-pub fn Plant.meters(self) -> List<Size> { @links_where(link => link.is_metered()) }
+pub fn Plant.meters(self) -> List<Size> {
+  claim every at: Size {
+    result.has(at) == (@links.get(at) is some(link) and link.meter is not none)
+  }
+
+  @links_where(link => link.is_metered())
+}
 
 pub fn Plant.unmetered(self) -> List<Size> { @links_where(link => not link.is_metered()) }
 

@@ -2,14 +2,6 @@
 // its edge, which therefore has to be 0, and the bands say that it's more.
 part of balance
 
-spec fn member(check: Check, place: Int) -> Int {
-  if check.is_inside.get(place) == true { 1 } else { 0 }
-}
-
-pub spec fn weight(check: Check, link: Link) -> Int {
-  member(check, link.to) - member(check, link.from)
-}
-
 pub spec fn is_enclosed(plant: Plant, bands: [Band?], check: Check) -> Bool {
   bands.size == plant.links.size
     and every at in 0..bands.size { bands[at] is not none or weight(check, plant.links[at]) == 0 }
