@@ -1,6 +1,6 @@
 // Decides which meters to accuse.
 import ./balance { Outcome, can_balance }
-import ./checks { Zones }
+import ./checks { Zones, are_alike_in, is_in_a_check }
 import ./fault
 import ./plant { Link, Plant }
 import ./ratios { Ratios }
@@ -25,8 +25,7 @@ pub fn Diagnosis.suspects(self) -> List<Size> {
   suspects
 }
 
-pub fn diagnose(plant: Plant, zones: Zones, days: [Day]) -> Diagnosis {
-  require every link in plant.links { zones.covers(link) }
+pub fn diagnose(plant: Plant, days: [Day]) -> Diagnosis {
   claim result.is_accused.size == plant.links.size
 
   // A mismatch within the tolerances accuses nobody.
@@ -35,8 +34,8 @@ pub fn diagnose(plant: Plant, zones: Zones, days: [Day]) -> Diagnosis {
   }
 
   claim result.has_mismatch() or not result.is_accused.has(true)
-  claim are_accused_together(plant, zones, result.is_accused)
-  claim are_only_checked_accused(plant, zones, result.is_accused)
+  claim are_accused_together(plant, result.is_accused)
+  claim are_only_checked_accused(plant, result.is_accused)
 
   outcomes = settle_days(plant, days)
   var fits: List<Ratios?> = List.filled(plant.links.size, none)
@@ -46,7 +45,7 @@ pub fn diagnose(plant: Plant, zones: Zones, days: [Day]) -> Diagnosis {
     }
   }
 
-  is_accused = accuse(plant, zones, fits)
+  is_accused = accuse(plant, fits)
   Diagnosis { outcomes, fits, is_accused }
 }
 
@@ -77,32 +76,31 @@ fn is_in_every_failure(outcomes: [Outcome], link: Link) -> Bool {
 
 pub fn reads_high(fit: Ratios?) -> Bool { fit is some(ratios) and ratios.are_high() }
 
-pub spec fn are_accused_together(plant: Plant, zones: Zones, is_accused: [Bool]) -> Bool {
+pub spec fn are_accused_together(plant: Plant, is_accused: [Bool]) -> Bool {
   is_accused.size == plant.links.size and every a, first in plant.links {
     every b, second in plant.links {
-      if zones.covers(first) and zones.covers(second) and zones.are_alike(first, second) {
-        is_accused[a] == is_accused[b]
-      }
+      if are_alike_in(plant, first, second) { is_accused[a] == is_accused[b] }
     }
   }
 }
 
-pub spec fn are_only_checked_accused(plant: Plant, zones: Zones, is_accused: [Bool]) -> Bool {
+pub spec fn are_only_checked_accused(plant: Plant, is_accused: [Bool]) -> Bool {
   is_accused.size == plant.links.size and every at, link in plant.links {
-    if is_accused[at] { zones.covers(link) and zones.is_checked(link) }
+    if is_accused[at] { link.meter is not none and is_in_a_check(plant, link) }
   }
 }
 
 // Accuses each meter that could be reading high, and all that the checks can't tell from it.
-fn accuse(plant: Plant, zones: Zones, fits: [Ratios?]) -> List<Bool> {
-  require fits.size == plant.links.size and every link in plant.links { zones.covers(link) }
-  claim are_accused_together(plant, zones, result)
-  claim are_only_checked_accused(plant, zones, result)
+fn accuse(plant: Plant, fits: [Ratios?]) -> List<Bool> {
+  require fits.size == plant.links.size
+  claim are_accused_together(plant, result)
+  claim are_only_checked_accused(plant, result)
   claim if every fit in fits { fit is none } { not result.has(true) }
   claim every at, link in plant.links {
-    if reads_high(fits[at]) and zones.is_checked(link) { result[at] }
+    if reads_high(fits[at]) and is_in_a_check(plant, link) { result[at] }
   }
 
+  zones = Zones.of(plant)
   var high = Set<(Size, Size)>()
   for at, link in plant.links {
     invariant every done in 0..at {

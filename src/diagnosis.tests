@@ -4,7 +4,7 @@ import ./plant_file
 
 fn accused_in(description: Str, totals: Str) -> Text {
   plant = plant_file.parse(description)
-  diagnosis = diagnose(plant, Zones.of(plant), readings.parse(plant, totals))
+  diagnosis = diagnose(plant, readings.parse(plant, totals))
   plant.meters().filter(at => diagnosis.is_accused[at]).map(at => plant.links[at].name).join(" ")
 }
 
@@ -47,7 +47,7 @@ test "a meter that reads high is accused with its likes, unless the days balance
   plant = model.busy_plant(edit rng)
   faulty = rng.below(plant.links.size)
   days = model.days_with_fault(plant, faulty, percent, edit rng)
-  diagnosis = diagnose(plant, Zones.of(plant), days)
+  diagnosis = diagnose(plant, days)
   has_mismatch = not days.all(day => model.can_balance(plant, day.bands))
   expect diagnosis.has_mismatch() == has_mismatch
   if percent > 100 { expect diagnosis.is_accused[faulty] == has_mismatch }

@@ -2,7 +2,6 @@
 import cli
 import io
 import system
-import ./checks { Zones }
 import ./diagnosis { diagnose }
 import ./plant_file
 import ./problem { Problem }
@@ -33,7 +32,7 @@ fn run(options: Options) -> u8 {
   plant = load(options.plant, text => plant_file.parse(text))
   readings_file = options.readings else return print(report.of_plant(plant), 0)
   days = load(readings_file, text => readings.parse(plant, text))
-  diagnosis = diagnose(plant, Zones.of(plant), days)
+  diagnosis = diagnose(plant, days)
   exit_code: u8 = if diagnosis.has_mismatch() { exit_mismatch } else { 0 }
   print(report.of_days(plant, days, diagnosis), exit_code)
 }

@@ -8,7 +8,7 @@ import ./volume { Tolerance }
 // The rows of every table of flows, with none for a cell that has no number.
 fn printed_flows(plant: Plant, days: [Day]) -> List<List<Int?>> {
   var rows = List<List<Int?>>(), is_in_flows = false
-  for line in of_days(plant, days, diagnose(plant, Zones.of(plant), days)).lines() {
+  for line in of_days(plant, days, diagnose(plant, days)).lines() {
     if not line.starts_with(" ") { is_in_flows = line.starts_with("Flows") }
     words = line.words().list()
     if is_in_flows and days.any(day => day.name == words[0]) {
