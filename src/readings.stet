@@ -8,8 +8,16 @@ import ./volume { Band, Tolerance }
 // What each link's flow could have been, or none for a link that has no meter.
 pub data Day { name: Text, bands: List<Band?> }
 
+// The day has a band for each of the plant's meters, and for no other link.
+pub spec fn Day.is_of(self, plant: Plant) -> Bool {
+  @bands.size == plant.links.size
+    and every at, link in plant.links { (@bands[at] is none) == (link.meter is none) }
+}
+
 // The same day, with one meter's reading set aside.
 pub fn Day.without(self, meter: Size) -> Day {
+  claim result.name == @name and result.bands == @bands.with_item_at(meter, none)
+
   var bands = copy @bands
   bands[meter] = none
   Day { name: @name, bands }
@@ -17,16 +25,61 @@ pub fn Day.without(self, meter: Size) -> Day {
 
 type Column { name: Text, link: Size, tolerance: Tolerance }
 
+type Row { line: Int, cells: List<Text> }
+
+// Each meter's band is its own tolerance around the number in the column that has its name.
+spec fn is_read_from(day: Day, plant: Plant, header: Row, row: Row) -> Bool {
+  day.is_of(plant)
+    and row.cells.size == header.cells.size
+    and row.cells.size > 0
+    and day.name == row.cells[0].trim()
+    and every at, link in plant.links {
+      if link.meter is some(tolerance) {
+        any column in 1..header.cells.size {
+          header.cells[column].trim() == link.name
+            and volume.parse_reading(row.cells[column].trim()) is some(reading)
+            and day.bands[at] == tolerance.band(reading)
+        }
+      }
+    }
+}
+
+spec fn are_columns_of(columns: [Column], plant: Plant, header: Row) -> Bool {
+  columns.size + 1 == header.cells.size
+    and every at, column in columns {
+      plant.links.get(column.link) is some(link)
+        and link.name == header.cells[at + 1].trim()
+        and link.meter == column.tolerance
+    }
+    and every at, link in plant.links {
+      link.meter is none or any column in columns { column.link == at }
+    }
+}
+
 pub fn parse(plant: Plant, text: Str) -> List<Day> {
+  claim if succeeds {
+    every day in result { day.is_of(plant) }
+  }
+
+  // Each row after the header becomes a day, in order. The last call finds that there are no more.
+  claim if succeeds {
+    next_row.calls.size == result.size + 2
+      and next_row.calls[result.size + 1].result is some(none)
+      and next_row.calls[0].result is some(some(header))
+      and every at, day in result {
+        next_row.calls[at + 1].result is some(some(row)) and is_read_from(day, plant, header, row)
+      }
+  }
+
   var reader = csv.reader(text, ',')
-  if not next_row(edit reader) { fail Problem { line: none, message: "the file is empty" } }
-  columns = parse_header(plant, reader.row, reader.line)
+  header = next_row(edit reader) else fail Problem { line: none, message: "the file is empty" }
+  columns = parse_header(plant, header)
 
   var days = List<Day>(), names = Set<Text>()
-  while next_row(edit reader) {
-    day = parse_day(plant, columns, reader.row, reader.line)
+  while next_row(edit reader) is some(row) {
+    day = parse_day(plant, columns, row)
     if names.has(day.name) {
-      fail Problem { line: reader.line, message: "there's already a row for '{day.name}'" }
+      fail Problem { line: row.line, message: "there's already a row for '{day.name}'" }
     }
 
     names.add(day.name)
@@ -41,15 +94,20 @@ pub fn parse(plant: Plant, text: Str) -> List<Day> {
 }
 
 // Skips rows of empty cells, which spreadsheets often leave at the end.
-fn next_row(edit reader: csv.Reader) -> Bool {
+fn next_row(edit reader: csv.Reader) -> Row? {
   loop {
     has_row = reader.next() catch e { fail Problem { line: e.line, message: "{e.kind.message()}" } }
-    if not has_row { return false }
-    if reader.row.any(cell => not cell.is_blank()) { return true }
+    if not has_row { return none }
+    if reader.row.any(cell => not cell.is_blank()) {
+      return Row { line: reader.line, cells: reader.row }
+    }
   }
 }
 
-fn parse_header(plant: Plant, cells: [Text], line: Int) -> List<Column> {
+fn parse_header(plant: Plant, header: Row) -> List<Column> {
+  claim if succeeds { are_columns_of(result, plant, header) }
+
+  Row { line, cells } = header
   var columns = List<Column>()
   for cell in cells[1..] {
     name = cell.trim()
@@ -74,7 +132,14 @@ fn parse_header(plant: Plant, cells: [Text], line: Int) -> List<Column> {
   columns
 }
 
-fn parse_day(plant: Plant, columns: [Column], cells: [Text], line: Int) -> Day {
+fn parse_day(plant: Plant, columns: [Column], row: Row) -> Day {
+  claim every header: Row {
+    if succeeds and are_columns_of(columns, plant, header) {
+      is_read_from(result, plant, header, row)
+    }
+  }
+
+  Row { line, cells } = row
   if cells.size != columns.size + 1 {
     fail Problem { line, message: "expected {columns.size + 1} cells, not {cells.size}" }
   }
@@ -84,6 +149,15 @@ fn parse_day(plant: Plant, columns: [Column], cells: [Text], line: Int) -> Day {
 
   var bands: List<Band?> = List.filled(plant.links.size, none)
   for at, column in columns {
+    invariant every done in columns[..at] { bands.get(done.link) is some(some(_)) }
+    invariant every link, band in bands {
+      band is none or any done in 0..at {
+        columns[done].link == link
+          and volume.parse_reading(cells[done + 1].trim()) is some(value)
+          and band == columns[done].tolerance.band(value)
+      }
+    }
+
     cell = cells[at + 1].trim()
     if cell.is_empty() {
       fail Problem { line, message: "'{column.name}' has no reading" }
