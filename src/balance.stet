@@ -9,7 +9,7 @@ import ./volume { Band, Volume }
 
 pub type Outcome = balanced(List<Volume>) | mismatched(Check)
 
-pub spec fn balances(plant: Plant, flows: [Volume]) -> Bool {
+pub spec fn balances(plant: Plant, flows: [Int]) -> Bool {
   flows.size == plant.links.size
     and every place in 0..plant.places.size { gain(plant.links, flows, place, flows.size) == 0 }
 }
@@ -20,8 +20,20 @@ pub spec fn is_within(bands: [Band?], flows: [Volume]) -> Bool {
   }
 }
 
+// Flows as they may really be, which isn't in whole thousandths: each is its amount over `parts`.
+pub spec data Flows { amounts: List<Int>, parts: Int }
+
+pub spec fn Flows.fit(self, plant: Plant, bands: [Band?]) -> Bool {
+  @parts > 0
+    and balances(plant, @amounts)
+    and @amounts.size == bands.size
+    and every at in 0..bands.size {
+      if bands[at] is some(band) { band.low * @parts <= @amounts[at] <= band.high * @parts }
+    }
+}
+
 pub spec fn can_balance(plant: Plant, bands: [Band?]) -> Bool {
-  any flows: List<Volume> { balances(plant, flows) and is_within(bands, flows) }
+  any flows: Flows { flows.fit(plant, bands) }
 }
 
 spec fn are_centered(bands: [Band?]) -> Bool {
@@ -39,8 +51,8 @@ pub fn settle(plant: Plant, bands: [Band?]) -> Outcome {
   claim if result is :balanced(flows) { balances(plant, flows) and is_within(bands, flows) }
   claim if result is :mismatched(check) { is_refuted(plant, bands, check) }
 
-  // If any flows balance and are within every tolerance, the day isn't called a mismatch.
-  claim if can_balance(plant, bands) { result is :balanced(_) }
+  // A day is a mismatch exactly when no flows balance and are within every tolerance.
+  claim (result is :balanced(_)) == can_balance(plant, bands)
 
   var circulation = Circulation.new(plant, bands), trap: Check? = none
   for stage in 0..=stages {
@@ -49,21 +61,32 @@ pub fn settle(plant: Plant, bands: [Band?]) -> Outcome {
   }
 
   if trap is some(check) {
-    if not refutes(plant, bands, check) { panic("water is only trapped where a check fails") }
-    prove every flows: List<Volume> {
-      not (balances(plant, flows) and is_within(bands, flows))
-    } by {
-      if balances(plant, flows) and is_within(bands, flows) {
-        nothing_passes(plant, bands, check, flows)
-      }
-    }
-
+    confirm_mismatch(plant, bands, check)
     return :mismatched(check)
   }
 
+  confirm_balance(circulation, bands)
+  :balanced(circulation.flows)
+}
+
+// The search for flows isn't proved, so each of its answers goes through this or the next.
+pub fn confirm_balance(circulation: Circulation, bands: [Band?]) {
+  require bands.size == circulation.flows.size
+  claim balances(circulation.plant, circulation.flows) and is_within(bands, circulation.flows)
+  claim Flows { amounts: circulation.flows, parts: 1 }.fit(circulation.plant, bands)
+
   if circulation.surplus.any(surplus => surplus != 0) { panic("the surpluses add up to 0") }
   if not fits(bands, circulation.flows) { panic("no flow is moved out of its band") }
-  :balanced(circulation.flows)
+}
+
+pub fn confirm_mismatch(plant: Plant, bands: [Band?], check: Check) {
+  require bands.size == plant.links.size and check.is_inside.size == plant.places.size
+  claim is_refuted(plant, bands, check) and not can_balance(plant, bands)
+
+  if not refutes(plant, bands, check) { panic("water is only trapped where a check fails") }
+  prove every flows: Flows { not flows.fit(plant, bands) } by {
+    if flows.fit(plant, bands) { nothing_passes(plant, bands, check, flows) }
+  }
 }
 
 fn narrowed(band: Band, stage: Int) -> Band {

@@ -5,7 +5,7 @@ import ./plant { Link, Plant }
 import ./volume { Band, Volume }
 
 // What the first `count` links bring to a place, less what they take from it.
-pub spec fn gain(links: [Link], flows: [Volume], place: Int, count: Int) -> Int {
+pub spec fn gain(links: [Link], flows: [Int], place: Int, count: Int) -> Int {
   if count <= 0 or count > links.size or count > flows.size { return 0 }
   (link, flow) = (links[count - 1], flows[count - 1])
   gain(links, flows, place, count - 1)

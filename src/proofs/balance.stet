@@ -30,13 +30,13 @@ pub spec fn is_refuted(plant: Plant, bands: [Band?], check: Check) -> Bool {
 }
 
 // What the first `count` links bring to those of the first `places` places that are in the check.
-spec fn joint_gain(plant: Plant, flows: [Volume], check: Check, places: Int, count: Int) -> Int {
+spec fn joint_gain(plant: Plant, flows: [Int], check: Check, places: Int, count: Int) -> Int {
   if places <= 0 { return 0 }
   joint_gain(plant, flows, check, places - 1, count)
     + (if member(check, places - 1) == 1 { gain(plant.links, flows, places - 1, count) } else { 0 })
 }
 
-proof fn one_more_link(plant: Plant, flows: [Volume], check: Check, places: Int, at: Int) {
+proof fn one_more_link(plant: Plant, flows: [Int], check: Check, places: Int, at: Int) {
   require flows.size == plant.links.size and 0 <= at < flows.size
 
   spec link = plant.links[at]
@@ -48,20 +48,43 @@ proof fn one_more_link(plant: Plant, flows: [Volume], check: Check, places: Int,
   if places > 0 { one_more_link(plant, flows, check, places - 1, at) }
 }
 
-proof fn at_least(plant: Plant, bands: [Band?], check: Check, flows: [Volume], count: Int) {
-  require is_enclosed(plant, bands, check) and is_within(bands, flows) and 0 <= count <= bands.size
-  claim least_gain(plant, bands, check, count)
-    <= joint_gain(plant, flows, check, plant.places.size, count)
+// What the first `count` links bring across the check's edge.
+pub spec fn net_gain(plant: Plant, flows: [Int], check: Check, count: Int) -> Int {
+  if count <= 0 or count > plant.links.size or count > flows.size { return 0 }
+  net_gain(plant, flows, check, count - 1)
+    + weight(check, plant.links[count - 1]) * flows[count - 1]
+}
+
+proof fn gains_agree(plant: Plant, flows: [Int], check: Check, count: Int) {
+  require flows.size == plant.links.size and 0 <= count <= flows.size
+  claim net_gain(plant, flows, check, count)
+    == joint_gain(plant, flows, check, plant.places.size, count)
 
   if count > 0 {
-    at_least(plant, bands, check, flows, count - 1)
+    gains_agree(plant, flows, check, count - 1)
     one_more_link(plant, flows, check, plant.places.size, count - 1)
   }
 }
 
-proof fn nothing_passes(plant: Plant, bands: [Band?], check: Check, flows: [Volume]) {
-  require balances(plant, flows) and is_within(bands, flows)
+pub proof fn nothing_is_gained(plant: Plant, flows: [Int], check: Check) {
+  require balances(plant, flows)
+  claim net_gain(plant, flows, check, flows.size) == 0
+
+  gains_agree(plant, flows, check, flows.size)
+}
+
+proof fn at_least(plant: Plant, bands: [Band?], check: Check, flows: Flows, count: Int) {
+  require is_enclosed(plant, bands, check) and flows.fit(plant, bands) and 0 <= count <= bands.size
+  claim least_gain(plant, bands, check, count) * flows.parts
+    <= net_gain(plant, flows.amounts, check, count)
+
+  if count > 0 { at_least(plant, bands, check, flows, count - 1) }
+}
+
+proof fn nothing_passes(plant: Plant, bands: [Band?], check: Check, flows: Flows) {
+  require flows.fit(plant, bands)
   claim not is_refuted(plant, bands, check)
 
+  nothing_is_gained(plant, flows.amounts, check)
   if is_enclosed(plant, bands, check) { at_least(plant, bands, check, flows, bands.size) }
 }
