@@ -1,5 +1,8 @@
 // Tests whether one meter, off by a constant ratio, explains every day.
-import ./checks { Zones }
+part proofs/fault
+
+import ./balance { Flows, can_balance }
+import ./checks { Check, Zones, weight }
 import ./circulation { Circulation }
 import ./plant { Plant }
 import ./ratios { Ratios }
@@ -14,17 +17,44 @@ pub fn fitting_ratios(plant: Plant, days: [Day], meter: Size) -> Ratios? {
   var ratios = Ratios.all()
   for day in days {
     reading = day.bands[meter] else panic("a checked link has a meter")
-    ratios = try ratios.fitting(try true_flow(plant, day, meter), reading)
+    ratios = try ratios.fitting(try true_flow(plant, day.without(meter).bands, meter), reading)
   }
 
   ratios
 }
 
+// Whether some flows that fit the bands put just this much through the link.
+spec fn can_carry(plant: Plant, bands: [Band?], link: Int, flow: Int) -> Bool {
+  any flows: Flows {
+    flows.fit(plant, bands) and flows.parts == 1 and flows.amounts.get(link) == flow
+  }
+}
+
+// Whether none put more through it, if `direction` is 1, or less, if it's -1.
+spec fn cannot_pass(plant: Plant, bands: [Band?], link: Int, flow: Int, direction: Int) -> Bool {
+  0 <= link < bands.size and every flows: Flows {
+    if flows.fit(plant, bands) { direction * (flows.amounts[link] - flow * flows.parts) <= 0 }
+  }
+}
+
+spec fn is_range_of_flow(plant: Plant, bands: [Band?], link: Int, range: Band) -> Bool {
+  can_carry(plant, bands, link, range.low)
+    and cannot_pass(plant, bands, link, range.low, -1)
+    and can_carry(plant, bands, link, range.high)
+    and cannot_pass(plant, bands, link, range.high, 1)
+}
+
 // What the other meters say that this one's flow was, or none if they disagree among themselves.
-fn true_flow(plant: Plant, day: Day, meter: Size) -> Band? {
-  others = day.without(meter).bands
+fn true_flow(plant: Plant, others: [Band?], meter: Size) -> Band? {
+  require others.size == plant.links.size and meter < others.size and others[meter] is none
+  claim if result is none { not can_balance(plant, others) }
+  claim if result is some(range) { is_range_of_flow(plant, others, meter, range) }
+
   var balanced = Circulation.new(plant, others)
-  if balanced.drain(others) is not none { return none }
+  if balanced.drain(others) is some(trap) {
+    balance.confirm_mismatch(plant, others, trap)
+    return none
+  }
 
   // The other meters in its check can't absorb this much, even if each crosses its whole band.
   var too_much: Volume = 1
@@ -32,22 +62,39 @@ fn true_flow(plant: Plant, day: Day, meter: Size) -> Band? {
     if band is some(metered) { too_much += metered.high - metered.low }
   }
 
-  flow = balanced.flows[meter]
   Band {
-    low: flow - absorbed(balanced, others, meter, -too_much),
-    high: flow + absorbed(balanced, others, meter, too_much),
+    low: furthest_flow(balanced, others, meter, -too_much),
+    high: furthest_flow(balanced, others, meter, too_much),
   }
 }
 
-// Forces a change on one link, and returns how much of it the rest can make up for.
-fn absorbed(
+// Forces a change on one link, and returns its flow with as much of that as the rest can make up
+// for.
+fn furthest_flow(
   take circulation: Circulation,
-  take bands: List<Band?>,
+  others: [Band?],
   link: Size,
   change: Volume,
 ) -> Volume {
+  require others.size == circulation.flows.size and link < others.size and others[link] is none
+  claim can_carry(old circulation.plant, others, link, result)
+  claim cannot_pass(old circulation.plant, others, link, result, if change > 0 { 1 } else { -1 })
+
+  plant = circulation.plant
   circulation.add(link, change)
+  var bands = copy others
   bands[link] = Band { low: circulation.flows[link], high: circulation.flows[link] }
-  _ = circulation.drain(bands)
-  change.abs() - circulation.surplus[circulation.plant.links[link].to].abs()
+  trap = circulation.drain(bands) else panic("the rest can't make up for all of the change")
+  circulation.add(link, -circulation.surplus[plant.links[link].to])
+  balance.confirm_balance(circulation, others)
+
+  // The trap is a check that this flow only just passes, so no flow beyond it does.
+  flow = circulation.flows[link]
+  bands[link] = Band { low: flow, high: flow }
+  is_limit = trap.crossing(plant.links[link]) == (if change > 0 { :enters } else { :leaves })
+    and balance.imbalance(plant, bands, trap) is some(total)
+    and total.low == 0
+  if not is_limit { panic("water is only trapped where a check is at its limit") }
+  proof check_limits_flow(plant, others, bands, link, flow, trap)
+  flow
 }
