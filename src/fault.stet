@@ -3,24 +3,74 @@ part proofs/fault
 
 import ./balance { Flows, can_balance }
 import ./checks { Check, Zones, weight }
-import ./circulation { Circulation }
+import ./circulation { Circulation, gain }
 import ./plant { Plant }
-import ./ratios { Ratios }
+import ./ratios { Ratio, Ratios, has }
 import ./readings { Day }
 import ./volume { Band, Volume }
+
+// Whether the day would balance with the other meters within their tolerances, and this one within
+// its tolerance of `ratio` times its true flow.
+pub spec fn explains(plant: Plant, day: Day, meter: Int, ratio: Ratio) -> Bool {
+  any flows: Flows { is_explanation(plant, day, meter, ratio, flows) }
+}
+
+pub spec fn is_explanation(plant: Plant, day: Day, meter: Int, ratio: Ratio, flows: Flows) -> Bool {
+  day.bands.get(meter) is some(some(reading))
+    and flows.fit(plant, day.bands.with_item_at(meter, none))
+    and reading.low * flows.parts * ratio.denominator
+      <= flows.amounts[meter] * ratio.numerator
+      <= reading.high * flows.parts * ratio.denominator
+}
 
 // The ratios of this meter's reading to its true flow with which every day would balance, while
 // the others keep to their tolerances. Days that already balance count too.
 pub fn fitting_ratios(plant: Plant, days: [Day], meter: Size) -> Ratios? {
   require Zones.of(plant).is_checked(plant.links[meter])
+  claim every ratio: Ratio {
+    has(result, ratio)
+      == (ratio.numerator >= 0 and every day in days { explains(plant, day, meter, ratio) })
+  }
+
+  claim if result is some(range) { has(result, range.least) }
 
   var ratios = Ratios.all()
-  for day in days {
-    reading = day.bands[meter] else panic("a checked link has a meter")
-    ratios = try ratios.fitting(try true_flow(plant, day.without(meter).bands, meter), reading)
+  for at, day in days {
+    invariant has(ratios, ratios.least)
+    invariant every ratio: Ratio {
+      has(ratios, ratio)
+        == (ratio.numerator >= 0
+          and every done in days[..at] { explains(plant, done, meter, ratio) })
+    }
+
+    ratios = try fitting_day(ratios, plant, day, meter)
   }
 
   ratios
+}
+
+// Keeps the ratios that explain this day too.
+fn fitting_day(ratios: Ratios, plant: Plant, day: Day, meter: Size) -> Ratios? {
+  claim every ratio: Ratio {
+    if ratio.numerator >= 0 {
+      has(result, ratio) == (has(ratios, ratio) and explains(plant, day, meter, ratio))
+    }
+  }
+
+  claim every ratio: Ratio { has(ratios, ratio) or not has(result, ratio) }
+  claim if result is some(range) { has(result, range.least) }
+
+  reading = day.bands[meter] else panic("a checked link has a meter")
+  truth = try true_flow(plant, day.without(meter).bands, meter)
+  prove every ratio: Ratio {
+    if ratio.numerator >= 0 {
+      explains(plant, day, meter, ratio) == ratio.spans(truth, reading)
+    }
+  } by {
+    explains_if_it_spans(plant, day, meter, ratio, truth, reading)
+  }
+
+  ratios.fitting(truth, reading)
 }
 
 // Whether some flows that fit the bands put just this much through the link.

@@ -8,6 +8,8 @@ pub data Ratios { least: Ratio, most: Ratio? }
 
 // A meter may read anything from nothing upward, but not the opposite of its flow.
 pub fn Ratios.all() -> Ratios {
+  claim every ratio: Ratio { has(result, ratio) == (ratio.numerator >= 0) }
+
   Ratios { least: Ratio { numerator: 0, denominator: 1 }, most: none }
 }
 
@@ -16,14 +18,26 @@ pub fn Ratios.are_high(self) -> Bool { @least.numerator > @least.denominator }
 // Keeps the ratios that turn some flow in `truth` into one in `reading`, or returns none if none
 // do.
 pub fn Ratios.fitting(self, truth: Band, reading: Band) -> Ratios? {
+  claim every ratio: Ratio {
+    has(result, ratio) == (has(self, ratio) and ratio.spans(truth, reading))
+  }
+
+  claim if result is some(ratios) { has(result, ratios.least) }
+
   (try @scaling_to_at_most(truth.low, reading.high)).scaling_to_at_most(-truth.high, -reading.low)
+}
+
+// Whether the flows in `truth`, times the ratio, are neither all above `reading` nor all below it.
+pub spec fn Ratio.spans(self, truth: Band, reading: Band) -> Bool {
+  @numerator * truth.low <= reading.high * @denominator
+    and @numerator * truth.high >= reading.low * @denominator
 }
 
 spec fn is_at_most(a: Ratio, b: Ratio) -> Bool {
   a.numerator * b.denominator <= b.numerator * a.denominator
 }
 
-spec fn has(range: Ratios?, ratio: Ratio) -> Bool {
+pub spec fn has(range: Ratios?, ratio: Ratio) -> Bool {
   ratios = range else return false
   most = ratios.most else return is_at_most(ratios.least, ratio)
   is_at_most(ratios.least, ratio) and is_at_most(ratio, most)
@@ -55,5 +69,10 @@ fn Ratio.is_below(self, other: Ratio) -> Bool {
 
 // How far above 1 the ratio is, in hundredths of a percent.
 pub fn Ratio.basis_points(self, rounding: Round) -> i128 {
+  // Rounding goes the way that's asked, and by less than a hundredth of a percent.
+  spec excess = (result + 10_000) * @denominator - @numerator * 10_000
+  claim if rounding == :floor { -@denominator < excess <= 0 }
+  claim if rounding == :ceiling { 0 <= excess < @denominator }
+
   ((@numerator - @denominator) * 10_000).div_round(@denominator, rounding) else never
 }

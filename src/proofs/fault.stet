@@ -1,4 +1,5 @@
-// Why a check that's at its limit ends the range of a meter's true flow.
+// Why a check that's at its limit ends the range of a meter's true flow, and why that range
+// decides which ratios explain the day.
 part of fault
 
 spec fn is_pinned(others: [Band?], bands: [Band?], link: Int, flow: Int) -> Bool {
@@ -53,5 +54,138 @@ proof fn check_limits_flow(
   } by {
     balance.nothing_is_gained(plant, flows.amounts, check)
     rest_bring_at_least(plant, others, bands, link, flow, check, flows, bands.size)
+  }
+}
+
+// A mixture of two sets of flows, with `a_parts` of the one to `b_parts` of the other.
+spec fn blend(a: Flows, a_parts: Int, b: Flows, b_parts: Int) -> Flows {
+  Flows {
+    amounts: range_list(0, min(a.amounts.size, b.amounts.size))
+      .map(at => a.amounts[at] * a_parts + b.amounts[at] * b_parts),
+    parts: a_parts + b_parts,
+  }
+}
+
+proof fn blend_gains(
+  plant: Plant,
+  a: Flows,
+  a_parts: Int,
+  b: Flows,
+  b_parts: Int,
+  place: Int,
+  count: Int,
+) {
+  require a.amounts.size == b.amounts.size == plant.links.size and 0 <= count <= plant.links.size
+  claim gain(plant.links, blend(a, a_parts, b, b_parts).amounts, place, count)
+    == gain(plant.links, a.amounts, place, count) * a_parts
+      + gain(plant.links, b.amounts, place, count) * b_parts
+
+  if count > 0 { blend_gains(plant, a, a_parts, b, b_parts, place, count - 1) }
+}
+
+proof fn blend_fits(plant: Plant, bands: [Band?], a: Flows, a_parts: Int, b: Flows, b_parts: Int) {
+  require a.fit(plant, bands) and a.parts == 1 and b.fit(plant, bands) and b.parts == 1
+  require a_parts >= 0 and b_parts > 0
+
+  spec mixed = blend(a, a_parts, b, b_parts)
+  claim mixed.fit(plant, bands)
+
+  prove every place in 0..plant.places.size {
+    gain(plant.links, mixed.amounts, place, plant.links.size) == 0
+  } by {
+    blend_gains(plant, a, a_parts, b, b_parts, place, plant.links.size)
+  }
+}
+
+// Either the least flow explains the day, or some mixture of the least and the most meets the low
+// end of the reading.
+proof fn between_explains(
+  plant: Plant,
+  day: Day,
+  meter: Int,
+  ratio: Ratio,
+  truth: Band,
+  reading: Band,
+  least: Flows,
+  most: Flows,
+) {
+  require day.bands.get(meter) == some(some(reading))
+
+  spec others = day.bands.with_item_at(meter, none)
+
+  require least.fit(plant, others) and least.parts == 1 and least.amounts[meter] == truth.low
+  require most.fit(plant, others) and most.parts == 1 and most.amounts[meter] == truth.high
+  require ratio.spans(truth, reading)
+
+  claim explains(plant, day, meter, ratio)
+
+  spec shortfall = reading.low * ratio.denominator - truth.low * ratio.numerator
+  spec excess = truth.high * ratio.numerator - reading.low * ratio.denominator
+  if shortfall <= 0 {
+    prove is_explanation(plant, day, meter, ratio, least)
+  } else {
+    blend_fits(plant, others, least, excess, most, shortfall)
+    spec mixed = blend(least, excess, most, shortfall)
+    prove mixed.amounts[meter] * ratio.numerator == reading.low * mixed.parts * ratio.denominator
+    prove is_explanation(plant, day, meter, ratio, mixed)
+  }
+}
+
+proof fn explanation_spans(
+  plant: Plant,
+  day: Day,
+  meter: Int,
+  ratio: Ratio,
+  truth: Band,
+  reading: Band,
+  flows: Flows,
+) {
+  require day.bands.get(meter) == some(some(reading)) and ratio.numerator >= 0
+  require is_range_of_flow(plant, day.bands.with_item_at(meter, none), meter, truth)
+  require is_explanation(plant, day, meter, ratio, flows)
+  claim ratio.spans(truth, reading)
+
+  prove truth.low * flows.parts <= flows.amounts[meter] <= truth.high * flows.parts
+  prove truth.low * flows.parts * ratio.numerator
+    <= flows.amounts[meter] * ratio.numerator
+    <= truth.high * flows.parts * ratio.numerator
+}
+
+proof fn explains_if_it_spans(
+  plant: Plant,
+  day: Day,
+  meter: Int,
+  ratio: Ratio,
+  truth: Band,
+  reading: Band,
+) {
+  require day.bands.get(meter) == some(some(reading)) and ratio.numerator >= 0
+
+  spec others = day.bands.with_item_at(meter, none)
+
+  require is_range_of_flow(plant, others, meter, truth)
+
+  claim explains(plant, day, meter, ratio) == ratio.spans(truth, reading)
+
+  prove every flows: Flows {
+    if is_explanation(plant, day, meter, ratio, flows) { ratio.spans(truth, reading) }
+  } by {
+    explanation_spans(plant, day, meter, ratio, truth, reading, flows)
+  }
+
+  prove every least: Flows {
+    every most: Flows {
+      if ratio.spans(truth, reading)
+          and least.fit(plant, others)
+          and least.parts == 1
+          and least.amounts[meter] == truth.low
+          and most.fit(plant, others)
+          and most.parts == 1
+          and most.amounts[meter] == truth.high {
+        explains(plant, day, meter, ratio)
+      }
+    }
+  } by {
+    between_explains(plant, day, meter, ratio, truth, reading, least, most)
   }
 }
