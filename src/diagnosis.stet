@@ -1,10 +1,13 @@
 // Decides which meters to accuse.
-import ./balance { Outcome, can_balance }
-import ./checks { Zones, are_alike_in, is_in_a_check }
-import ./fault
+part proofs/diagnosis
+
+import ./balance { Flows, Outcome, can_balance, is_refuted }
+import ./checks { Check, Zones, are_alike_in, is_in_a_check, weight }
+import ./fault { explains, explains_all, is_explanation }
 import ./plant { Link, Plant }
-import ./ratios { Ratios }
+import ./ratios { Ratio, Ratios, has }
 import ./readings { Day }
+import ./volume { Band }
 
 pub data Diagnosis {
   outcomes: List<Outcome>,  // for each day
@@ -25,8 +28,22 @@ pub fn Diagnosis.suspects(self) -> List<Size> {
   suspects
 }
 
+// Whether this meter, reading high by some constant ratio, would explain every day.
+pub spec fn could_read_high(plant: Plant, days: [Day], meter: Int) -> Bool {
+  any ratio: Ratio {
+    ratio.numerator > ratio.denominator and explains_all(plant, days, meter, ratio)
+  }
+}
+
+pub spec fn all_can_balance(plant: Plant, days: [Day]) -> Bool {
+  every day in days { can_balance(plant, day.bands) }
+}
+
 pub fn diagnose(plant: Plant, days: [Day]) -> Diagnosis {
+  proved require every day in days { day.is_of(plant) }
   claim result.is_accused.size == plant.links.size
+  claim are_outcomes_of(plant, days, result.outcomes)
+  claim result.has_mismatch() == not all_can_balance(plant, days)
 
   // A mismatch within the tolerances accuses nobody.
   claim if every day in days { can_balance(plant, day.bands) } {
@@ -37,37 +54,96 @@ pub fn diagnose(plant: Plant, days: [Day]) -> Diagnosis {
   claim are_accused_together(plant, result.is_accused)
   claim are_only_checked_accused(plant, result.is_accused)
 
-  outcomes = settle_days(plant, days)
-  var fits: List<Ratios?> = List.filled(plant.links.size, none)
-  if outcomes.any(outcome => outcome is :mismatched(_)) {
-    for at, link in plant.links {
-      if is_in_every_failure(outcomes, link) { fits[at] = fault.fitting_ratios(plant, days, at) }
+  // A meter that could be causing a mismatch by reading high is accused.
+  claim every meter in 0..plant.links.size {
+    if result.has_mismatch() and could_read_high(plant, days, meter) { result.is_accused[meter] }
+  }
+
+  // A meter is only accused if it could be reading high, or the checks can't tell it from one that
+  // could.
+  claim every at, link in plant.links {
+    if result.is_accused[at] {
+      any meter, like in plant.links {
+        are_alike_in(plant, link, like) and could_read_high(plant, days, meter)
+      }
     }
+  }
+
+  // A meter's range has just the ratios with which it would explain the mismatch.
+  claim if result.has_mismatch() { are_fits_of(plant, days, result.fits) }
+
+  outcomes = settle_days(plant, days)
+  if not outcomes.any(outcome => outcome is :mismatched(_)) {
+    fits: List<Ratios?> = List.filled(plant.links.size, none)
+    return Diagnosis { outcomes, fits, is_accused: List.filled(plant.links.size, false) }
+  }
+
+  fits = fit_meters(plant, days, outcomes)
+  prove every meter, link in plant.links {
+    reads_high(fits[meter]) == could_read_high(plant, days, meter)
+      and (is_in_a_check(plant, link) or not reads_high(fits[meter]))
+  } by {
+    high_fit_is_high_ratio(plant, days, meter, fits[meter])
+    only_checked_meters_fit(plant, days, outcomes, meter)
   }
 
   is_accused = accuse(plant, fits)
   Diagnosis { outcomes, fits, is_accused }
 }
 
-pub fn settle_days(plant: Plant, days: [Day]) -> List<Outcome> {
-  claim result.size == days.size
-  claim every at, day in days {
-    if can_balance(plant, day.bands) { result[at] is :balanced(_) }
-  }
-
-  claim every at, day in days {
-    if result[at] is :balanced(flows) {
-      balance.balances(plant, flows) and balance.is_within(day.bands, flows)
+// Each day has flows that fit it, or else a check that rules all flows out.
+pub spec fn are_outcomes_of(plant: Plant, days: [Day], outcomes: [Outcome]) -> Bool {
+  outcomes.size == days.size and every at, day in days {
+    match outcomes[at] {
+      :balanced(flows) => can_balance(plant, day.bands)
+        and balance.balances(plant, flows)
+        and balance.is_within(day.bands, flows)
+      :mismatched(check) =>
+        not can_balance(plant, day.bands) and is_refuted(plant, day.bands, check)
     }
   }
+}
+
+pub fn settle_days(plant: Plant, days: [Day]) -> List<Outcome> {
+  claim are_outcomes_of(plant, days, result)
 
   var outcomes = List<Outcome>()
   for day in days { outcomes.push(balance.settle(plant, day.bands)) }
   outcomes
 }
 
+spec fn is_fit_of(plant: Plant, days: [Day], meter: Int, fit: Ratios?) -> Bool {
+  every ratio: Ratio { has(fit, ratio) == explains_all(plant, days, meter, ratio) }
+    and if fit is some(range) { has(fit, range.least) }
+}
+
+pub spec fn are_fits_of(plant: Plant, days: [Day], fits: [Ratios?]) -> Bool {
+  fits.size == plant.links.size and every meter, fit in fits { is_fit_of(plant, days, meter, fit) }
+}
+
+fn fit_meters(plant: Plant, days: [Day], outcomes: [Outcome]) -> List<Ratios?> {
+  proved require are_outcomes_of(plant, days, outcomes)
+  claim are_fits_of(plant, days, result)
+
+  var fits = List<Ratios?>()
+  for at, link in plant.links {
+    invariant fits.size == at and every meter, fit in fits { is_fit_of(plant, days, meter, fit) }
+
+    proof bystander_explains_nothing(plant, days, outcomes, at)
+    fits.push(
+      if is_in_every_failure(outcomes, link) { fault.fitting_ratios(plant, days, at) } else { none }
+    )
+  }
+
+  fits
+}
+
 // A meter can't be to blame for the failure of a check that it isn't in.
 fn is_in_every_failure(outcomes: [Outcome], link: Link) -> Bool {
+  claim result == every outcome in outcomes {
+    if outcome is :mismatched(check) { weight(check, link) != 0 }
+  }
+
   outcomes.all(outcome => match outcome {
     :balanced(_) => true
     :mismatched(check) => check.crossing(link) != :neither
@@ -100,9 +176,21 @@ fn accuse(plant: Plant, fits: [Ratios?]) -> List<Bool> {
     if reads_high(fits[at]) and is_in_a_check(plant, link) { result[at] }
   }
 
+  claim every at, link in plant.links {
+    if result[at] {
+      any meter, like in plant.links { are_alike_in(plant, link, like) and reads_high(fits[meter]) }
+    }
+  }
+
   zones = Zones.of(plant)
   var high = Set<(Size, Size)>()
   for at, link in plant.links {
+    invariant every pair in high {
+      any done in 0..at {
+        reads_high(fits[done]) and zones.between(plant.links[done]) == pair
+      }
+    }
+
     invariant every done in 0..at {
       if reads_high(fits[done]) and zones.between(plant.links[done]) is some(pair) {
         high.has(pair)

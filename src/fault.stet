@@ -15,6 +15,11 @@ pub spec fn explains(plant: Plant, day: Day, meter: Int, ratio: Ratio) -> Bool {
   any flows: Flows { is_explanation(plant, day, meter, ratio, flows) }
 }
 
+// A meter may read anything from nothing upward, but not the opposite of its flow.
+pub spec fn explains_all(plant: Plant, days: [Day], meter: Int, ratio: Ratio) -> Bool {
+  ratio.numerator >= 0 and every day in days { explains(plant, day, meter, ratio) }
+}
+
 pub spec fn is_explanation(plant: Plant, day: Day, meter: Int, ratio: Ratio, flows: Flows) -> Bool {
   day.bands.get(meter) is some(some(reading))
     and flows.fit(plant, day.bands.with_item_at(meter, none))
@@ -28,8 +33,7 @@ pub spec fn is_explanation(plant: Plant, day: Day, meter: Int, ratio: Ratio, flo
 pub fn fitting_ratios(plant: Plant, days: [Day], meter: Size) -> Ratios? {
   require Zones.of(plant).is_checked(plant.links[meter])
   claim every ratio: Ratio {
-    has(result, ratio)
-      == (ratio.numerator >= 0 and every day in days { explains(plant, day, meter, ratio) })
+    has(result, ratio) == explains_all(plant, days, meter, ratio)
   }
 
   claim if result is some(range) { has(result, range.least) }
@@ -38,9 +42,7 @@ pub fn fitting_ratios(plant: Plant, days: [Day], meter: Size) -> Ratios? {
   for at, day in days {
     invariant has(ratios, ratios.least)
     invariant every ratio: Ratio {
-      has(ratios, ratio)
-        == (ratio.numerator >= 0
-          and every done in days[..at] { explains(plant, done, meter, ratio) })
+      has(ratios, ratio) == explains_all(plant, days[..at], meter, ratio)
     }
 
     ratios = try fitting_day(ratios, plant, day, meter)

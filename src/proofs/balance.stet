@@ -81,7 +81,7 @@ proof fn at_least(plant: Plant, bands: [Band?], check: Check, flows: Flows, coun
   if count > 0 { at_least(plant, bands, check, flows, count - 1) }
 }
 
-proof fn nothing_passes(plant: Plant, bands: [Band?], check: Check, flows: Flows) {
+pub proof fn nothing_passes(plant: Plant, bands: [Band?], check: Check, flows: Flows) {
   require flows.fit(plant, bands)
   claim not is_refuted(plant, bands, check)
 

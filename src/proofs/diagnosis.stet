@@ -1,0 +1,63 @@
+// Why no meter that could explain a mismatch is passed over.
+part of diagnosis
+
+proof fn same_gain_without(plant: Plant, bands: [Band?], check: Check, meter: Int, count: Int) {
+  require bands.size == plant.links.size and 0 <= meter < bands.size
+  require weight(check, plant.links[meter]) == 0
+  claim balance.least_gain(plant, bands.with_item_at(meter, none), check, count)
+    == balance.least_gain(plant, bands, check, count)
+
+  if count > 0 { same_gain_without(plant, bands, check, meter, count - 1) }
+}
+
+// A check that fails without this meter's help still fails when its reading is set aside.
+proof fn still_fails(plant: Plant, day: Day, check: Check, meter: Int) {
+  require is_refuted(plant, day.bands, check) and 0 <= meter < plant.links.size
+  require weight(check, plant.links[meter]) == 0
+  claim every ratio: Ratio { not explains(plant, day, meter, ratio) }
+
+  spec others = day.bands.with_item_at(meter, none)
+  same_gain_without(plant, day.bands, check, meter, day.bands.size)
+  prove every flows: Flows { not flows.fit(plant, others) } by {
+    if flows.fit(plant, others) { balance.nothing_passes(plant, others, check, flows) }
+  }
+}
+
+proof fn bystander_explains_nothing(plant: Plant, days: [Day], outcomes: [Outcome], meter: Int) {
+  require are_outcomes_of(plant, days, outcomes) and 0 <= meter < plant.links.size
+  claim every at, outcome in outcomes {
+    if outcome is :mismatched(check) and weight(check, plant.links[meter]) == 0 {
+      every ratio: Ratio { not explains_all(plant, days, meter, ratio) }
+    }
+  } by {
+    if outcome is :mismatched(failed) and weight(failed, plant.links[meter]) == 0 {
+      still_fails(plant, days[at], failed, meter)
+    }
+  }
+}
+
+proof fn only_checked_meters_fit(plant: Plant, days: [Day], outcomes: [Outcome], meter: Int) {
+  require are_outcomes_of(plant, days, outcomes) and 0 <= meter < plant.links.size
+  require every day in days { day.is_of(plant) } and not all_can_balance(plant, days)
+  claim if could_read_high(plant, days, meter) { is_in_a_check(plant, plant.links[meter]) }
+
+  bystander_explains_nothing(plant, days, outcomes, meter)
+  prove every outcome in outcomes {
+    if outcome is :mismatched(check) { checks.is_check_of(plant, check) }
+  }
+}
+
+// A ratio of 1 would explain no mismatch, so a range that has a high ratio has only high ones.
+proof fn high_fit_is_high_ratio(plant: Plant, days: [Day], meter: Int, fit: Ratios?) {
+  require is_fit_of(plant, days, meter, fit) and not all_can_balance(plant, days)
+  claim reads_high(fit) == could_read_high(plant, days, meter)
+
+  spec one = Ratio { numerator: 1, denominator: 1 }
+  prove every day in days {
+    every flows: Flows {
+      if is_explanation(plant, day, meter, one, flows) { flows.fit(plant, day.bands) }
+    }
+  }
+
+  prove not has(fit, one)
+}
