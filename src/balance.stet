@@ -36,6 +36,26 @@ pub spec fn can_balance(plant: Plant, bands: [Band?]) -> Bool {
   any flows: Flows { flows.fit(plant, bands) }
 }
 
+pub spec fn agree_on_meters(plant: Plant, a: [Int], b: [Int]) -> Bool {
+  a.size == b.size == plant.links.size
+    and every at, link in plant.links { link.meter is none or a[at] == b[at] }
+}
+
+// A flow that's called determined is the only one that the metered flows allow.
+pub proof fn determined_flow_is_unique(plant: Plant, link: Size, a: [Int], b: [Int]) {
+  require link < plant.links.size and balances(plant, a) and balances(plant, b)
+  require agree_on_meters(plant, a, b)
+  claim if checks.is_determined(plant, link) returns true { a[link] == b[link] }
+
+  prove every check: Check {
+    if checks.is_only_unknown(plant, check, link) { a[link] == b[link] }
+  } by {
+    nothing_is_gained(plant, a, check)
+    nothing_is_gained(plant, b, check)
+    gains_differ_by_unknown(plant, check, link, a, b, a.size)
+  }
+}
+
 spec fn are_centered(bands: [Band?]) -> Bool {
   every band in bands {
     if band is some(metered) { metered.is_centered() }

@@ -168,13 +168,36 @@ pub fn unchecked_meters(plant: Plant) -> List<Size> {
   plant.meters().filter(meter => not zones.is_checked(plant.links[meter]))
 }
 
+pub spec fn with_new_meter(plant: Plant, link: Int) -> Plant {
+  unmetered = plant.links.get(link) else return plant
+  Plant {
+    ..plant,
+    links: plant.links.with_item_at(link, Link { ..unmetered, meter: Tolerance {} }),
+  }
+}
+
 // The zones that there would be with a new meter on this link. Its tolerance doesn't affect them.
 pub fn Zones.if_metered(plant: Plant, link: Size) -> Zones {
+  claim result.describe(with_new_meter(plant, link))
+
   Zones.of(plant.with_meter(link, Tolerance {}))
+}
+
+// Whether this link crosses the check's edge, and all the others that do have meters.
+pub spec fn is_only_unknown(plant: Plant, check: Check, link: Int) -> Bool {
+  plant.links.get(link) is some(unknown)
+    and weight(check, unknown) != 0
+    and every at, other in plant.links {
+      at == link or other.meter is not none or weight(check, other) == 0
+    }
 }
 
 // An unmetered link's flow follows from the readings exactly when they'd check a meter on it.
 // Otherwise it's on a loop of unmetered links, around which any amount could flow unseen.
 pub fn is_determined(plant: Plant, link: Size) -> Bool {
+  claim result
+    == (plant.links[link].meter is not none
+      or any check: Check { is_only_unknown(plant, check, link) })
+
   plant.links[link].is_metered() or Zones.if_metered(plant, link).is_checked(plant.links[link])
 }

@@ -24,10 +24,19 @@ pub fn Plant.meters(self) -> List<Size> {
   @links_where(link => link.is_metered())
 }
 
-pub fn Plant.unmetered(self) -> List<Size> { @links_where(link => not link.is_metered()) }
+pub fn Plant.unmetered(self) -> List<Size> {
+  claim every at: Size {
+    result.has(at) == (@links.get(at) is some(link) and link.meter is none)
+  }
+
+  @links_where(link => not link.is_metered())
+}
 
 // The same plant, with a meter added to one link or taken off it.
 pub fn Plant.with_meter(self, link: Size, meter: Tolerance?) -> Plant {
+  claim result.places == @places
+  claim result.links == @links.with_item_at(link, Link { ..@links[link], meter })
+
   var links = copy @links
   links[link].meter = meter
   Plant { places: @places, links }

@@ -88,3 +88,19 @@ pub proof fn nothing_passes(plant: Plant, bands: [Band?], check: Check, flows: F
   nothing_is_gained(plant, flows.amounts, check)
   if is_enclosed(plant, bands, check) { at_least(plant, bands, check, flows, bands.size) }
 }
+
+proof fn gains_differ_by_unknown(
+  plant: Plant,
+  check: Check,
+  link: Int,
+  a: [Int],
+  b: [Int],
+  count: Int,
+) {
+  require checks.is_only_unknown(plant, check, link) and agree_on_meters(plant, a, b)
+  require 0 <= count <= a.size
+  claim net_gain(plant, a, check, count) - net_gain(plant, b, check, count)
+    == if link < count { weight(check, plant.links[link]) * (a[link] - b[link]) } else { 0 }
+
+  if count > 0 { gains_differ_by_unknown(plant, check, link, a, b, count - 1) }
+}
