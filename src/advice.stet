@@ -1,25 +1,96 @@
 // Finds where another meter would tell the suspects apart.
-import ./checks { Zones }
+import ./checks { Zones, are_alike_in, with_new_meter }
 import ./plant { Plant }
 
 // With a meter on `link`, the checks could tell each of `these` from each of `those`.
 pub data Advice { link: Size, these: List<Size>, those: List<Size> }
 
+// The link has no meter, and one there would tell apart suspects that the checks now can't.
+spec fn Advice.is_sound(self, plant: Plant, suspects: [Size]) -> Bool {
+  plant.links.get(@link) is some(link)
+    and link.meter is none
+    and @these.size > 0
+    and @those.size > 0
+    and every a in @these {
+      every b in @those {
+        suspects.has(a) and suspects.has(b) and would_tell_apart(plant, @link, a, b)
+      }
+    }
+}
+
+spec fn would_tell_apart(plant: Plant, link: Int, a: Int, b: Int) -> Bool {
+  first = plant.links.get(a) else return false
+  second = plant.links.get(b) else return false
+  are_alike_in(plant, first, second)
+    and not are_alike_in(with_new_meter(plant, link), first, second)
+}
+
 // The advice that separates the most pairs of suspects comes first.
 pub fn advise(plant: Plant, suspects: [Size]) -> List<Advice> {
+  require every suspect in suspects { suspect < plant.links.size }
+  claim every item in result { item.is_sound(plant, suspects) }
+
   zones = Zones.of(plant)
   groups = suspects.group_by(suspect => zones.between(plant.links[suspect]))
   var advice = List<Advice>()
+  prove every _, group in groups { are_like_suspects(plant, suspects, group) }
   for link in plant.unmetered() {
-    // A new meter cuts at most one zone in two, so a group falls into at most two parts.
+    invariant every item in advice { item.is_sound(plant, suspects) }
+
     finer = Zones.if_metered(plant, link)
     for _, group in groups {
-      first = plant.links[group[0]]
-      these = group.filter(suspect => finer.are_alike(first, plant.links[suspect]))
-      those = group.filter(suspect => not finer.are_alike(first, plant.links[suspect]))
-      if not those.is_empty() { advice.push(Advice { link, these, those }) }
+      invariant every item in advice { item.is_sound(plant, suspects) }
+
+      if split(plant, link, finer, group) is some(item) { advice.push(item) }
     }
   }
 
   advice.sorted_by(item => -(item.these.size * item.those.size))
+}
+
+spec fn are_like_suspects(plant: Plant, suspects: [Size], group: [Size]) -> Bool {
+  every a in group { suspects.has(a) and a < plant.links.size } and every a in group {
+    every b in group { are_alike_in(plant, plant.links[a], plant.links[b]) }
+  }
+}
+
+// A new meter cuts at most one zone in two, so a group falls into at most two parts.
+fn split(plant: Plant, link: Size, finer: Zones, group: [Size]) -> Advice? {
+  proved require finer.describe(with_new_meter(plant, link))
+    and every a in group { a < plant.links.size }
+  claim if result is some(item) {
+    item.link == link and item.these.size > 0 and item.those.size > 0 and every a in item.these {
+      every b in item.those {
+        group.has(a)
+          and group.has(b)
+          and not are_alike_in(with_new_meter(plant, link), plant.links[a], plant.links[b])
+      }
+    }
+  }
+
+  first = plant.links[group[0]]
+  these = group.filter(suspect => finer.are_alike(first, plant.links[suspect]))
+  those = group.filter(suspect => not finer.are_alike(first, plant.links[suspect]))
+  prove every a in group {
+    every b in group {
+      finer.are_alike(plant.links[a], plant.links[b])
+        == are_alike_in(with_new_meter(plant, link), plant.links[a], plant.links[b])
+    }
+  } by {
+    finer_zones_agree(plant, link, finer, a, b)
+  }
+
+  if those.is_empty() { none } else { Advice { link, these, those } }
+}
+
+proof fn finer_zones_agree(plant: Plant, link: Size, finer: Zones, a: Size, b: Size) {
+  spec improved = with_new_meter(plant, link)
+
+  require finer.describe(improved) and a < plant.links.size and b < plant.links.size
+
+  claim finer.are_alike(plant.links[a], plant.links[b])
+    == are_alike_in(improved, plant.links[a], plant.links[b])
+
+  prove finer.are_alike(improved.links[a], improved.links[b])
+    == are_alike_in(improved, improved.links[a], improved.links[b])
 }
