@@ -176,3 +176,28 @@ pub fn days_with_fault(plant: Plant, meter: Int, percent: Int, edit rng: random.
 
   days
 }
+
+pub data Case { plant: Plant, days: List<Day> }
+
+// A plant with a tank, and a few days that may have no fault, one, or a little of many.
+pub fn drawn_case(seed: u32) -> Case {
+  var rng = random.new(seed)
+  pipes = busy_plant(edit rng)
+  tank = 1 + rng.below(place_count - 1)
+  gauge: Tolerance? = if rng.below(4) == 0 { none } else { Tolerance { margin: rng.below(4) } }
+  storage = Link { name: pipes.places[tank], from: tank, to: 0, meter: gauge, kind: :storage }
+  plant = Plant { places: pipes.places, links: [storage] + pipes.links }
+
+  faulty = rng.below(plant.links.size)
+  percent = [0, 50, 80, 100, 103, 110, 130, 200, 900][rng.below(9)]
+  var days = days_with_fault(plant, faulty, percent, edit rng)
+  if rng.below(3) == 0 {
+    // Small flows that are each a little out give ratios with no end, and checks that only fail
+    // together.
+    flows = true_flows(plant, edit rng).map(flow => flow / 10 + rng.below(9) - 4)
+    days.truncate(rng.below(2))
+    days.push(Day { name: "odd", bands: bands_for(plant, flows, edit rng) })
+  }
+
+  Case { plant, days }
+}

@@ -1,8 +1,9 @@
-// These tests read the flows back from the report, since that's all that an operator sees.
+// These tests read the report back, since that's all that an operator sees.
 import random
 import ./diagnosis { diagnose }
-import ./model
+import ./model { Case }
 import ./plant_file
+import ./ratios { Ratio }
 import ./volume { Tolerance }
 
 // The rows of every table of flows, with none for a cell that has no number.
@@ -75,4 +76,150 @@ test "the largest readings and tolerances don't overflow" {
     [1, 1, -1_000_000_000_000_000],
     [1_000_000_000_000_000, 1_000_000_000_000_000, -1_000_000_000_000_000],
   ]
+}
+
+// The cells of each row under the heading that starts like this, or no rows if there's none.
+fn printed_rows(case: Case, heading: Str) -> List<List<Text>> {
+  var rows = List<List<Text>>(), is_under_heading = false
+  for line in of_days(case.plant, case.days, diagnose(case.plant, case.days)).lines() {
+    if not line.starts_with(" ") {
+      is_under_heading = line.starts_with(heading)
+    } else if is_under_heading {
+      rows.push(
+        line.split_text("  ").filter(cell => not cell.is_blank()).map(cell => "{cell.trim()}")
+      )
+    }
+  }
+
+  rows
+}
+
+fn name_of(plant: Plant, link: Int) -> Text {
+  name = plant.links[link].name
+  if plant.links[link].kind == :storage { "change({name})" } else { name }
+}
+
+fn names_of(plant: Plant, links: [Size], separator: Str = ", ") -> Text {
+  links.map(link => name_of(plant, link)).join(separator)
+}
+
+// A percentage such as "7.92%", in hundredths.
+fn hundredths(word: Str) -> Int {
+  number = word.strip_suffix("%") else panic("'{word}' has no percent sign")
+  decimal.read(number, 2) else panic("'{word}' isn't a percentage")
+}
+
+// Expects the words to give the narrowest range, in hundredths of a percent, that holds the ratios.
+fn expect_finding(finding: Str, fit: Ratios?) {
+  ratios = fit else {
+    expect finding == "no constant ratio fits it"
+    return
+  }
+
+  range = finding.strip_prefix("explains every day if it reads ") else panic("{finding}")
+  printed: (Int, Int?) = match range.words().list() {
+    ["at", "least", from, "high"] => (hundredths(from), none)
+    [only, "high"] => (hundredths(only), hundredths(only))
+    [only, "low"] => (-hundredths(only), -hundredths(only))
+    [from, "to", to, "high"] => (hundredths(from), hundredths(to))
+    [from, "to", to, "low"] => (-hundredths(to), -hundredths(from))
+    else => panic("{finding}")
+  }
+
+  expect not range.contains("-")
+  expect excess(printed.0, ratios.least) <= 0 < excess(printed.0 + 1, ratios.least)
+  expect (printed.1 is none) == (ratios.most is none)
+  if printed.1 is some(end) and ratios.most is some(most) {
+    expect excess(end - 1, most) < 0 <= excess(end, most)
+  }
+}
+
+// Positive if reading this many hundredths of a percent high is more than the ratio.
+fn excess(error: Int, ratio: Ratio) -> i128 {
+  (10_000 + error) * ratio.denominator - 10_000 * ratio.numerator
+}
+
+test "each suspect is printed with its range and its likes, and nobody else is" (seed: u32) {
+  case = model.drawn_case(seed)
+  plant = case.plant
+  diagnosis = diagnose(plant, case.days)
+  var rows = printed_rows(case, "Suspects")
+  for suspect in plant.meters().filter(meter => diagnosis.is_accused[meter]) {
+    [name, finding] = rows.remove(0) else panic("a suspect's row has two cells")
+    expect name == name_of(plant, suspect)
+    expect_finding(finding, diagnosis.fits[suspect])
+
+    likes =
+      plant.meters().filter(other => other != suspect and model.are_alike(plant, suspect, other))
+    if not likes.is_empty() {
+      expect rows.remove(0) == ["the checks can't tell it from {names_of(plant, likes)}"]
+    }
+  }
+
+  expect rows == []
+}
+
+test "each other meter that a ratio fits is printed as reading low" (seed: u32) {
+  case = model.drawn_case(seed)
+  diagnosis = diagnose(case.plant, case.days)
+  meters = case.plant.meters()
+    .filter(at => diagnosis.fits[at] is not none and not diagnosis.is_accused[at])
+  rows = printed_rows(case, "Not accused")
+  expect rows.map(cells => cells[0]) == meters.map(meter => name_of(case.plant, meter))
+  for at, meter in meters {
+    expect rows[at][1].ends_with(" low")
+    expect_finding(rows[at][1], diagnosis.fits[meter])
+  }
+}
+
+test "the headline counts the mismatches, and says if nobody is accused" (seed: u32) {
+  Case { plant, days } = model.drawn_case(seed)
+  diagnosis = diagnose(plant, days)
+  text = of_days(plant, days, diagnosis)
+  count = days.count(day => not model.can_balance(plant, day.bands))
+  expect text.starts_with(
+    if count == 0 {
+      "Every day balances"
+    } else {
+      "The mismatch is beyond the tolerances on {count} of {days.size} day"
+    }
+  )
+
+  expect text.contains("Nobody is accused") == not diagnosis.is_accused.has(true)
+}
+
+test "a pipe is printed for two suspects exactly when metering it tells them apart" (seed: u32) {
+  case = model.drawn_case(seed)
+  plant = case.plant
+  diagnosis = diagnose(plant, case.days)
+  suspects = plant.meters().filter(meter => diagnosis.is_accused[meter])
+  var rows = printed_rows(case, "Another meter")
+  if suspects.size >= 2 {
+    expect rows.pop() == ["in line with a suspect", "would tell that one from all the others"]
+  }
+
+  var printed = List<Text>()
+  for cells in rows {
+    (these, some(those)) =
+      cells[1].trim_prefix("would tell ").cut_text(" from ") else panic("{cells[1]}")
+    for a in these.split_text(", ") {
+      for b in those.split_text(", ") {
+        printed.extend(["{cells[0]}: {a} {b}", "{cells[0]}: {b} {a}"])
+      }
+    }
+  }
+
+  var expected = List<Text>()
+  for link in plant.unmetered() {
+    improved = plant.with_meter(link, Tolerance {})
+    for a in suspects {
+      for b in suspects {
+        if model.are_alike(plant, a, b) and not model.are_alike(improved, a, b) {
+          expected.push("on {name_of(plant, link)}: {names_of(plant, [a, b], " ")}")
+        }
+      }
+    }
+  }
+
+  expect printed.sorted() == expected.sorted()
 }
