@@ -46,6 +46,29 @@ pub fn all_checks(plant: Plant) -> List<List<Int>> {
   found
 }
 
+// The smallest sets of places, apart from the outside, whose edge no unmetered pipe crosses.
+pub fn smallest_checks(plant: Plant) -> List<List<Size>> {
+  var found = List<List<Size>>(), used = 1
+  for set in 1..1 << plant.places.size {
+    is_usable = plant.links.all(link => link.meter is not none or ((set >> link.to) & 1) == ((set >> link.from) & 1))
+    if not is_usable or (set & used) != 0 { continue }
+    used |= set
+    var places = List<Size>()
+    for place in 0..plant.places.size {
+      if ((set >> place) & 1) == 1 { places.push(place) }
+    }
+
+    found.push(places)
+  }
+
+  found.sorted()
+}
+
+// 1 if the link enters these places, and -1 if it leaves them.
+pub fn direction(link: Link, places: [Size]) -> Int {
+  places.count(place => place == link.to) - places.count(place => place == link.from)
+}
+
 pub fn is_checked(plant: Plant, meter: Int) -> Bool {
   all_checks(plant).any(weights => weights[meter] != 0)
 }

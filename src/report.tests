@@ -4,7 +4,7 @@ import ./diagnosis { diagnose }
 import ./model { Case }
 import ./plant_file
 import ./ratios { Ratio }
-import ./volume { Tolerance }
+import ./volume { Band, Tolerance }
 
 // The rows of every table of flows, with none for a cell that has no number.
 fn printed_flows(plant: Plant, days: [Day]) -> List<List<Int?>> {
@@ -222,4 +222,115 @@ test "a pipe is printed for two suspects exactly when metering it tells them apa
   }
 
   expect printed.sorted() == expected.sorted()
+}
+
+fn place_list(plant: Plant, places: [Size]) -> Text {
+  places.map(place => plant.places[place]).join(", ")
+}
+
+test "the printed checks and unchecked meters are the model's" (seed: u32) {
+  case = model.drawn_case(seed)
+  plant = case.plant
+  var expected = model.smallest_checks(plant).map(places => {
+    sides = [1, -1].map(direction => {
+      meters = plant.meters().filter(at => model.direction(plant.links[at], places) == direction)
+      if meters.is_empty() { "0" } else { names_of(plant, meters, " + ") }
+    })
+
+    row(["{place_list(plant, places)}:", sides.join(" = ")])
+  })
+
+  if expected.is_empty() { expected.push(["none"]) }
+  expect printed_rows(case, "Checks") == expected
+
+  unchecked = plant.meters().filter(meter => not model.is_checked(plant, meter))
+  expect printed_rows(case, "Unchecked") == unchecked.map(meter => row([name_of(plant, meter)]))
+}
+
+// The row that these places should have in the table of mismatches, or none if they pass.
+fn mismatch_row(plant: Plant, day: Day, places: [Size]) -> List<Text>? {
+  var difference: i128 = 0, allowed: i128 = 0
+  for at, link in plant.links {
+    direction = model.direction(link, places)
+    if direction == 0 { continue }
+    band = day.bands[at] else panic("an unmetered pipe is in a check")
+    difference += direction * (band.low + band.high) / 2
+    allowed += (band.high - band.low) / 2
+  }
+
+  if difference.abs() <= allowed { return none }
+  row([day.name, place_list(plant, places), decimal.text(difference, 3), decimal.text(allowed, 3)])
+}
+
+test "each failed check is printed with its sums, or else a sum of checks that fails" (seed: u32) {
+  case = model.drawn_case(seed)
+  plant = case.plant
+  rows = printed_rows(case, "Mismatches")
+  var expected: List<List<Text>> = [["day", "check", "in - out", "allowed"]]
+  for day in case.days.filter(each_day => not model.can_balance(plant, each_day.bands)) {
+    failed = model.smallest_checks(plant).filter_map(places => mismatch_row(plant, day, places))
+    expected.extend(failed)
+    if failed.is_empty() {
+      // Any set of the plant's own places will do, so long as it does fail.
+      names = rows[expected.size][1].split_text(", ")
+      places: List<Size> =
+        names.map(name => plant.places.find_where(other => other == name) else panic("{name}"))
+      expect not places.has(0)
+      expected.push(mismatch_row(plant, day, places) else panic("the printed check passes"))
+    }
+  }
+
+  expect rows == if expected.size > 1 { expected } else { [] }
+}
+
+// Expects a table of flows for every day, that trusts just the meters of `trusted`.
+fn expect_flows(case: Case, heading: Str, trusted: Plant) {
+  rows = printed_rows(case, heading)
+  for at, link in trusted.links {
+    expect rows[0][at + 1] == name_of(trusted, at) + if link.meter is none { "*" } else { "" }
+  }
+
+  for number, day in case.days {
+    expect rows[number + 1][0] == day.name
+    cells = rows[number + 1][1..]
+    bands = List.filled_by(day.bands.size, at => if trusted.links[at].meter is none {
+      none
+    } else {
+      day.bands[at]
+    })
+
+    if not model.can_balance(trusted, bands) {
+      expect heading == "Flows" and cells.all(cell => cell == "-")
+      continue
+    }
+
+    // The flows that are shown have to balance, once those that aren't are chosen to suit.
+    shown = cells.map(cell => decimal.read(cell, 3).map(flow => Band { low: flow, high: flow }))
+    var exact = copy trusted
+    for at, cell in cells {
+      expect if model.is_determined(trusted, at) { shown[at] is not none } else { cell == "?" }
+      flow = shown[at] else continue
+      exact = exact.with_meter(at, Tolerance {})
+      if bands[at] is some(band) { expect band.low <= flow.low <= band.high }
+    }
+
+    expect model.can_balance(exact, shown)
+  }
+}
+
+test "each suspect that fits gets flows which keep every other meter within tolerance" (seed: u32) {
+  case = model.drawn_case(seed)
+  plant = case.plant
+  diagnosis = diagnose(plant, case.days)
+  culprits =
+    plant.meters().filter(at => diagnosis.is_accused[at] and diagnosis.fits[at] is not none)
+  expect of_days(plant, case.days, diagnosis).count("\nFlows") == max(culprits.size, 1)
+  if culprits.is_empty() { expect_flows(case, "Flows", plant) }
+  for culprit in culprits {
+    expect_flows(
+      case,
+      "Flows if {name_of(plant, culprit)} is at fault",
+      plant.with_meter(culprit, none),
+    )
+  }
 }
