@@ -50,7 +50,9 @@ pub fn all_checks(plant: Plant) -> List<List<Int>> {
 pub fn smallest_checks(plant: Plant) -> List<List<Size>> {
   var found = List<List<Size>>(), used = 1
   for set in 1..1 << plant.places.size {
-    is_usable = plant.links.all(link => link.meter is not none or ((set >> link.to) & 1) == ((set >> link.from) & 1))
+    is_usable = plant.links.all(
+      link => link.meter is not none or ((set >> link.to) & 1) == ((set >> link.from) & 1)
+    )
     if not is_usable or (set & used) != 0 { continue }
     used |= set
     var places = List<Size>()
