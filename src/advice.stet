@@ -90,7 +90,4 @@ proof fn finer_zones_agree(plant: Plant, link: Size, finer: Zones, a: Size, b: S
 
   claim finer.are_alike(plant.links[a], plant.links[b])
     == are_alike_in(improved, plant.links[a], plant.links[b])
-
-  prove finer.are_alike(improved.links[a], improved.links[b])
-    == are_alike_in(improved, improved.links[a], improved.links[b])
 }

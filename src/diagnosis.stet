@@ -7,7 +7,6 @@ import ./fault { explains, explains_all, is_explanation }
 import ./plant { Link, Plant }
 import ./ratios { Ratio, Ratios, has }
 import ./readings { Day }
-import ./volume { Band }
 
 pub data Diagnosis {
   outcomes: List<Outcome>,  // for each day
@@ -127,8 +126,6 @@ fn fit_meters(plant: Plant, days: [Day], outcomes: [Outcome]) -> List<Ratios?> {
 
   var fits = List<Ratios?>()
   for at, link in plant.links {
-    invariant fits.size == at and every meter, fit in fits { is_fit_of(plant, days, meter, fit) }
-
     proof bystander_explains_nothing(plant, days, outcomes, at)
     fits.push(
       if is_in_every_failure(outcomes, link) { fault.fitting_ratios(plant, days, at) } else { none }

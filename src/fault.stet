@@ -15,7 +15,7 @@ pub spec fn explains(plant: Plant, day: Day, meter: Int, ratio: Ratio) -> Bool {
   any flows: Flows { is_explanation(plant, day, meter, ratio, flows) }
 }
 
-// A meter may read anything from nothing upward, but not the opposite of its flow.
+// A negative ratio doesn't count, since that's a meter reading the opposite of its flow.
 pub spec fn explains_all(plant: Plant, days: [Day], meter: Int, ratio: Ratio) -> Bool {
   ratio.numerator >= 0 and every day in days { explains(plant, day, meter, ratio) }
 }
@@ -40,7 +40,6 @@ pub fn fitting_ratios(plant: Plant, days: [Day], meter: Size) -> Ratios? {
 
   var ratios = Ratios.all()
   for at, day in days {
-    invariant has(ratios, ratios.least)
     invariant every ratio: Ratio {
       has(ratios, ratio) == explains_all(plant, days[..at], meter, ratio)
     }

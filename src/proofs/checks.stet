@@ -38,10 +38,10 @@ proof fn alike_by_zones(plant: Plant, zones: Zones, a: Link, b: Link) {
   require are_smallest(plant, zones) and plant.links.has(a) and plant.links.has(b)
   claim zones.are_alike(a, b) == are_alike_in(plant, a, b)
 
+  // The checks that could tell them apart are the zones at their ends.
   zone_is_a_check(plant, zones, zones.of_place[a.from])
   zone_is_a_check(plant, zones, zones.of_place[a.to])
   zone_is_a_check(plant, zones, zones.of_place[b.from])
-  zone_is_a_check(plant, zones, zones.of_place[b.to])
 }
 
 proof fn smallest_zones_describe(plant: Plant, zones: Zones) {

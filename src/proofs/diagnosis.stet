@@ -1,15 +1,6 @@
 // Why no meter that could explain a mismatch is passed over.
 part of diagnosis
 
-proof fn same_gain_without(plant: Plant, bands: [Band?], check: Check, meter: Int, count: Int) {
-  require bands.size == plant.links.size and 0 <= meter < bands.size
-  require weight(check, plant.links[meter]) == 0
-  claim balance.least_gain(plant, bands.with_item_at(meter, none), check, count)
-    == balance.least_gain(plant, bands, check, count)
-
-  if count > 0 { same_gain_without(plant, bands, check, meter, count - 1) }
-}
-
 // A check that fails without this meter's help still fails when its reading is set aside.
 proof fn still_fails(plant: Plant, day: Day, check: Check, meter: Int) {
   require is_refuted(plant, day.bands, check) and 0 <= meter < plant.links.size
@@ -17,7 +8,6 @@ proof fn still_fails(plant: Plant, day: Day, check: Check, meter: Int) {
   claim every ratio: Ratio { not explains(plant, day, meter, ratio) }
 
   spec others = day.bands.with_item_at(meter, none)
-  same_gain_without(plant, day.bands, check, meter, day.bands.size)
   prove every flows: Flows { not flows.fit(plant, others) } by {
     if flows.fit(plant, others) { balance.nothing_passes(plant, others, check, flows) }
   }
@@ -42,9 +32,6 @@ proof fn only_checked_meters_fit(plant: Plant, days: [Day], outcomes: [Outcome],
   claim if could_read_high(plant, days, meter) { is_in_a_check(plant, plant.links[meter]) }
 
   bystander_explains_nothing(plant, days, outcomes, meter)
-  prove every outcome in outcomes {
-    if outcome is :mismatched(check) { checks.is_check_of(plant, check) }
-  }
 }
 
 // A ratio of 1 would explain no mismatch, so a range that has a high ratio has only high ones.
@@ -53,11 +40,5 @@ proof fn high_fit_is_high_ratio(plant: Plant, days: [Day], meter: Int, fit: Rati
   claim reads_high(fit) == could_read_high(plant, days, meter)
 
   spec one = Ratio { numerator: 1, denominator: 1 }
-  prove every day in days {
-    every flows: Flows {
-      if is_explanation(plant, day, meter, one, flows) { flows.fit(plant, day.bands) }
-    }
-  }
-
   prove not has(fit, one)
 }

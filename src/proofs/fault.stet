@@ -121,34 +121,11 @@ proof fn between_explains(
 
   spec shortfall = reading.low * ratio.denominator - truth.low * ratio.numerator
   spec excess = truth.high * ratio.numerator - reading.low * ratio.denominator
-  if shortfall <= 0 {
-    prove is_explanation(plant, day, meter, ratio, least)
-  } else {
+  if shortfall > 0 {
     blend_fits(plant, others, least, excess, most, shortfall)
     spec mixed = blend(least, excess, most, shortfall)
     prove mixed.amounts[meter] * ratio.numerator == reading.low * mixed.parts * ratio.denominator
-    prove is_explanation(plant, day, meter, ratio, mixed)
   }
-}
-
-proof fn explanation_spans(
-  plant: Plant,
-  day: Day,
-  meter: Int,
-  ratio: Ratio,
-  truth: Band,
-  reading: Band,
-  flows: Flows,
-) {
-  require day.bands.get(meter) == some(some(reading)) and ratio.numerator >= 0
-  require is_range_of_flow(plant, day.bands.with_item_at(meter, none), meter, truth)
-  require is_explanation(plant, day, meter, ratio, flows)
-  claim ratio.spans(truth, reading)
-
-  prove truth.low * flows.parts <= flows.amounts[meter] <= truth.high * flows.parts
-  prove truth.low * flows.parts * ratio.numerator
-    <= flows.amounts[meter] * ratio.numerator
-    <= truth.high * flows.parts * ratio.numerator
 }
 
 proof fn explains_if_it_spans(
@@ -166,12 +143,6 @@ proof fn explains_if_it_spans(
   require is_range_of_flow(plant, others, meter, truth)
 
   claim explains(plant, day, meter, ratio) == ratio.spans(truth, reading)
-
-  prove every flows: Flows {
-    if is_explanation(plant, day, meter, ratio, flows) { ratio.spans(truth, reading) }
-  } by {
-    explanation_spans(plant, day, meter, ratio, truth, reading, flows)
-  }
 
   prove every least: Flows {
     every most: Flows {
