@@ -23,6 +23,7 @@
   together, and then the report shows their sum.
 - A suspect's reading has to be within its tolerance of the ratio times its true flow, on every day,
   including those that balance. The range of ratios is printed rounded outward.
+- A ratio is never negative, so a meter that reads the opposite of its flow isn't named.
 - A mismatch within the tolerances is shared among the meters roughly in proportion to their
   tolerances. It isn't a least-squares fit. An unchecked meter keeps its reading.
 - A suspect's table of flows ignores that meter's readings, and infers its flow from the others.

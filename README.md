@@ -66,25 +66,40 @@ A year of readings takes about 0.2 s for 50 pipes, 2 s for 240 and 45 s for 1,20
 
 ## How sure it is
 
-A *zone* is a set of places that unmetered pipes join, and each zone's balance is a check.
+A *check* is any set of places whose edge only meters cross. Two meters are *alike* if they enter
+every check in the same way, or every check in opposite ways. A ratio *explains* a day if some flows
+balance, with that meter within its tolerance of the ratio times its flow, and the rest within
+theirs.
 
 **Proved**
-- Given the zones, meters that enter every check alike are accused together, and a meter that's in no
-  check is never accused. No unmetered pipe is in a check. That zones are no larger than they need to
-  be is only tested.
-- A reading's allowed range is its tolerance on either side, rounded up to a thousandth.
+- Each row that's read after the header becomes a day. Each meter's allowed range there comes from
+  the column with its name and from its own tolerance, on either side and rounded up to a
+  thousandth. An unmetered link has none.
+- Meters that are alike are accused together. The unchecked meters are exactly those in no check,
+  and they're never accused.
+- A flow that's called known is the only one that the metered flows allow. Those have tolerances, so
+  it's no more exact than they are.
+- A new meter on an advised pipe lets the checks tell those suspects apart. Whether a small fault
+  then shows depends on that meter's tolerance.
+- Both ends of a check's imbalance are the sums of its meters' ranges.
 
-**Checked on every run,** by checks that are proved to mean this. If one failed, the program would
-stop and print no report.
+**Checked on every run.** The search for flows isn't proved. Each of its answers is checked, and if
+one were wrong, the program would stop and print no report. It's proved that passing those checks
+means:
 - The flows that are found balance exactly at every junction and tank, and keep every trusted meter
   within its tolerance.
-- A day is only called a mismatch if no such flows exist. It's proved that nobody is accused unless
-  some day is a mismatch.
+- A day is a mismatch exactly when no such flows exist, and nobody is accused unless some day is
+  one.
+- If there's a mismatch, a meter is accused exactly when it, or one that's like it, has a ratio
+  above 1 that explains every day. Each meter's range holds all the ratios from 0 up that do so, and
+  no others.
 
 **Only tested,** with examples and against a slow model on random plants
-- A meter that reads high by a constant ratio is accused if there's a mismatch, and the range given
-  for its ratio is right.
-- The list of unchecked meters is complete, and no flow is shown that the meters don't determine.
-- A new meter in an advised place lets the checks tell those suspects apart. Whether a small fault
-  then shows depends on that meter's tolerance.
-- Reading the files, and printing the report, including that the printed flows balance.
+- That the program finishes, accepts good files and never fails one of those checks.
+- Reading the plant's file, splitting the CSV into rows and cells, skipping blank rows, and reading
+  a number from a cell.
+- That every flow which could be known is shown, that every pipe which would help is advised, and
+  that a second meter in line with a suspect tells it from the others.
+- The report and the exit code, since the proofs stop at the values that are passed to be printed.
+  The tests read back the headline, the suspects and their ranges (rounded outward), the advice, the
+  checks, the unchecked meters, the mismatches and each table of flows.
