@@ -170,6 +170,29 @@ test "once the advised meter is fitted, only the faulty one is accused" with sce
   })
 }
 
+const dosed = """
+  outside river town
+  junction inlet filters
+  tank lime gauge 0.1
+  pipe raw river -> inlet meter 1%
+  pipe pre lime -> inlet meter 1%
+  pipe post lime -> filters meter 1%
+  pipe supply filters -> town meter 1%
+  pipe trunk inlet -> filters
+  """
+
+test "a meter isn't promised to help where the tolerances would hide the fault" with scenarios {
+  with_tool(() => {
+    // Even a perfect meter on the trunk leaves both suspects, as 4 is lost in 1% of 5,000.
+    fitted =
+      run_on("{dosed} meter 0", "day,raw,pre,post,supply,lime,trunk\n1,5000,24,20,5040,-40,5020")
+    expect fitted.stdout.contains("Flows if pre is") and fitted.stdout.contains("Flows if post is")
+
+    expect not run_on(dosed, "day,raw,pre,post,supply,lime\n1,5000,24,20,5040,-40").stdout
+      .contains("would tell pre from post")
+  })
+}
+
 test "a suspect that no ratio fits is still listed, and a ratio may have no end" with scenarios {
   with_tool(() => {
     expect run_on(pair, "day,a,c\nMon,50,0\nTue,0,0").stdout
