@@ -224,6 +224,44 @@ test "a pipe is printed for two suspects exactly when metering it tells them apa
   expect printed.sorted() == expected.sorted()
 }
 
+// The same days, with only the readings that this plant's meters would give.
+fn seen_by(plant: Plant, days: [Day]) -> Case {
+  seen = days.map(day => Day {
+    name: day.name,
+    bands: List.filled_by(day.bands.size, at => if plant.links[at].meter is none {
+      none
+    } else {
+      day.bands[at]
+    }),
+  })
+
+  Case { plant, days: seen }
+}
+
+test "a perfect meter that's said to tell suspects apart clears the innocent side" (seed: u32) {
+  var rng = random.new(seed)
+  plant = model.busy_plant(edit rng)
+  var all_metered = copy plant
+  for link in plant.unmetered() { all_metered = all_metered.with_meter(link, Tolerance {}) }
+
+  for faulty in plant.meters() {
+    days = model.days_with_fault(all_metered, faulty, 103 + rng.below(30), edit rng)
+    for cells in printed_rows(seen_by(plant, days), "Another meter") {
+      link =
+        plant.unmetered().first_where(at => cells[0] == "on {name_of(plant, at)}") else continue
+      sides = cells[1].strip_prefix("would tell ") else continue
+      improved = seen_by(plant.with_meter(link, Tolerance {}), days)
+      after = diagnose(improved.plant, improved.days)
+      expect sides.split_text(" from ").any(
+        side => plant.meters().all(
+          meter => not side.split_text(", ").has(name_of(plant, meter))
+            or (after.fits[meter] is none and not after.is_accused[meter])
+        )
+      )
+    }
+  }
+}
+
 fn place_list(plant: Plant, places: [Size]) -> Text {
   places.map(place => plant.places[place]).join(", ")
 }
