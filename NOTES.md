@@ -16,7 +16,7 @@
 4. A meter that takes part in no check is reported as unchecked, and is never accused.
 5. If one meter reading high by a constant ratio explains a mismatch on every day, it's accused.
 6. I'm never shown a flow that the meters don't determine.
-7. A new meter in a place that I'm advised does tell those suspects apart.
+7. If I'm told that a new meter would tell suspects apart, an accurate one clears those on one side.
 
 ## Other rules
 - A day balances only if all of its checks can pass at once. Checks that each pass may still fail
@@ -33,6 +33,8 @@
 - Water may run either way in any pipe, so a negative inferred flow is shown and isn't a mismatch.
 - An unmetered pipe is only advised for suspects that the checks can't tell apart. For the others,
   the advice is a second meter in line with a suspect, which for a tank means a second gauge.
+- A meter on a pipe "would tell" suspects apart only if, on some day, the checks at its two ends
+  couldn't both pass, whatever it read. Otherwise it "might not", and is listed last.
 - A missing reading, a repeated day, a column that isn't a meter's and a plant with no meters are
   refused. Nothing is guessed or skipped, apart from rows that are wholly blank.
 - A name is one word with no comma, `#` or control character. No two places share one, and nor do two

@@ -79,8 +79,8 @@ theirs.
   and they're never accused.
 - A flow that's called known is the only one that the metered flows allow. Those have tolerances, so
   it's no more exact than they are.
-- A new meter on an advised pipe lets the checks tell those suspects apart. Whether a small fault
-  then shows depends on that meter's tolerance.
+- A new meter on an advised pipe puts those suspects in different checks. That the fault would then
+  show is only tested.
 - Both ends of a check's imbalance are the sums of its meters' ranges.
 
 **Checked on every run.** The search for flows isn't proved. Each of its answers is checked, and if
@@ -98,8 +98,11 @@ means:
 - That the program finishes, accepts good files and never fails one of those checks.
 - Reading the plant's file, splitting the CSV into rows and cells, skipping blank rows, and reading
   a number from a cell.
-- That every flow which could be known is shown, that every pipe which would help is advised, and
-  that a second meter in line with a suspect tells it from the others.
+- That every flow which could be known is shown, on the days that get flows.
+- That every pipe which would put alike suspects in different checks is listed, and that a second
+  meter in line with a suspect gives it a check of its own.
+- That where the report says a meter on a pipe "would tell" suspects apart, a perfect one clears
+  those on one side. A real one has to be accurate enough, and the report doesn't say how accurate.
 - The report and the exit code, since the proofs stop at the values that are passed to be printed.
   The tests read back the headline, the suspects and their ranges (rounded outward), the advice, the
   checks, the unchecked meters, the mismatches and each table of flows.

@@ -1,6 +1,9 @@
 // Finds where another meter would tell the suspects apart.
+import ./balance
 import ./checks { Zones, are_alike_in, with_new_meter }
 import ./plant { Plant }
+import ./readings { Day }
+import ./volume { Band }
 
 // With a meter on `link`, the checks could tell each of `these` from each of `those`.
 pub data Advice { link: Size, these: List<Size>, those: List<Size> }
@@ -46,6 +49,25 @@ pub fn advise(plant: Plant, suspects: [Size]) -> List<Advice> {
   }
 
   advice.sorted_by(item => -(item.these.size * item.those.size))
+}
+
+// A new meter puts these suspects in the check at one of its ends, and those in the check at the
+// other, but the tolerances may let both pass. This is true if there's a day on which no reading
+// of it could pass both, so that the suspects on one side would be cleared.
+pub fn Advice.is_decisive(self, plant: Plant, days: [Day]) -> Bool {
+  finer = Zones.if_metered(plant, @link)
+  upstream = finer.check_around(plant.links[@link].from)
+  downstream = finer.check_around(plant.links[@link].to)
+  days.any(day => {
+    // What it takes from one check it gives to the other, so any reading gives the same total.
+    var bands = copy day.bands
+    bands[@link] = Band { low: 0, high: 0 }
+    (some(first), some(second)) = (
+      balance.imbalance(plant, bands, upstream),
+      balance.imbalance(plant, bands, downstream),
+    ) else panic("only meters cross a check's edge")
+    first.low + second.low > 0 or first.high + second.high < 0
+  })
 }
 
 spec fn are_like_suspects(plant: Plant, suspects: [Size], group: [Size]) -> Bool {

@@ -104,12 +104,14 @@ pub spec fn Zones.describe(self, plant: Plant) -> Bool {
 pub fn Zones.checks(self) -> List<Check> {
   var checks = List<Check>()
   for place, zone in @of_place {
-    if place == zone and zone != outside {
-      checks.push(Check { is_inside: @of_place.map(other => other == zone) })
-    }
+    if place == zone and zone != outside { checks.push(@check_around(place)) }
   }
 
   checks
+}
+
+pub fn Zones.check_around(self, place: Size) -> Check {
+  Check { is_inside: @of_place.map(zone => zone == @of_place[place]) }
 }
 
 pub fn Zones.covers(self, link: Link) -> Bool {

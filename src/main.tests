@@ -188,8 +188,12 @@ test "a meter isn't promised to help where the tolerances would hide the fault" 
       run_on("{dosed} meter 0", "day,raw,pre,post,supply,lime,trunk\n1,5000,24,20,5040,-40,5020")
     expect fitted.stdout.contains("Flows if pre is") and fitted.stdout.contains("Flows if post is")
 
-    expect not run_on(dosed, "day,raw,pre,post,supply,lime\n1,5000,24,20,5040,-40").stdout
-      .contains("would tell pre from post")
+    expect run_on(dosed, "day,raw,pre,post,supply,lime\n1,5000,24,20,5040,-40").stdout.contains("""
+      Another meter
+        in line with a suspect  would tell that one from all the others
+        on trunk                might not tell pre from post, as the tolerances could hide the fault
+
+      """)
   })
 }
 

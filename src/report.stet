@@ -19,7 +19,7 @@ pub fn of_days(plant: Plant, days: [Day], diagnosis: Diagnosis) -> Text {
   join_sections([
     headline(diagnosis),
     suspects_section(plant, diagnosis),
-    advice_section(plant, diagnosis.suspects()),
+    advice_section(plant, days, diagnosis.suspects()),
     low_meters_section(plant, diagnosis),
     of_plant(plant),
     mismatches_section(plant, days, diagnosis.outcomes),
@@ -63,16 +63,22 @@ fn suspects_section(plant: Plant, diagnosis: Diagnosis) -> Text {
   section("Suspects", rows)
 }
 
-fn advice_section(plant: Plant, suspects: [Size]) -> Text {
+fn advice_section(plant: Plant, days: [Day], suspects: [Size]) -> Text {
   if suspects.size < 2 { return "" }
-  var rows = advice.advise(plant, suspects).map(item => row([
-    "on {label(plant.links[item.link])}",
-    "would tell {labels(plant, item.these)} from {labels(plant, item.those)}",
-  ]))
+  var decisive = List<List<Text>>(), doubtful = List<List<Text>>()
+  for item in advice.advise(plant, suspects) {
+    place = "on {label(plant.links[item.link])}"
+    sides = "{labels(plant, item.these)} from {labels(plant, item.those)}"
+    if item.is_decisive(plant, days) {
+      decisive.push([place, "would tell {sides}"])
+    } else {
+      doubtful.push([place, "might not tell {sides}, as the tolerances could hide the fault"])
+    }
+  }
 
   // This always works, since it gives that suspect a check that no other is in.
-  rows.push(["in line with a suspect", "would tell that one from all the others"])
-  section("Another meter", rows)
+  decisive.push(["in line with a suspect", "would tell that one from all the others"])
+  section("Another meter", decisive + doubtful)
 }
 
 fn low_meters_section(plant: Plant, diagnosis: Diagnosis) -> Text {

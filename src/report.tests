@@ -188,20 +188,27 @@ test "the headline counts the mismatches, and says if nobody is accused" (seed: 
   expect text.contains("Nobody is accused") == not diagnosis.is_accused.has(true)
 }
 
-test "a pipe is printed for two suspects exactly when metering it tells them apart" (seed: u32) {
+const doubt = ", as the tolerances could hide the fault"
+
+test "a pipe is printed for two suspects exactly when metering it parts their checks" (seed: u32) {
   case = model.drawn_case(seed)
   plant = case.plant
   diagnosis = diagnose(plant, case.days)
   suspects = plant.meters().filter(meter => diagnosis.is_accused[meter])
   var rows = printed_rows(case, "Another meter")
   if suspects.size >= 2 {
-    expect rows.pop() == ["in line with a suspect", "would tell that one from all the others"]
+    // The doubtful advice comes after all the rest.
+    decisive = rows.count(cells => cells[1].starts_with("would tell "))
+    expect rows.remove(decisive - 1)
+      == ["in line with a suspect", "would tell that one from all the others"]
   }
 
   var printed = List<Text>()
   for cells in rows {
-    (these, some(those)) =
-      cells[1].trim_prefix("would tell ").cut_text(" from ") else panic("{cells[1]}")
+    sides = cells[1].strip_prefix("would tell ")
+      else cells[1].strip_prefix("might not tell ")?.strip_suffix(doubt)
+      else panic("{cells[1]}")
+    (these, some(those)) = sides.cut_text(" from ") else panic("{cells[1]}")
     for a in these.split_text(", ") {
       for b in those.split_text(", ") {
         printed.extend(["{cells[0]}: {a} {b}", "{cells[0]}: {b} {a}"])
@@ -258,6 +265,21 @@ test "a perfect meter that's said to tell suspects apart clears the innocent sid
             or (after.fits[meter] is none and not after.is_accused[meter])
         )
       )
+    }
+  }
+}
+
+test "a pipe within a failed check is decisive, if no meter bypasses it" (seed: u32) {
+  case = model.drawn_case(seed)
+  plant = case.plant
+  if not plant.meters().all(meter => model.is_checked(plant, meter)) { return }
+
+  failed = model.smallest_checks(plant)
+    .filter(places => case.days.any(day => mismatch_row(plant, day, places) is not none))
+  for cells in printed_rows(case, "Another meter") {
+    link = plant.unmetered().first_where(at => cells[0] == "on {name_of(plant, at)}") else continue
+    if failed.any(places => places.has(plant.links[link].from)) {
+      expect cells[1].starts_with("would tell ")
     }
   }
 }
