@@ -113,6 +113,20 @@ test "shows each check that fails, or their sum if only that does" with scenario
   })
 }
 
+test "a sum that fails is shown even if another check fails that day" with scenarios {
+  with_tool(() => {
+    twin = "{chain}\njunction m\npipe x river -> m meter 1\npipe y m -> town meter 1"
+    expect run_on(twin, "day,a,b,c,x,y\n1,105,100,95,50,50\n2,105,100,95,60,50").stdout.contains("""
+      Mismatches
+        day  check  in - out  allowed
+        1    j, k     10.000    2.000
+        2    m        10.000    2.000
+        2    j, k     10.000    2.000
+
+      """)
+  })
+}
+
 const pair = """
   outside river town
   junction j k
