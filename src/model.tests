@@ -46,21 +46,30 @@ pub fn all_checks(plant: Plant) -> List<List<Int>> {
   found
 }
 
-// The smallest sets of places, apart from the outside, whose edge no unmetered pipe crosses.
-pub fn smallest_checks(plant: Plant) -> List<List<Size>> {
-  var found = List<List<Size>>(), used = 1
-  for set in 1..1 << plant.places.size {
+// The sets of places, apart from the outside, whose edge no unmetered pipe crosses. Each comes
+// after all that are within it.
+pub fn enclosed_sets(plant: Plant) -> List<List<Size>> {
+  var found = List<List<Size>>()
+  for set in 2..1 << plant.places.size by 2 {
     is_usable = plant.links.all(
       link => link.meter is not none or ((set >> link.to) & 1) == ((set >> link.from) & 1)
     )
-    if not is_usable or (set & used) != 0 { continue }
-    used |= set
+    if not is_usable { continue }
     var places = List<Size>()
     for place in 0..plant.places.size {
       if ((set >> place) & 1) == 1 { places.push(place) }
     }
 
     found.push(places)
+  }
+
+  found
+}
+
+pub fn smallest_checks(plant: Plant) -> List<List<Size>> {
+  var found = List<List<Size>>()
+  for places in enclosed_sets(plant) {
+    if not found.any(smaller => smaller.any(place => places.has(place))) { found.push(places) }
   }
 
   found.sorted()
@@ -222,6 +231,20 @@ pub fn drawn_case(seed: u32) -> Case {
     flows = true_flows(plant, edit rng).map(flow => flow / 10 + rng.below(9) - 4)
     days.truncate(rng.below(2))
     days.push(Day { name: "odd", bands: bands_for(plant, flows, edit rng) })
+  }
+
+  Case { plant, days }
+}
+
+// A fully metered plant whose readings are all a little out, so that several checks and sums of
+// checks often fail on the same day.
+pub fn noisy_case(seed: u32) -> Case {
+  var rng = random.new(seed)
+  var plant = busy_plant(edit rng), days = List<Day>()
+  for link in plant.unmetered() { plant = plant.with_meter(link, Tolerance { margin: 20 }) }
+  for number in 0..5 {
+    flows = true_flows(plant, edit rng).map(flow => flow + rng.below(21) - 10)
+    days.push(Day { name: "{number}", bands: bands_for(plant, flows, edit rng) })
   }
 
   Case { plant, days }

@@ -288,6 +288,11 @@ fn place_list(plant: Plant, places: [Size]) -> Text {
   places.map(place => plant.places[place]).join(", ")
 }
 
+fn places_in(plant: Plant, list: Str) -> List<Size> {
+  list.split_text(", ")
+    .map(name => plant.places.find_where(other => other == name) else panic("{name}"))
+}
+
 test "the printed checks and unchecked meters are the model's" (seed: u32) {
   case = model.drawn_case(seed)
   plant = case.plant
@@ -332,15 +337,25 @@ test "each failed check is printed with its sums, or else a sum of checks that f
     expected.extend(failed)
     if failed.is_empty() {
       // Any set of the plant's own places will do, so long as it does fail.
-      names = rows[expected.size][1].split_text(", ")
-      places: List<Size> =
-        names.map(name => plant.places.find_where(other => other == name) else panic("{name}"))
+      places = places_in(plant, rows[expected.size][1])
       expect not places.has(0)
       expected.push(mismatch_row(plant, day, places) else panic("the printed check passes"))
     }
   }
 
   expect rows == if expected.size > 1 { expected } else { [] }
+}
+
+test "no set of places fails without one of them being in that day's mismatches" (seed: u32) {
+  case = model.noisy_case(seed)
+  plant = case.plant
+  rows = printed_rows(case, "Mismatches")
+  for day in case.days {
+    named = rows.filter(cells => cells[0] == day.name).flat_map(cells => places_in(plant, cells[1]))
+    for places in model.enclosed_sets(plant).filter(set => not set.any(place => named.has(place))) {
+      expect mismatch_row(plant, day, places) is none
+    }
+  }
 }
 
 // Expects a table of flows for every day, that trusts just the meters of `trusted`.
