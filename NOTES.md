@@ -20,7 +20,8 @@
 
 ## Other rules
 - A day balances only if all of its checks can pass at once. Checks that each pass may still fail
-  together, and then the report shows their sum.
+  together, and then the report shows their sum. No place is in two of a day's rows, and the checks
+  that are in none can all pass at once.
 - A suspect's reading has to be within its tolerance of the ratio times its true flow, on every day,
   including those that balance. The range of ratios is printed rounded outward.
 - A ratio is never negative, so a meter that reads the opposite of its flow isn't named.

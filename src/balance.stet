@@ -89,6 +89,22 @@ pub fn settle(plant: Plant, bands: [Band?]) -> Outcome {
   :balanced(circulation.flows)
 }
 
+// Quicker than `settle` where the flows aren't wanted, since it opens the bands all at once.
+pub fn refuting_check(plant: Plant, bands: [Band?]) -> Check? {
+  require bands.size == plant.links.size
+  claim (result is none) == can_balance(plant, bands)
+  claim if result is some(check) { is_refuted(plant, bands, check) }
+
+  var circulation = Circulation.new(plant, bands)
+  trap = circulation.drain(bands)
+  match trap {
+    some(check) => confirm_mismatch(plant, bands, check)
+    none => confirm_balance(circulation, bands)
+  }
+
+  trap
+}
+
 // The search for flows isn't proved, so each of its answers goes through this or the next.
 pub fn confirm_balance(circulation: Circulation, bands: [Band?]) {
   require bands.size == circulation.flows.size

@@ -5,6 +5,7 @@ import ./advice
 import ./balance { Outcome }
 import ./checks { Check, Crossing, Zones }
 import ./diagnosis { Diagnosis, settle_days }
+import ./failures
 import ./plant { Link, Plant }
 import ./ratios { Ratios }
 import ./readings { Day }
@@ -130,28 +131,18 @@ fn mismatches_section(plant: Plant, days: [Day], outcomes: [Outcome]) -> Text {
   zone_checks = Zones.of(plant).checks()
   var rows: List<List<Text>> = [["day", "check", "in - out", "allowed"]]
   for at, day in days {
-    :mismatched(evidence) = outcomes[at] else continue
-    var failed = zone_checks.filter(check => not imbalance(plant, day, check).has(0))
-
-    // Checks that each pass can still fail when they're added up, as the meters between them
-    // cancel.
-    if failed.is_empty() { failed.push(evidence.within_plant()) }
-    for check in failed {
-      band = imbalance(plant, day, check)
+    if outcomes[at] is :balanced(_) { continue }
+    for failure in failures.find(plant, zone_checks, day.bands) {
       rows.push([
         day.name,
-        place_names(plant, check),
-        volume.text(band.middle()),
-        volume.text(band.reach()),
+        place_names(plant, failure.check),
+        volume.text(failure.imbalance.middle()),
+        volume.text(failure.imbalance.reach()),
       ])
     }
   }
 
   if rows.size == 1 { "" } else { section("Mismatches", rows, [:left, :left, :right, :right]) }
-}
-
-fn imbalance(plant: Plant, day: Day, check: Check) -> volume.Band {
-  balance.imbalance(plant, day.bands, check) else panic("only meters cross a check's edge")
 }
 
 // The flows depend on which suspect is to blame, so each that could be gets a table of its own.

@@ -327,20 +327,27 @@ fn mismatch_row(plant: Plant, day: Day, places: [Size]) -> List<Text>? {
   row([day.name, place_list(plant, places), decimal.text(difference, 3), decimal.text(allowed, 3)])
 }
 
-test "each failed check is printed with its sums, or else a sum of checks that fails" (seed: u32) {
-  case = model.drawn_case(seed)
+test "each failed check is printed with its totals, and then any sums of others that fail" (
+  seed: u32,
+) {
+  case = if each(true, false) { model.drawn_case(seed) } else { model.noisy_case(seed) }
   plant = case.plant
   rows = printed_rows(case, "Mismatches")
   var expected: List<List<Text>> = [["day", "check", "in - out", "allowed"]]
   for day in case.days.filter(each_day => not model.can_balance(plant, each_day.bands)) {
     failed = model.smallest_checks(plant).filter_map(places => mismatch_row(plant, day, places))
     expected.extend(failed)
-    if failed.is_empty() {
-      // Any set of the plant's own places will do, so long as it does fail.
-      places = places_in(plant, rows[expected.size][1])
-      expect not places.has(0)
+
+    // Any set of the plant's other places will do, so long as it does fail.
+    var named = failed.flat_map(cells => places_in(plant, cells[1]))
+    while rows.get(expected.size) is some(cells) and cells[0] == day.name {
+      places = places_in(plant, cells[1])
+      expect not places.has(0) and not places.any(place => named.has(place))
+      named.extend(places)
       expected.push(mismatch_row(plant, day, places) else panic("the printed check passes"))
     }
+
+    expect not named.is_empty()
   }
 
   expect rows == if expected.size > 1 { expected } else { [] }
