@@ -46,6 +46,12 @@ test "says where a mistake is, and what it is" {
     == "line 1: a name can't contain a comma or a control character"
 }
 
+test "a # in a name is refused, and doesn't hide the rest of the line" {
+  expect refusal("tank a gauge 1\ntank basin#1 gauge 1").starts_with("line 2: a name can't contain")
+  expect refusal("outside town\ntank a gauge 1\npipe p a -> town#2 meter 1")
+    == "line 3: no place named 'town#2' is declared above this line"
+}
+
 test "a damaged line is read or refused, with no panic" (position: u8, inserted: Text) {
   text = "outside a\njunction b\ntank c gauge 1\npipe d a -> b meter 1% + 2\n"
   at = Int(position) % text.size
