@@ -52,6 +52,24 @@ test "a # in a name is refused, and doesn't hide the rest of the line" {
     == "line 3: no place named 'town#2' is declared above this line"
 }
 
+test "a name is read whole, with all that follows it, or else the file is refused" {
+  name = "n{Char(u8(each(33..127)))}{each("", "1")}"
+  meter = Tolerance { margin: 1000 }
+  (declaration, places, link) = each<(Text, List<Text>, Link?)>(
+    ("junction {name} k", [name, "k"], none),
+    ("tank {name} gauge 1", [name], Link { name, from: 2, to: 0, meter, kind: :storage }),
+    ("pipe {name} t -> t meter 1", [], Link { name, from: 1, to: 1, meter }),
+    ("outside {name}\npipe p t -> {name} meter 1", [], Link { name: "p", from: 1, to: 0, meter }),
+  )
+
+  plant = parse("tank t gauge 1\n{declaration}") catch _ {
+    expect name.contains(",") or name.contains("#")
+    return
+  }
+
+  expect plant.places[2..] == places and plant.links.get(1) == link
+}
+
 test "a damaged line is read or refused, with no panic" (position: u8, inserted: Text) {
   text = "outside a\njunction b\ntank c gauge 1\npipe d a -> b meter 1% + 2\n"
   at = Int(position) % text.size
