@@ -47,6 +47,7 @@ code is 0 if every day balances, 1 if one doesn't, 2 for bad input and 3 if the 
     pipe lab_waste lab       -> drain
 
 - `outside` names where water comes from or goes to. Declare each place before its pipes.
+- A `#` begins a comment at the start of a line or after a space.
 - A pipe with no `meter` is unmetered, and a tank with no `gauge` has its change inferred.
 - A tolerance is a percentage of the reading, a volume, or their sum. It's a hard limit, so allow for
   everything that a healthy meter may be out by. A leak that isn't described looks like a fault.

@@ -4,6 +4,8 @@
 //     junction NAME...
 //     tank NAME [gauge TOLERANCE]
 //     pipe NAME FROM -> TO [meter TOLERANCE]
+//
+// A word that starts with # begins a comment.
 import ./plant { Link, Plant, outside }
 import ./problem { Problem }
 import ./volume { Tolerance }
@@ -20,8 +22,9 @@ pub fn parse(text: Str) -> Plant {
   var parser = Parser {}
   for line in text.trim_prefix("\u{feff}").lines() {
     parser.line += 1
-    (declaration, _comment) = line.cut('#')
-    parser.declare(declaration.words().list())
+    words = line.words().list()
+    comment = words.find_where(word => word.starts_with("#")) else words.size
+    parser.declare(words[..comment])
   }
 
   if not parser.links.any(link => link.is_metered()) {
@@ -89,11 +92,12 @@ fn Parser.add_link(edit self, take link: Link) {
   @links.push(link)
 }
 
-// The report prints names as they are, in lists that commas separate.
+// The report prints names as they are, in lists that commas separate. A # that's joined to a
+// name may have been meant to begin a comment.
 fn Parser.check_name(self, name: Str) {
   for char in name.chars {
-    if char == ',' or char.is_unsafe_to_print() {
-      fail @problem("a name can't contain a comma or a control character")
+    if char is ',' | '#' or char.is_unsafe_to_print() {
+      fail @problem("a name can't contain a comma, a # or a control character")
     }
   }
 }

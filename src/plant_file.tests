@@ -43,7 +43,7 @@ test "says where a mistake is, and what it is" {
   expect refusal(each("tank a gauge", "tank a gauge 1 2", "tank a gauge -1"))
     == "line 1: expected a tolerance such as '2%', '15' or '2% + 15'"
   expect refusal(each("junction a, b", "tank a\u{1b}[0m"))
-    == "line 1: a name can't contain a comma or a control character"
+    == "line 1: a name can't contain a comma, a # or a control character"
 }
 
 test "a # in a name is refused, and doesn't hide the rest of the line" {
