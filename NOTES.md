@@ -8,6 +8,22 @@
   says "always accused together", so both are accused, and the report says which the ratio fits.
 - **Can a tank's change in contents be wrong?** The spec doesn't say. A tank's gauge is treated as a
   meter, with a tolerance, and can be accused. Otherwise a bad gauge would put the blame on a pipe.
+- **Should a suspect's flows keep to its ratio?** Its table sets its readings aside, so a small
+  meter's flow takes up the large meters' errors. One that reads 10, and is said to read 66% to 150%
+  high, can be shown as carrying -40. The alternative is to choose a ratio in its range and use it.
+- **Should a meter that reads the opposite of its flow be named?** A negative ratio never counts. So
+  if a tank's falls are entered as rises, its outlet may be said to read high, while "no constant
+  ratio fits" the gauge. The alternative is a line that says that the sign may be wrong.
+- **Should a day with a mismatch get flows when nobody is accused?** It gets none, even in the parts
+  of the plant that balance, so one dead meter can blank the whole table. The alternative is a table
+  for each meter that could be reading low.
+- **Should a pipe be advised for suspects that only the tolerances confuse?** It's only advised for
+  those that the checks can't tell apart, though one could help the others too. They're only offered
+  a second meter in line with a suspect, which for a tank means a second gauge.
+- **Should the advice say how accurate the new meter has to be?** It assumes a perfect one, so a
+  rough one may leave the same suspects.
+- **Should every suspect that a ratio fits get a table?** Each does, so a year of 240 wells on one
+  header gives a report of 200 MB. The alternative is a table only for those that could read high.
 
 ## Rules that must always hold
 1. The flows that I'm shown balance exactly at every junction and tank.
@@ -16,7 +32,7 @@
 4. A meter that takes part in no check is reported as unchecked, and is never accused.
 5. If one meter reading high by a constant ratio explains a mismatch on every day, it's accused.
 6. I'm never shown a flow that the meters don't determine.
-7. If I'm told that a new meter would tell suspects apart, an accurate one clears those on one side.
+7. If I'm told that a new meter would tell suspects apart, a perfect one clears those on one side.
 
 ## Other rules
 - A day balances only if all of its checks can pass at once. Checks that each pass may still fail
@@ -24,16 +40,11 @@
   that are in none can all pass at once.
 - A suspect's reading has to be within its tolerance of the ratio times its true flow, on every day,
   including those that balance. The range of ratios is printed rounded outward.
-- A ratio is never negative, so a meter that reads the opposite of its flow isn't named.
 - A mismatch within the tolerances is shared among the meters roughly in proportion to their
   tolerances. It isn't a least-squares fit. An unchecked meter keeps its reading.
-- A suspect's table of flows ignores that meter's readings, and infers its flow from the others.
-- If nobody is accused, a day with a mismatch gets no flows.
 - An unmetered pipe on a loop of unmetered pipes has no known flow. All of the outside counts as one
   place, so an unmetered way in and an unmetered way out make such a loop.
 - Water may run either way in any pipe, so a negative inferred flow is shown and isn't a mismatch.
-- An unmetered pipe is only advised for suspects that the checks can't tell apart. For the others,
-  the advice is a second meter in line with a suspect, which for a tank means a second gauge.
 - A meter on a pipe "would tell" suspects apart only if, on some day, the checks at its two ends
   couldn't both pass, whatever it read. Otherwise it "might not", and is listed last.
 - A missing reading, a repeated day, a column that isn't a meter's and a plant with no meters are

@@ -63,7 +63,9 @@ The first column names the day. Each meter has a column, and each gauged tank ha
 its contents, which is negative if they fell. Use one unit throughout, with at most three decimal
 places, up to a trillion. A negative flow runs against its pipe's arrow.
 
-A year of readings takes about 0.2 s for 50 pipes, 2 s for 240 and 45 s for 1,200.
+A year of readings takes about 0.2 s for 50 pipes, 2 s for 240 and 50 s for 1,200, if there
+are few suspects. Each table of flows adds to that: with 240 suspects on one header, a year takes a
+minute and 700 MB of memory.
 
 ## How sure it is
 
