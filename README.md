@@ -82,8 +82,8 @@ theirs.
   and they're never accused.
 - A flow that's called known is the only one that the metered flows allow. Those have tolerances, so
   it's no more exact than they are.
-- A new meter on an advised pipe puts those suspects in different checks. That the fault would then
-  show is only tested.
+- A new meter on an advised pipe puts those suspects in different checks. The tolerances may still
+  hide the fault, and the report's word on that is only tested.
 - Both ends of a check's imbalance are the sums of its meters' ranges.
 
 **Checked on every run.** The search for flows isn't proved. Each of its answers is checked, and if
