@@ -1,13 +1,6 @@
 # Notes
 
 ## Open questions about the spec
-- **Should a meter that reads low be accused?** The spec only tests for one that reads high, so only
-  that accuses. A meter that would explain every day by reading low is named beside the suspects,
-  and is a suspect only if the checks can't tell it from one that could be reading high.
-- **What if the checks can't tell two meters apart, but a constant ratio fits only one?** The spec
-  says "always accused together", so both are accused, and the report says which the ratio fits.
-- **Can a tank's change in contents be wrong?** The spec doesn't say. A tank's gauge is treated as a
-  meter, with a tolerance, and can be accused. Otherwise a bad gauge would put the blame on a pipe.
 - **Should a suspect's flows keep to its ratio?** Its table sets its readings aside, so a small
   meter's flow takes up the large meters' errors. One that reads 10, and is said to read 66% to 150%
   high, can be shown as carrying -40. The alternative is to choose a ratio in its range and use it.
@@ -17,13 +10,6 @@
 - **Should a day with a mismatch get flows when nobody is accused?** It gets none, even in the parts
   of the plant that balance, so one dead meter can blank the whole table. The alternative is a table
   for each meter that could be reading low.
-- **Should a pipe be advised for suspects that only the tolerances confuse?** It's only advised for
-  those that the checks can't tell apart, though one could help the others too. They're only offered
-  a second meter in line with a suspect, which for a tank means a second gauge.
-- **Should the advice say how accurate the new meter has to be?** It assumes a perfect one, so a
-  rough one may leave the same suspects.
-- **Should every suspect that a ratio fits get a table?** Each does, so a year of 240 wells on one
-  header gives a report of 200 MB. The alternative is a table only for those that could read high.
 
 ## Rules that must always hold
 1. The flows that I'm shown balance exactly at every junction and tank.
@@ -35,6 +21,10 @@
 7. If I'm told that a new meter would tell suspects apart, a perfect one clears those on one side.
 
 ## Other rules
+- Only reading high accuses. A meter that would explain every day by reading low is named beside the
+  suspects, and is a suspect only if the checks can't tell it from one that could be reading high.
+- Alike meters are accused together even where a ratio fits only one, and the report says which.
+- A tank's gauge is a meter like any other, and can be accused.
 - A day balances only if all of its checks can pass at once. Checks that each pass may still fail
   together, and then the report shows their sum. No place is in two of a day's rows, and the checks
   that are in none can all pass at once.
@@ -47,6 +37,9 @@
 - Water may run either way in any pipe, so a negative inferred flow is shown and isn't a mismatch.
 - A meter on a pipe "would tell" suspects apart only if, on some day, the checks at its two ends
   couldn't both pass, whatever it read. Otherwise it "might not", and is listed last.
+- No pipe is advised for suspects that only the tolerances confuse, and the advice assumes a perfect
+  meter.
+- There's no limit on the number of tables.
 - A missing reading, a repeated day, a column that isn't a meter's and a plant with no meters are
   refused. Nothing is guessed or skipped, apart from rows that are wholly blank.
 - A name is one word with no comma, `#` or control character. No two places share one, and nor do two

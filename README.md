@@ -63,9 +63,14 @@ The first column names the day. Each meter has a column, and each gauged tank ha
 its contents, which is negative if they fell. Use one unit throughout, with at most three decimal
 places, up to a trillion. A negative flow runs against its pipe's arrow.
 
-A year of readings takes about 0.2 s for 50 pipes, 2 s for 240 and 50 s for 1,200, if there
-are few suspects. Each table of flows adds to that: with 240 suspects on one header, a year takes a
-minute and 700 MB of memory.
+## Limits
+
+- A pipe is only advised for suspects that the checks can't tell apart. None is advised for those
+  that only the tolerances confuse, even where one would help.
+- The advice assumes a perfect meter, so a rough one may leave the same suspects.
+- There's no limit on the number of tables. A year of readings takes about 0.2 s for 50 pipes, 2 s
+  for 240 and 50 s for 1,200, if there are few tables. With 240 suspects on one header, it takes a
+  minute and 700 MB of memory, and the report is 200 MB long.
 
 ## How sure it is
 
