@@ -176,6 +176,50 @@ test "meters in line are accused together, with the flows for each case" with sc
   })
 }
 
+test "a small suspect's flow keeps to its ratio, whatever the large meters are out by"
+    with scenarios {
+  mixer = """
+    outside river store town
+    junction mixer
+    pipe raw river -> mixer meter 1%
+    pipe dose store -> mixer meter 0
+    pipe out mixer -> town meter 0
+    """
+  with_tool(() => {
+    expect run_on(mixer, "day,raw,dose,out\nMon,0,10,5\nTue,5000,10,4960\n") == CommandResult {
+      exit_code: 1,
+      stdout: """
+        The mismatch is beyond the tolerances on 1 of 2 days.
+
+        Suspects
+          raw   no constant ratio fits it
+                the checks can't tell it from dose, out
+          dose  explains every day if it reads 100.00% high
+                the checks can't tell it from raw, out
+          out   no constant ratio fits it
+                the checks can't tell it from raw, dose
+
+        Another meter
+          in line with a suspect  would tell that one from all the others
+
+        Checks (in = out)
+          mixer:  raw + dose = out
+
+        Mismatches
+          day  check  in - out  allowed
+          Mon  mixer     5.000    0.000
+
+        Flows if dose is at fault
+          day       raw  dose*       out
+          Mon     0.000  5.000     5.000
+          Tue  4955.000  5.000  4960.000
+          * inferred from the meters
+
+        """,
+    }
+  })
+}
+
 test "once the advised meter is fitted, only the faulty one is accused" with scenarios {
   with_tool(() => {
     improved = pair.replace("j -> k", "j -> k meter 1")
