@@ -109,15 +109,10 @@ fn hundredths(word: Str) -> Int {
   decimal.read(number, 2) else panic("'{word}' isn't a percentage")
 }
 
-// Expects the words to give the narrowest range, in hundredths of a percent, that holds the ratios.
-fn expect_finding(finding: Str, fit: Ratios?) {
-  ratios = fit else {
-    expect finding == "no constant ratio fits it"
-    return
-  }
-
+// The least and the most that a meter is said to read high by, in hundredths of a percent.
+fn printed_range(finding: Str) -> (Int, Int?) {
   range = finding.strip_prefix("explains every day if it reads ") else panic("{finding}")
-  printed: (Int, Int?) = match range.words().list() {
+  match range.words().list() {
     ["at", "least", from, "high"] => (hundredths(from), none)
     [only, "high"] => (hundredths(only), hundredths(only))
     [only, "low"] => (-hundredths(only), -hundredths(only))
@@ -125,8 +120,17 @@ fn expect_finding(finding: Str, fit: Ratios?) {
     [from, "to", to, "low"] => (-hundredths(to), -hundredths(from))
     else => panic("{finding}")
   }
+}
 
-  expect not range.contains("-")
+// Expects the words to give the narrowest range, in hundredths of a percent, that holds the ratios.
+fn expect_finding(finding: Str, fit: Ratios?) {
+  ratios = fit else {
+    expect finding == "no constant ratio fits it"
+    return
+  }
+
+  printed = printed_range(finding)
+  expect not finding.contains("-")
   expect excess(printed.0, ratios.least) <= 0 < excess(printed.0 + 1, ratios.least)
   expect (printed.1 is none) == (ratios.most is none)
   if printed.1 is some(end) and ratios.most is some(most) {
@@ -414,5 +418,31 @@ test "each suspect that fits gets flows which keep every other meter within tole
       "Flows if {name_of(plant, culprit)} is at fault",
       plant.with_meter(culprit, none),
     )
+  }
+}
+
+// Whether some flow that's less than a thousandth from this one, times some ratio in the printed
+// range, is in the reading's band.
+fn agrees(flow: Int, reading: Band, range: (Int, Int?)) -> Bool {
+  // These are in ten-thousandths. A range with no end gets one that's beyond any drawn reading.
+  ratios: [i128; 2] = [10_000 + range.0, 10_000 + (range.1 else 1_000_000_000_000)]
+  if ratios[0] == 0 and reading.low <= 0 <= reading.high { return true }
+  ratios.any(ratio => ratio * (flow - 1) < reading.high * 10_000)
+    and ratios.any(ratio => ratio * (flow + 1) > reading.low * 10_000)
+}
+
+test "a meter's flow in its own table agrees with its reading and its printed range" (seed: u32) {
+  case = model.drawn_case(seed)
+  findings = printed_rows(case, "Suspects") + printed_rows(case, "Not accused")
+  for meter in case.plant.meters() {
+    name = name_of(case.plant, meter)
+    rows = printed_rows(case, "Flows if {name} is at fault")
+    if rows.is_empty() { continue }
+    finding = findings.first_where(cells => cells[0] == name) else panic("{name} has no range")
+    for number, day in case.days {
+      flow = decimal.read(rows[number + 1][meter + 1], 3) else panic("{name} has no flow")
+      reading = day.bands[meter] else panic("{name} has no reading")
+      expect agrees(flow, reading, printed_range(finding[1]))
+    }
   }
 }
