@@ -1,9 +1,6 @@
 # Notes
 
 ## Open questions about the spec
-- **Should a suspect's flows keep to its ratio?** Its table sets its readings aside, so a small
-  meter's flow takes up the large meters' errors. One that reads 10, and is said to read 66% to 150%
-  high, can be shown as carrying -40. The alternative is to choose a ratio in its range and use it.
 - **Should a meter that reads the opposite of its flow be named?** A negative ratio never counts. So
   if a tank's falls are entered as rises, its outlet may be said to read high, while "no constant
   ratio fits" the gauge. The alternative is a line that says that the sign may be wrong.
@@ -19,6 +16,8 @@
 5. If one meter reading high by a constant ratio explains a mismatch on every day, it's accused.
 6. I'm never shown a flow that the meters don't determine.
 7. If I'm told that a new meter would tell suspects apart, a perfect one clears those on one side.
+8. A meter's table never shows it carrying a flow that its reading and its printed range rule out.
+   The flows that they allow may be rounded outward to a thousandth.
 
 ## Other rules
 - Only reading high accuses. A meter that would explain every day by reading low is named beside the
@@ -32,6 +31,8 @@
   including those that balance. The range of ratios is printed rounded outward.
 - A mismatch within the tolerances is shared among the meters roughly in proportion to their
   tolerances. It isn't a least-squares fit. An unchecked meter keeps its reading.
+- In a meter's own table, it takes as much of each day's mismatch as its exact range of ratios
+  allows, and the other meters share what's left. So the ratio can differ from day to day.
 - An unmetered pipe on a loop of unmetered pipes has no known flow. All of the outside counts as one
   place, so an unmetered way in and an unmetered way out make such a loop.
 - Water may run either way in any pipe, so a negative inferred flow is shown and isn't a mismatch.

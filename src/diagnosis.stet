@@ -103,7 +103,7 @@ pub spec fn are_outcomes_of(plant: Plant, days: [Day], outcomes: [Outcome]) -> B
   }
 }
 
-pub fn settle_days(plant: Plant, days: [Day]) -> List<Outcome> {
+fn settle_days(plant: Plant, days: [Day]) -> List<Outcome> {
   claim are_outcomes_of(plant, days, result)
 
   var outcomes = List<Outcome>()

@@ -74,6 +74,22 @@ fn fitting_day(ratios: Ratios, plant: Plant, day: Day, meter: Size) -> Ratios? {
   ratios.fitting(truth, reading)
 }
 
+// The day's flows if this meter is off by one of the ratios that fit it. It takes as much of the
+// mismatch as they allow, and the other meters share what's left.
+pub fn flows_at_fault(plant: Plant, day: Day, meter: Size, ratios: Ratios) -> List<Volume> {
+  reading = day.bands[meter] else panic("a ratio only fits a meter")
+  var bands = day.without(meter).bands
+  :balanced(free) = balance.settle(plant, bands) else panic("the other meters agree")
+  flow = ratios.nearest_flow(free[meter], reading)
+  if flow == free[meter] { return free }
+
+  // The other meters allow this flow too, as it's between two that they do: the one above, and
+  // one that the ratios explain the day with.
+  bands[meter] = Band { low: flow, high: flow }
+  :balanced(flows) = balance.settle(plant, bands) else panic("the ratios explain the day")
+  flows
+}
+
 // Whether some flows that fit the bands put just this much through the link.
 spec fn can_carry(plant: Plant, bands: [Band?], link: Int, flow: Int) -> Bool {
   any flows: Flows {

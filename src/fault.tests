@@ -16,6 +16,25 @@ test "one ratio has to fit every day, even those that balance" {
   expect fit_of_first("1,110,100\n2,0,0") is not none
 }
 
+test "the other meters share what a meter's ratios leave, in proportion to their tolerances" {
+  plant = plant_file.parse("""
+    outside o
+    junction j
+    pipe a o -> j meter 0
+    pipe b o -> j meter 10
+    pipe c j -> o meter 30
+    """)
+  days = readings.parse(plant, "day,a,b,c\n1,10,500,506\n2,10,500,530\n3,10,500,485")
+  ratios = Ratios {
+    least: Ratio { numerator: 1, denominator: 1 },
+    most: Ratio { numerator: 2, denominator: 1 },
+  }
+
+  expect flows_at_fault(plant, days[0], 0, ratios) == [6000, 500_000, 506_000]
+  expect flows_at_fault(plant, days[1], 0, ratios) == [10_000, 505_000, 515_000]
+  expect flows_at_fault(plant, days[2], 0, ratios) == [5000, 495_000, 500_000]
+}
+
 type Percent = Int where 50 <= it <= 200
 
 test "the ratios are exactly those that explain the days in the model" (

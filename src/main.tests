@@ -159,13 +159,13 @@ test "meters in line are accused together, with the flows for each case" with sc
           day  check  in - out  allowed
           Mon  j, k     10.000    2.000
 
-        Flows if a is at fault (its readings are set aside)
+        Flows if a is at fault
           day       a*       b*        c
           Mon  100.000  100.000  100.000
           Tue   10.000   10.000   10.000
           * inferred from the meters
 
-        Flows if c is at fault (its readings are set aside)
+        Flows if c is at fault
           day        a       b*       c*
           Mon  110.000  110.000  110.000
           Tue   11.000   11.000   11.000

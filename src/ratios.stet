@@ -63,6 +63,31 @@ fn Ratios.scaling_to_at_most(self, factor: Volume, limit: Volume) -> Ratios? {
   if ratios.most is some(most) and most.is_below(ratios.least) { none } else { ratios }
 }
 
+// The nearest flow to this one that some of these ratios turn into a volume in `reading`. The flows
+// that they allow are rounded outward, since there may be no whole thousandth among them.
+pub fn Ratios.nearest_flow(self, flow: Volume, reading: Band) -> Volume {
+  if @most_flow(reading.high) is some(most) and flow > most { return most }
+  if @most_flow(-reading.low) is some(most) and flow < -most { return -most }
+  flow
+}
+
+// The most flow that some of these ratios scale to at most `limit`, or none if there's no end to
+// it.
+fn Ratios.most_flow(self, limit: Volume) -> Volume? {
+  if limit >= 0 {
+    return if @least.numerator == 0 { none } else { @least.flow_for(limit) }
+  }
+
+  if @most is some(most) { most.flow_for(limit) } else { 0 }
+}
+
+// The flow that this ratio turns into `volume`, rounded up.
+fn Ratio.flow_for(self, volume: Volume) -> Volume {
+  require @numerator > 0
+
+  (volume * @denominator).div_round(@numerator, :ceiling) else never
+}
+
 fn Ratio.is_below(self, other: Ratio) -> Bool {
   @numerator * other.denominator < other.numerator * @denominator
 }

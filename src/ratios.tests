@@ -23,6 +23,26 @@ test "flows at or near 0" {
   expect Ratios.all().fitting(band(5, 6), band(0, 0))?.most == ratio(0, 5)
 }
 
+test "a flow is moved just far enough to agree with a reading, whichever way the water runs" {
+  ratios = Ratios { least: ratio(3, 2), most: ratio(3, 1) }
+  (flow, nearest) = each((-40, 33), (33, 33), (50, 50), (74, 74), (75, 74))
+  expect ratios.nearest_flow(flow, band(100, 110)) == nearest
+  expect ratios.nearest_flow(-flow, band(-110, -100)) == -nearest
+}
+
+test "a ratio of 0, or one with no end, leaves the flow open on one side or both" {
+  dead = Ratios { least: ratio(0, 1), most: ratio(0, 1) }
+  flow = each(-1000, 0, 1000)
+  expect dead.nearest_flow(flow, band(0, 0)) == flow
+
+  low = Ratios { least: ratio(0, 1), most: ratio(1, 2) }
+  expect low.nearest_flow(flow, band(5, 6)) == max(flow, 10)
+
+  high = Ratios { least: ratio(2, 1), most: none }
+  expect high.nearest_flow(flow, band(5, 6)) == flow.clamp(0, 3)
+  expect high.nearest_flow(flow, band(-4, 6)) == flow.clamp(-2, 3)
+}
+
 test "a ratio is rounded as asked" {
   expect ratio(4, 3).basis_points(:floor) == 3333 and ratio(4, 3).basis_points(:ceiling) == 3334
   expect ratio(2, 3).basis_points(:floor) == -3334

@@ -4,8 +4,9 @@ import unicode
 import ./advice
 import ./balance { Outcome }
 import ./checks { Check, Crossing, Zones }
-import ./diagnosis { Diagnosis, settle_days }
+import ./diagnosis { Diagnosis }
 import ./failures
+import ./fault
 import ./plant { Link, Plant }
 import ./ratios { Ratios }
 import ./readings { Day }
@@ -153,10 +154,10 @@ fn flows_sections(plant: Plant, days: [Day], diagnosis: Diagnosis) -> Text {
   }
 
   join_sections(culprits.map(culprit => {
-    trusted = plant.with_meter(culprit, none)
-    outcomes = settle_days(trusted, days.map(day => day.without(culprit)))
-    heading = "Flows if {label(plant.links[culprit])} is at fault (its readings are set aside)"
-    flows_section(heading, trusted, days, outcomes)
+    ratios = diagnosis.fits[culprit] else panic("a ratio fits each culprit")
+    outcomes = days.map(day => Outcome.balanced(fault.flows_at_fault(plant, day, culprit, ratios)))
+    heading = "Flows if {label(plant.links[culprit])} is at fault"
+    flows_section(heading, plant.with_meter(culprit, none), days, outcomes)
   }))
 }
 
