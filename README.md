@@ -101,6 +101,8 @@ means:
 - If there's a mismatch, a meter is accused exactly when it, or one that's like it, has a ratio
   above 1 that explains every day. Each meter's range holds all the ratios from 0 up that do so, and
   no others.
+- In a meter's own table, its flow is less than a thousandth from one that agrees with that day's
+  reading, at some ratio in its range.
 
 **Only tested,** with examples and against a slow model on random plants
 - That the program finishes, accepts good files and never fails one of those checks.

@@ -70,6 +70,9 @@ pub fn diagnose(plant: Plant, days: [Day]) -> Diagnosis {
 
   // A meter's range has just the ratios with which it would explain the mismatch.
   claim if result.has_mismatch() { are_fits_of(plant, days, result.fits) }
+  claim every fit in result.fits {
+    if fit is some(ratios) { ratios.are_usable() }
+  }
 
   outcomes = settle_days(plant, days)
   if not outcomes.any(outcome => outcome is :mismatched(_)) {

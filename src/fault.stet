@@ -77,6 +77,12 @@ fn fitting_day(ratios: Ratios, plant: Plant, day: Day, meter: Size) -> Ratios? {
 // The day's flows if this meter is off by one of the ratios that fit it. It takes as much of the
 // mismatch as they allow, and the other meters share what's left.
 pub fn flows_at_fault(plant: Plant, day: Day, meter: Size, ratios: Ratios) -> List<Volume> {
+  claim balance.balances(plant, result)
+  claim balance.is_within(day.bands.with_item_at(meter, none), result)
+  claim if ratios.are_usable() {
+    day.bands[meter] is some(band) and ratios.allow(result[meter], band)
+  }
+
   reading = day.bands[meter] else panic("a ratio only fits a meter")
   var bands = day.without(meter).bands
   :balanced(free) = balance.settle(plant, bands) else panic("the other meters agree")

@@ -1,4 +1,6 @@
 // Exact ranges for the ratio of a meter's reading to its true flow.
+part proofs/ratios
+
 import ./volume { Band, Volume }
 
 pub data Ratio { numerator: Volume, denominator: Volume } where denominator > 0
@@ -63,17 +65,56 @@ fn Ratios.scaling_to_at_most(self, factor: Volume, limit: Volume) -> Ratios? {
   if ratios.most is some(most) and most.is_below(ratios.least) { none } else { ratios }
 }
 
+// A ratio of any size, since a range with no end holds some that are too large for a Ratio.
+spec data Fraction { numerator: Int, denominator: Int }
+
+spec fn Fraction.is_in(self, ratios: Ratios) -> Bool {
+  @denominator > 0
+    and ratios.least.numerator * @denominator <= @numerator * ratios.least.denominator
+    and if ratios.most is some(most) {
+      @numerator * most.denominator <= most.numerator * @denominator
+    }
+}
+
+// Whether it turns some flow that's less than a thousandth from this one into a volume in
+// `reading`.
+spec fn Fraction.allows(self, flow: Int, reading: Band) -> Bool {
+  if @numerator == 0 { return reading.low <= 0 <= reading.high }
+  @numerator * (flow - 1) < reading.high * @denominator
+    and @numerator * (flow + 1) > reading.low * @denominator
+}
+
+pub spec fn Ratios.allow(self, flow: Int, reading: Band) -> Bool {
+  any ratio: Fraction { ratio.is_in(self) and ratio.allows(flow, reading) }
+}
+
+// The range has a ratio, and none that's negative.
+pub spec fn Ratios.are_usable(self) -> Bool { @least.numerator >= 0 and has(self, @least) }
+
 // The nearest flow to this one that some of these ratios turn into a volume in `reading`. The flows
 // that they allow are rounded outward, since there may be no whole thousandth among them.
 pub fn Ratios.nearest_flow(self, flow: Volume, reading: Band) -> Volume {
-  if @most_flow(reading.high) is some(most) and flow > most { return most }
-  if @most_flow(-reading.low) is some(most) and flow < -most { return -most }
-  flow
+  claim if @are_usable() { @allow(result, reading) }
+  claim if @are_usable() and @allow(flow, reading) { result == flow }
+
+  var nearest = flow
+  if @most_flow(reading.high) is some(most) { nearest = min(nearest, most) }
+  if @most_flow(-reading.low) is some(most) { nearest = max(nearest, -most) }
+  proof ends_are_in_order(self, nearest - 1, reading)
+  proof allowed_within_ends(self, nearest, reading)
+  proof only_allowed_within_ends(self, flow, reading)
+  nearest
 }
 
 // The most flow that some of these ratios scale to at most `limit`, or none if there's no end to
 // it.
 fn Ratios.most_flow(self, limit: Volume) -> Volume? {
+  claim every flow: Int {
+    if @are_usable() {
+      is_low_enough(self, flow, limit) == (if result is some(most) { flow <= most } else { true })
+    }
+  }
+
   if limit >= 0 {
     return if @least.numerator == 0 { none } else { @least.flow_for(limit) }
   }
