@@ -279,6 +279,91 @@ test "a meter that could only be reading low is named, but not accused" with sce
   })
 }
 
+const mains = """
+  outside river town
+  junction a b
+  pipe in river -> a meter 1%
+  pipe mid a -> b meter 1%
+  pipe out b -> town meter 1%
+  """
+
+test "a dead meter isn't accused, and the days still get their flows" with scenarios {
+  with_tool(() => {
+    expect run_on(mains, "day,in,mid,out\nMon,1000,0,1000\nTue,1100,0,1100\n") == CommandResult {
+      exit_code: 1,
+      stdout: """
+        The mismatch is beyond the tolerances on 2 of 2 days.
+        No one meter reading high by a constant ratio explains it. Nobody is accused.
+
+        Not accused, but could be reading low
+          mid  explains every day if it reads 100.00% low
+
+        Checks (in = out)
+          a:  in = mid
+          b:  mid = out
+
+        Mismatches
+          day  check   in - out  allowed
+          Mon  a       1000.000   10.000
+          Mon  b      -1000.000   10.000
+          Tue  a       1100.000   11.000
+          Tue  b      -1100.000   11.000
+
+        Flows if mid is at fault
+          day        in      mid*       out
+          Mon  1000.000  1000.000  1000.000
+          Tue  1100.000  1100.000  1100.000
+          * inferred from the meters
+
+        """,
+    }
+  })
+}
+
+test "if nobody is accused, each meter that could be reading low gets a table" with scenarios {
+  twin = """
+    outside river town
+    junction a b
+    pipe in river -> a meter 0
+    pipe east a -> b meter 0
+    pipe west a -> b meter 0
+    pipe out b -> town meter 0
+    """
+  with_tool(() => {
+    expect run_on(twin, "day,in,east,west,out\nMon,1000,400,500,1000\n") == CommandResult {
+      exit_code: 1,
+      stdout: """
+        The mismatch is beyond the tolerances on 1 of 1 day.
+        No one meter reading high by a constant ratio explains it. Nobody is accused.
+
+        Not accused, but could be reading low
+          east  explains every day if it reads 20.00% low
+          west  explains every day if it reads 16.66% to 16.67% low
+
+        Checks (in = out)
+          a:  in = east + west
+          b:  east + west = out
+
+        Mismatches
+          day  check  in - out  allowed
+          Mon  a       100.000    0.000
+          Mon  b      -100.000    0.000
+
+        Flows if east is at fault
+          day        in    east*     west       out
+          Mon  1000.000  500.000  500.000  1000.000
+          * inferred from the meters
+
+        Flows if west is at fault
+          day        in     east    west*       out
+          Mon  1000.000  400.000  600.000  1000.000
+          * inferred from the meters
+
+        """,
+    }
+  })
+}
+
 // The plant's file. A drawn plant's tank is its first link, and so can be declared with its place.
 fn description_of(plant: Plant) -> Text {
   var text = "outside {plant.places[0]}\n"
