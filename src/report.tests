@@ -404,21 +404,37 @@ fn expect_flows(case: Case, heading: Str, trusted: Plant) {
   }
 }
 
-test "each suspect that fits gets flows which keep every other meter within tolerance" (seed: u32) {
+test "each suspect that fits, or else each low meter, gets flows that keep the rest in tolerance" (
+  seed: u32,
+) {
   case = model.drawn_case(seed)
   plant = case.plant
   diagnosis = diagnose(plant, case.days)
-  culprits =
-    plant.meters().filter(at => diagnosis.is_accused[at] and diagnosis.fits[at] is not none)
-  expect of_days(plant, case.days, diagnosis).count("\nFlows") == max(culprits.size, 1)
+  fitting = plant.meters().filter(at => diagnosis.fits[at] is not none)
+  accused = fitting.filter(at => diagnosis.is_accused[at])
+  culprits = if accused.is_empty() { fitting } else { accused }
+  headings = culprits.map(culprit => "Flows if {name_of(plant, culprit)} is at fault")
+  expect of_days(plant, case.days, diagnosis)
+      .lines()
+      .filter(line => line.starts_with("Flows"))
+      .join("\n")
+    == if culprits.is_empty() { "Flows" } else { headings.join("\n") }
   if culprits.is_empty() { expect_flows(case, "Flows", plant) }
-  for culprit in culprits {
-    expect_flows(
-      case,
-      "Flows if {name_of(plant, culprit)} is at fault",
-      plant.with_meter(culprit, none),
-    )
+  for at, culprit in culprits {
+    expect_flows(case, headings[at], plant.with_meter(culprit, none))
   }
+}
+
+test "one meter that's off by any constant ratio, down to 0, leaves no day without flows" (
+  seed: u32,
+) {
+  var rng = random.new(seed)
+  plant = model.busy_plant(edit rng)
+  percent = each(0, 1 + rng.below(99), 101 + rng.below(200))
+  days = model.days_with_fault(plant, rng.below(plant.links.size), percent, edit rng)
+  rows = printed_flows(plant, days)
+  expect rows.size >= days.size
+  for flows in rows { expect plant.meters().all(meter => flows[meter] is not none) }
 }
 
 // Whether some flow that's less than a thousandth from this one, times some ratio in the printed
