@@ -4,9 +4,6 @@
 - **Should a meter that reads the opposite of its flow be named?** A negative ratio never counts. So
   if a tank's falls are entered as rises, its outlet may be said to read high, while "no constant
   ratio fits" the gauge. The alternative is a line that says that the sign may be wrong.
-- **Should a day with a mismatch get flows when nobody is accused?** It gets none, even in the parts
-  of the plant that balance, so one dead meter can blank the whole table. The alternative is a table
-  for each meter that could be reading low.
 
 ## Rules that must always hold
 1. The flows that I'm shown balance exactly at every junction and tank.
@@ -31,6 +28,9 @@
   including those that balance. The range of ratios is printed rounded outward.
 - A mismatch within the tolerances is shared among the meters roughly in proportion to their
   tolerances. It isn't a least-squares fit. An unchecked meter keeps its reading.
+- Each suspect that a ratio fits gets a table of flows. If nobody is accused, each meter that could
+  be reading low gets one instead. If no ratio fits any meter, there's one plain table, in which a
+  day with a mismatch has no flows.
 - In a meter's own table, it takes as much of each day's mismatch as its exact range of ratios
   allows, and the other meters share what's left. So the ratio can differ from day to day.
 - An unmetered pipe on a loop of unmetered pipes has no known flow. All of the outside counts as one

@@ -26,8 +26,10 @@ single meter, reading high by a constant ratio, could explain a mismatch.
       rinse
 
 The report goes on with each day's failed checks, and a table of every flow for each suspect that
-could be at fault. Leave out the readings to see only the checks and the unchecked meters. The exit
-code is 0 if every day balances, 1 if one doesn't, 2 for bad input and 3 if the report was cut short.
+could be at fault. If nobody is accused, each meter that could be reading low gets a table.
+
+Leave out the readings to see only the checks and the unchecked meters. The exit code is 0 if every
+day balances, 1 if one doesn't, 2 for bad input and 3 if the report was cut short.
 
 ## The plant
 

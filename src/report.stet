@@ -146,9 +146,12 @@ fn mismatches_section(plant: Plant, days: [Day], outcomes: [Outcome]) -> Text {
   if rows.size == 1 { "" } else { section("Mismatches", rows, [:left, :left, :right, :right]) }
 }
 
-// The flows depend on which suspect is to blame, so each that could be gets a table of its own.
+// The flows depend on which suspect is to blame, so each that could be gets a table of its own. If
+// there are no suspects, each meter that could be reading low does.
 fn flows_sections(plant: Plant, days: [Day], diagnosis: Diagnosis) -> Text {
-  culprits = diagnosis.suspects().filter(suspect => diagnosis.fits[suspect] is not none)
+  suspects = diagnosis.suspects()
+  candidates = if suspects.is_empty() { plant.meters() } else { suspects }
+  culprits = candidates.filter(meter => diagnosis.fits[meter] is not none)
   if culprits.is_empty() {
     return flows_section("Flows", plant, days, diagnosis.outcomes)
   }
