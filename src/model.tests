@@ -199,6 +199,16 @@ pub fn explains(
   })))
 }
 
+// The days as they'd be if each of this meter's readings had been entered with the opposite sign.
+pub fn with_signs_reversed(plant: Plant, days: [Day], meter: Int) -> List<Day> {
+  tolerance = plant.links[meter].meter else panic("only a meter has readings")
+  days.map(day => {
+    var bands = copy day.bands
+    bands[meter] = day.bands[meter].map(band => tolerance.band(-Int((band.low + band.high) / 2)))
+    Day { name: day.name, bands }
+  })
+}
+
 // A few days on which one meter reads `percent` percent of its flow, and the rest are honest.
 pub fn days_with_fault(plant: Plant, meter: Int, percent: Int, edit rng: random.Rng) -> List<Day> {
   var days = List<Day>()

@@ -192,6 +192,31 @@ test "the headline counts the mismatches, and says if nobody is accused" (seed: 
   expect text.contains("Nobody is accused") == not diagnosis.is_accused.has(true)
 }
 
+test "a sign is doubted exactly when reversing that meter turns a mismatch into a balance" (
+  seed: u32,
+) {
+  var rng = random.new(seed)
+  Case { plant, days: drawn } = model.drawn_case(seed)
+  reversed = rng.choice(plant.meters()) else return
+  honest = model.days_with_fault(plant, reversed, 100, edit rng)
+  backwards = model.with_signs_reversed(plant, honest, reversed)
+
+  // The signs are all right, all wrong, wrong on some days only, or wrong beside another fault.
+  days =
+    each(drawn, backwards, backwards + honest, model.with_signs_reversed(plant, drawn, reversed))
+  has_mismatch = not days.all(day => model.can_balance(plant, day.bands))
+  doubted = plant.meters().filter(
+    meter => has_mismatch
+      and model.with_signs_reversed(plant, days, meter)
+        .all(day => model.can_balance(plant, day.bands))
+  )
+  expect printed_rows(Case { plant, days }, "Could have the wrong sign")
+    == doubted.map(meter => row([
+      name_of(plant, meter),
+      "every day balances with its signs reversed",
+    ]))
+}
+
 const doubt = ", as the tolerances could hide the fault"
 
 test "a pipe is printed for two suspects exactly when metering it parts their checks" (seed: u32) {
