@@ -1,9 +1,7 @@
 # Notes
 
 ## Open questions about the spec
-- **Should a meter that reads the opposite of its flow be named?** A negative ratio never counts. So
-  if a tank's falls are entered as rises, its outlet may be said to read high, while "no constant
-  ratio fits" the gauge. The alternative is a line that says that the sign may be wrong.
+None.
 
 ## Rules that must always hold
 1. The flows that I'm shown balance exactly at every junction and tank.
@@ -15,12 +13,16 @@
 7. If I'm told that a new meter would tell suspects apart, a perfect one clears those on one side.
 8. A meter's table never shows it carrying a flow that its reading and its printed range rule out.
    The flows that they allow may be rounded outward to a thousandth.
+9. I'm told that a sign could be wrong exactly when reversing that one meter's readings would turn a
+   mismatch into a balance on every day.
 
 ## Other rules
 - Only reading high accuses. A meter that would explain every day by reading low is named beside the
   suspects, and is a suspect only if the checks can't tell it from one that could be reading high.
 - Alike meters are accused together even where a ratio fits only one, and the report says which.
 - A tank's gauge is a meter like any other, and can be accused.
+- The meters and gauges that could have the wrong sign come straight after the headline, in the
+  order in which they're declared. That accuses nobody, clears nobody and adds no table.
 - A day balances only if all of its checks can pass at once. Checks that each pass may still fail
   together, and then the report shows their sum. No place is in two of a day's rows, and the checks
   that are in none can all pass at once.

@@ -28,6 +28,10 @@ single meter, reading high by a constant ratio, could explain a mismatch.
 The report goes on with each day's failed checks, and a table of every flow for each suspect that
 could be at fault. If nobody is accused, each meter that could be reading low gets a table.
 
+If every day would balance with one meter's or gauge's signs reversed, the report says so above the
+suspects, under "Could have the wrong sign". Look into that first: a tank whose falls were entered as
+rises can make its outlet seem to read high.
+
 Leave out the readings to see only the checks and the unchecked meters. The exit code is 0 if every
 day balances, 1 if one doesn't, 2 for bad input and 3 if the report was cut short.
 
@@ -103,6 +107,8 @@ means:
 - If there's a mismatch, a meter is accused exactly when it, or one that's like it, has a ratio
   above 1 that explains every day. Each meter's range holds all the ratios from 0 up that do so, and
   no others.
+- A meter is named as possibly having the wrong sign exactly when there's a mismatch, and every day
+  would balance with its readings reversed and no others.
 - In a meter's own table, its flow is less than a thousandth from one that agrees with that day's
   reading, at some ratio in its range.
 

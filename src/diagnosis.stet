@@ -12,6 +12,7 @@ pub data Diagnosis {
   outcomes: List<Outcome>,  // for each day
   fits: List<Ratios?>,      // for each link, the ratios with which it would explain the mismatch
   is_accused: List<Bool>,   // for each link
+  wrong_signs: List<Size>,  // the meters whose readings could all have the wrong sign
 }
 
 pub fn Diagnosis.has_mismatch(self) -> Bool { @outcomes.any(outcome => outcome is :mismatched(_)) }
@@ -36,6 +37,18 @@ pub spec fn could_read_high(plant: Plant, days: [Day], meter: Int) -> Bool {
 
 pub spec fn all_can_balance(plant: Plant, days: [Day]) -> Bool {
   every day in days { can_balance(plant, day.bands) }
+}
+
+// Whether the day would balance if this meter's reading, and no other, had the opposite sign.
+spec fn balances_reversed(plant: Plant, day: Day, meter: Int) -> Bool {
+  day.bands.get(meter) is some(some(reading)) and any flows: Flows {
+    flows.fit(plant, day.bands.with_item_at(meter, none))
+      and reading.low * flows.parts <= -flows.amounts[meter] <= reading.high * flows.parts
+  }
+}
+
+pub spec fn all_balance_reversed(plant: Plant, days: [Day], meter: Int) -> Bool {
+  every day in days { balances_reversed(plant, day, meter) }
 }
 
 pub fn diagnose(plant: Plant, days: [Day]) -> Diagnosis {
@@ -74,10 +87,17 @@ pub fn diagnose(plant: Plant, days: [Day]) -> Diagnosis {
     if fit is some(ratios) { ratios.are_usable() }
   }
 
+  // A sign is doubted exactly when reversing it turns a mismatch into a balance on every day.
+  claim every meter: Size {
+    result.wrong_signs.has(meter)
+      == (not all_can_balance(plant, days) and all_balance_reversed(plant, days, meter))
+  }
+
   outcomes = settle_days(plant, days)
   if not outcomes.any(outcome => outcome is :mismatched(_)) {
     fits: List<Ratios?> = List.filled(plant.links.size, none)
-    return Diagnosis { outcomes, fits, is_accused: List.filled(plant.links.size, false) }
+    is_accused = List.filled(plant.links.size, false)
+    return Diagnosis { outcomes, fits, is_accused, wrong_signs: [] }
   }
 
   fits = fit_meters(plant, days, outcomes)
@@ -90,7 +110,8 @@ pub fn diagnose(plant: Plant, days: [Day]) -> Diagnosis {
   }
 
   is_accused = accuse(plant, fits)
-  Diagnosis { outcomes, fits, is_accused }
+  wrong_signs = find_wrong_signs(plant, days, outcomes)
+  Diagnosis { outcomes, fits, is_accused, wrong_signs }
 }
 
 // Each day has flows that fit it, or else a check that rules all flows out.
@@ -136,6 +157,38 @@ fn fit_meters(plant: Plant, days: [Day], outcomes: [Outcome]) -> List<Ratios?> {
   }
 
   fits
+}
+
+fn find_wrong_signs(plant: Plant, days: [Day], outcomes: [Outcome]) -> List<Size> {
+  proved require every day in days { day.is_of(plant) }
+  proved require are_outcomes_of(plant, days, outcomes) and not all_can_balance(plant, days)
+  claim every meter: Size {
+    result.has(meter) == all_balance_reversed(plant, days, meter)
+  }
+
+  prove every meter in 0..plant.links.size {
+    every outcome in outcomes {
+      if outcome is :mismatched(check) and weight(check, plant.links[meter]) == 0 {
+        not all_balance_reversed(plant, days, meter)
+      }
+    }
+  } by {
+    bystander_explains_nothing(plant, days, outcomes, meter)
+  }
+
+  plant.meters().filter(
+    meter => is_in_every_failure(outcomes, plant.links[meter])
+      and days.all(day => can_reverse(plant, day, meter))
+  )
+}
+
+fn can_reverse(plant: Plant, day: Day, meter: Size) -> Bool {
+  claim result == balances_reversed(plant, day, meter)
+
+  reading = day.bands[meter] else panic("each meter has a reading")
+  var bands = copy day.bands
+  bands[meter] = reading.reversed()
+  balance.refuting_check(plant, bands) is none
 }
 
 // A meter can't be to blame for the failure of a check that it isn't in.

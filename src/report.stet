@@ -20,6 +20,7 @@ pub fn of_plant(plant: Plant) -> Text {
 pub fn of_days(plant: Plant, days: [Day], diagnosis: Diagnosis) -> Text {
   join_sections([
     headline(diagnosis),
+    wrong_signs_section(plant, diagnosis.wrong_signs),
     suspects_section(plant, diagnosis),
     advice_section(plant, days, diagnosis.suspects()),
     low_meters_section(plant, diagnosis),
@@ -42,6 +43,14 @@ fn headline(diagnosis: Diagnosis) -> Text {
   }
 
   text
+}
+
+fn wrong_signs_section(plant: Plant, meters: [Size]) -> Text {
+  finding = "every day balances with its signs reversed"
+  section("Could have the wrong sign", meters.map(meter => row([
+    label(plant.links[meter]),
+    finding,
+  ])))
 }
 
 fn suspects_section(plant: Plant, diagnosis: Diagnosis) -> Text {

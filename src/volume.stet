@@ -54,6 +54,13 @@ pub fn Tolerance.band(self, reading: Reading) -> Band {
 
 pub fn Band.has(self, volume: Volume) -> Bool { @low <= volume <= @high }
 
+pub fn Band.reversed(self) -> Band { Band { low: -@high, high: -@low } }
+
+// Reversing a reading's band is the same as entering the reading with the opposite sign.
+pub proof fn band_of_opposite(tolerance: Tolerance, reading: Reading) {
+  claim tolerance.band(-reading) == tolerance.band(reading).reversed()
+}
+
 // Whether the band's middle is a whole number of thousandths, as a reading is.
 pub spec fn Band.is_centered(self) -> Bool { (@high - @low) % 2 == 0 }
 

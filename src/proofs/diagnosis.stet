@@ -6,6 +6,7 @@ proof fn still_fails(plant: Plant, day: Day, check: Check, meter: Int) {
   require is_refuted(plant, day.bands, check) and 0 <= meter < plant.links.size
   require weight(check, plant.links[meter]) == 0
   claim every ratio: Ratio { not explains(plant, day, meter, ratio) }
+  claim not balances_reversed(plant, day, meter)
 
   spec others = day.bands.with_item_at(meter, none)
   prove every flows: Flows { not flows.fit(plant, others) } by {
@@ -18,6 +19,7 @@ proof fn bystander_explains_nothing(plant: Plant, days: [Day], outcomes: [Outcom
   claim every at, outcome in outcomes {
     if outcome is :mismatched(check) and weight(check, plant.links[meter]) == 0 {
       every ratio: Ratio { not explains_all(plant, days, meter, ratio) }
+        and not all_balance_reversed(plant, days, meter)
     }
   } by {
     if outcome is :mismatched(failed) and weight(failed, plant.links[meter]) == 0 {
