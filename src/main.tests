@@ -529,6 +529,18 @@ test "a bad plant is refused" with scenarios {
   })
 }
 
+test "a gauge on a junction is refused, and so is a meter on the outside" with scenarios {
+  pipes = "pipe in river -> j meter 1%\npipe out j -> town meter 1%\n"
+  totals = "day,in,out\nMon,1000,1000\n"
+  reason = "only a tank has a gauge and only a pipe has a meter"
+  with_tool(() => {
+    expect run_on("outside river town\njunction j gauge 5\n{pipes}", totals)
+      == refusal("plant: line 2: 'gauge' can't be on this line: {reason}")
+    expect run_on("outside town river meter 1%\njunction j\n{pipes}", totals)
+      == refusal("plant: line 1: 'meter' can't be on this line: {reason}")
+  })
+}
+
 test "a reader that goes away ends the tool with 141" with scenarios {
   with_tool(() => {
     process = start_command("works")
