@@ -70,6 +70,25 @@ test "a name is read whole, with all that follows it, or else the file is refuse
   expect plant.places[2..] == places and plant.links.get(1) == link
 }
 
+test "a gauge or a meter on any line is fitted, or else that line is refused" {
+  declaration = each(
+    "outside",
+    "outside a",
+    "junction",
+    "junction a",
+    "junction a b",
+    "tank a",
+    "pipe a t -> t",
+  )
+  instrument = "{each("gauge", "meter")} {each("5", "1%", "1% + 2", "", "5 c")}"
+  plant = parse("tank t gauge 1\n{declaration} {instrument}") catch problem {
+    expect problem.line == 2
+    return
+  }
+
+  expect plant.meters().size == 2
+}
+
 test "a damaged line is read or refused, with no panic" (position: u8, inserted: Text) {
   text = "outside a\njunction b\ntank c gauge 1\npipe d a -> b meter 1% + 2\n"
   at = Int(position) % text.size
