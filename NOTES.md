@@ -47,3 +47,4 @@ None.
   refused. Nothing is guessed or skipped, apart from rows that are wholly blank.
 - A name is one word with no comma, `#` or control character. No two places share one, and nor do two
   pipes or tanks.
+- The words `gauge` and `meter` are refused among the names on a `junction` or `outside` line.

@@ -54,7 +54,9 @@ day balances, 1 if one doesn't, 2 for bad input and 3 if the report was cut shor
 
 - `outside` names where water comes from or goes to. Declare each place before its pipes.
 - A `#` begins a comment at the start of a line or after a space.
-- A pipe with no `meter` is unmetered, and a tank with no `gauge` has its change inferred.
+- A pipe with no `meter` is unmetered, and a tank with no `gauge` has its change inferred. Only
+  a pipe has a meter and only a tank has a gauge, so a `junction` or `outside` line can't have
+  either word.
 - A tolerance is a percentage of the reading, a volume, or their sum. It's a hard limit, so allow for
   everything that a healthy meter may be out by. A leak that isn't described looks like a fault.
 

@@ -37,8 +37,14 @@ pub fn parse(text: Str) -> Plant {
 fn Parser.declare(edit self, words: [Str]) {
   match words {
     [] => {}
-    ["outside", _, ..] => for name in words[1..] { @name_place(name, outside) }
-    ["junction", _, ..] => for name in words[1..] { _ = @add_place(name) }
+    ["outside", _, ..] => {
+      @check_unmetered(words)
+      for name in words[1..] { @name_place(name, outside) }
+    }
+    ["junction", _, ..] => {
+      @check_unmetered(words)
+      for name in words[1..] { _ = @add_place(name) }
+    }
     ["tank", name, ..] => {
       meter = @meter("gauge", words[2..])
       tank = @add_place(name)
@@ -63,6 +69,17 @@ fn Parser.meter(self, keyword: Str, words: [Str]) -> Tolerance? {
   tolerance = volume.parse_tolerance(words[1..].join(" "))
     else fail @problem("expected a tolerance such as '2%', '15' or '2% + 15'")
   tolerance
+}
+
+// In a list of names, a meter and its tolerance would be taken for more of them.
+fn Parser.check_unmetered(self, words: [Str]) {
+  for word in words {
+    if word is "gauge" | "meter" {
+      fail @problem(
+        "'{word}' can't be on this line: only a tank has a gauge and only a pipe has a meter"
+      )
+    }
+  }
 }
 
 fn Parser.place(self, name: Str) -> Size {

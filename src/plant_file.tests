@@ -89,6 +89,12 @@ test "a gauge or a meter on any line is fitted, or else that line is refused" {
   expect plant.meters().size == 2
 }
 
+test "gauge and meter are still good words in a comment, within a name, or for a tank or a pipe" {
+  expect refusal(
+    "junction meters gauge_house # meter\ntank meter gauge 1\npipe gauge meter -> meters"
+  ) == "accepted"
+}
+
 test "a damaged line is read or refused, with no panic" (position: u8, inserted: Text) {
   text = "outside a\njunction b\ntank c gauge 1\npipe d a -> b meter 1% + 2\n"
   at = Int(position) % text.size
