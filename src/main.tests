@@ -541,6 +541,35 @@ test "a gauge on a junction is refused, and so is a meter on the outside" with s
   })
 }
 
+test "a pipe can't be named like a tank's change" with scenarios {
+  plant = """
+    outside river town
+    tank t gauge 5
+    pipe change(t) river -> t meter 1%
+    pipe out t -> town meter 1%
+    """
+  with_tool(() => {
+    expect run_on(plant, "day,change(t),t,out\nMon,1100,100,1000\n") == refusal(
+      "plant: line 3: a pipe's name can't begin with 'change(', which marks a tank in the report"
+    )
+  })
+}
+
+test "a pipe can't be named like an inferred flow" with scenarios {
+  plant = """
+    outside river town
+    junction j k
+    pipe a j -> k
+    pipe a* river -> j meter 1%
+    pipe out k -> town meter 1%
+    """
+  with_tool(() => {
+    expect run_on(plant, "day,a*,out\nMon,1000,1000\n") == refusal(
+      "plant: line 4: a pipe's name can't end with '*', which marks an inferred flow in the report"
+    )
+  })
+}
+
 test "a reader that goes away ends the tool with 141" with scenarios {
   with_tool(() => {
     process = start_command("works")
