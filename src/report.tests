@@ -103,6 +103,25 @@ fn names_of(plant: Plant, links: [Size], separator: Str = ", ") -> Text {
   links.map(link => name_of(plant, link)).join(separator)
 }
 
+// A pipe or a tank, whose name may have any of the marks that the report adds to one.
+fn marked_declaration() -> Text {
+  name = "{each("", "change(")}t{each("", ")", "*", ")*")}"
+  each("tank {name}", "pipe {name} o -> o")
+}
+
+test "no two pipes or tanks that are accepted can print alike, whichever of them are inferred" {
+  text = "outside o\npipe m o -> o meter 0\n{marked_declaration()}\n{marked_declaration()}"
+  plant = plant_file.parse(text) catch _ { return }
+  var headings = List<Text>()
+  for meter in [none, some(Tolerance {})] {
+    fitted = plant.with_meter(1, meter).with_meter(2, meter)
+    day = Day { name: "Mon", bands: fitted.links.map(link => link.meter?.band(0)) }
+    headings.extend(printed_rows(Case { plant: fitted, days: [day] }, "Flows")[0][2..])
+  }
+
+  expect Set.of(headings).size == 4
+}
+
 // A percentage such as "7.92%", in hundredths.
 fn hundredths(word: Str) -> Int {
   number = word.strip_suffix("%") else panic("'{word}' has no percent sign")
