@@ -48,3 +48,5 @@ None.
 - A name is one word with no comma, `#` or control character. No two places share one, and nor do two
   pipes or tanks.
 - The words `gauge` and `meter` are refused among the names on a `junction` or `outside` line.
+- A pipe's name can't begin with `change(` or end with `*`, as the report marks tanks and inferred
+  flows that way.

@@ -53,6 +53,7 @@ day balances, 1 if one doesn't, 2 for bad input and 3 if the report was cut shor
     pipe lab_waste lab       -> drain
 
 - `outside` names where water comes from or goes to. Declare each place before its pipes.
+- A pipe's name can't begin with `change(` or end with `*`, which the report uses as marks.
 - A `#` begins a comment at the start of a line or after a space.
 - A pipe with no `meter` is unmetered, and a tank with no `gauge` has its change inferred. Only
   a pipe has a meter and only a tank has a gauge, so a `junction` or `outside` line can't have

@@ -51,6 +51,7 @@ fn Parser.declare(edit self, words: [Str]) {
       @add_link(Link { name, from: tank, to: outside, meter, kind: :storage })
     }
     ["pipe", name, from, "->", to, ..] => {
+      @check_pipe_name(name)
       meter = @meter("meter", words[5..])
       @add_link(Link { name, from: @place(from), to: @place(to), meter })
     }
@@ -116,6 +117,17 @@ fn Parser.check_name(self, name: Str) {
     if char is ',' | '#' or char.is_unsafe_to_print() {
       fail @problem("a name can't contain a comma, a # or a control character")
     }
+  }
+}
+
+// A tank's name needs no such check, as the report prints it inside brackets.
+fn Parser.check_pipe_name(self, name: Str) {
+  if name.starts_with("change(") {
+    fail @problem("a pipe's name can't begin with 'change(', which marks a tank in the report")
+  }
+
+  if name.ends_with("*") {
+    fail @problem("a pipe's name can't end with '*', which marks an inferred flow in the report")
   }
 }
 

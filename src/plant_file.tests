@@ -63,7 +63,7 @@ test "a name is read whole, with all that follows it, or else the file is refuse
   )
 
   plant = parse("tank t gauge 1\n{declaration}") catch _ {
-    expect name.contains(",") or name.contains("#")
+    expect name.contains(",") or name.contains("#") or declaration.starts_with("pipe n* ")
     return
   }
 
@@ -93,6 +93,19 @@ test "gauge and meter are still good words in a comment, within a name, or for a
   expect refusal(
     "junction meters gauge_house # meter\ntank meter gauge 1\npipe gauge meter -> meters"
   ) == "accepted"
+}
+
+test "the report's marks are only refused where they'd make a pipe look like something else" {
+  declaration = each(
+    "pipe change t -> t",
+    "pipe exchange(t) t -> t",
+    "pipe *a t -> t",
+    "tank a*",
+    "tank change(t)",
+    "junction change(t) a*",
+  )
+
+  expect refusal("tank t gauge 1\n{declaration}") == "accepted"
 }
 
 test "a damaged line is read or refused, with no panic" (position: u8, inserted: Text) {
