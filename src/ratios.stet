@@ -106,8 +106,8 @@ pub fn Ratios.nearest_flow(self, flow: Volume, reading: Band) -> Volume {
   nearest
 }
 
-// The most flow that some of these ratios scale to at most `limit`, or none if there's no end to
-// it.
+// The largest flow that some of these ratios scale to at most `limit`, rounded up, or none if
+// there's no largest.
 fn Ratios.most_flow(self, limit: Volume) -> Volume? {
   claim every flow: Int {
     if @are_usable() {

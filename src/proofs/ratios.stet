@@ -29,7 +29,7 @@ proof fn allowed_within_ends(ratios: Ratios, flow: Int, reading: Band) {
       and is_low_enough(ratios, flow, reading.high)
       and is_low_enough(ratios, -flow, -reading.low) {
     spec least = fraction(ratios.least)
-    spec edge = if reading.low > 0 { Int(0) + reading.low } else { Int(0) - reading.high }
+    spec edge = if reading.low > 0 { reading.low } else { -reading.high }
     spec between = if flow == 0 {
       Fraction { numerator: edge + 1, denominator: 1 }
     } else {
