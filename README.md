@@ -29,8 +29,8 @@ The report goes on with each day's failed checks, and a table of every flow for 
 could be at fault. If nobody is accused, each meter that could be reading low gets a table.
 
 If every day would balance with one meter's or gauge's signs reversed, the report says so above the
-suspects, under "Could have the wrong sign". Look into that first: a tank whose falls were entered as
-rises can make its outlet seem to read high.
+suspects, under "Could have the wrong sign". Look into that first: a tank whose falls were entered
+as rises can make its outlet seem to read high.
 
 Leave out the readings to see only the checks and the unchecked meters. The exit code is 0 if every
 day balances, 1 if one doesn't, 2 for bad input and 3 if the report was cut short.
@@ -78,8 +78,9 @@ places, up to a trillion. A negative flow runs against its pipe's arrow.
   that only the tolerances confuse, even where one would help.
 - The advice assumes a perfect meter, so a rough one may leave the same suspects.
 - There's no limit on the number of tables. A year of readings takes about 0.2 s for 50 pipes, 2 s
-  for 240 and 50 s for 1,200, if there are few tables. With 240 suspects on one header, it takes a
-  minute and 700 MB of memory, and the report is 200 MB long.
+  for 240 and 50 s for 1,200, if there are few tables. With 240 suspects on one header, it takes over
+  a minute and 700 MB of memory, and the report is 200 MB long. It takes about 7 minutes if their
+  ranges are so narrow that the other meters have to share most days' mismatches.
 
 ## How sure it is
 
@@ -124,6 +125,7 @@ means:
   meter in line with a suspect gives it a check of its own.
 - That where the report says a meter on a pipe "would tell" suspects apart, a perfect one clears
   those on one side. A real one has to be accurate enough, and the report doesn't say how accurate.
+- Which meters get tables, how a mismatch is shared, and that no two pipes or tanks print alike.
 - The report and the exit code, since the proofs stop at the values that are passed to be printed.
-  The tests read back the headline, the suspects and their ranges (rounded outward), the advice, the
-  checks, the unchecked meters, the mismatches and each table of flows.
+  The tests read back the headline, the wrong signs, the suspects and their ranges (rounded
+  outward), the advice, the checks, the unchecked meters, the mismatches and each table of flows.
