@@ -15,10 +15,23 @@ None.
    The flows that they allow may be rounded outward to a thousandth.
 9. I'm told that a sign could be wrong exactly when reversing that one meter's readings would turn a
    mismatch into a balance on every day.
+10. If a mismatch comes from one meter being off by a constant ratio for one unbroken run of days,
+    with every other reading within its tolerance, that meter is named. It's accused if it read high.
+11. If it's named for the spell, its range holds that ratio, and that run lies within the earliest
+    and latest days that I'm given for it.
 
 ## Other rules
-- Only reading high accuses. A meter that would explain every day by reading low is named beside the
-  suspects, and is a suspect only if the checks can't tell it from one that could be reading high.
+- The rows are taken to be in time order. The *spell* runs from the first day with a mismatch to the
+  last, including any between them that balance.
+- A ratio *fits* a meter if it explains every day. If none does, one that explains each day of the
+  spell fits it, and the meter is named for the spell. A ratio is never negative, so signs that are
+  reversed on only some days fit nothing.
+- Only reading high accuses, and it does so for the spell even if another meter explains every day.
+  A meter that fits by reading low is named beside the suspects, and is a suspect only if the checks
+  can't tell it from one that could be reading high. Both lists are in the order of declaration.
+- A meter that's named for the spell is given the earliest day from which one ratio explains every
+  day to the spell's end, and the latest to which one does from the spell's start. Each is worked
+  out alone, and is left out if it's the spell's own start or end.
 - Alike meters are accused together even where a ratio fits only one, and the report says which.
 - A tank's gauge is a meter like any other, and can be accused.
 - The meters and gauges that could have the wrong sign come straight after the headline, in the
@@ -26,13 +39,16 @@ None.
 - A day balances only if all of its checks can pass at once. Checks that each pass may still fail
   together, and then the report shows their sum. No place is in two of a day's rows, and the checks
   that are in none can all pass at once.
-- A suspect's reading has to be within its tolerance of the ratio times its true flow, on every day,
-  including those that balance. The range of ratios is printed rounded outward.
+- A suspect's reading has to be within its tolerance of the ratio times its true flow, on every day
+  that it's said to explain, including those that balance. The range of ratios is printed rounded
+  outward.
 - A mismatch within the tolerances is shared among the meters roughly in proportion to their
   tolerances. It isn't a least-squares fit. An unchecked meter keeps its reading.
 - Each suspect that a ratio fits gets a table of flows. If nobody is accused, each meter that could
   be reading low gets one instead. If no ratio fits any meter, there's one plain table, in which a
   day with a mismatch has no flows.
+- The table of a meter that's named for the spell has only the spell's days. If any such table is
+  printed, the report ends with the plain table for the other days.
 - In a meter's own table, it takes as much of each day's mismatch as its exact range of ratios
   allows, and the other meters share what's left. So the ratio can differ from day to day.
 - An unmetered pipe on a loop of unmetered pipes has no known flow. All of the outside counts as one
