@@ -51,7 +51,7 @@ pub fn fitting_ratios(plant: Plant, days: [Day], meter: Size) -> Ratios? {
 }
 
 // Keeps the ratios that explain this day too.
-fn fitting_day(ratios: Ratios, plant: Plant, day: Day, meter: Size) -> Ratios? {
+pub fn fitting_day(ratios: Ratios, plant: Plant, day: Day, meter: Size) -> Ratios? {
   claim every ratio: Ratio {
     if ratio.numerator >= 0 {
       has(result, ratio) == (has(ratios, ratio) and explains(plant, day, meter, ratio))

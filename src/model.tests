@@ -199,6 +199,59 @@ pub fn explains(
   })))
 }
 
+// A ratio that explains all of these days, if any does. The least that does is either 0, or takes
+// a limit that some check sets on the flow to an end of that day's reading.
+fn some_ratio(case: Case, first: Int, last: Int, meter: Int) -> (Volume, Volume)? {
+  days = case.days[first..=last]
+  var candidates = List<(Volume, Volume)>(), could_be_dead = true
+  for day in days {
+    reading = try day.bands[meter]
+    var others = copy day.bands
+    others[meter] = none
+    var unmetered = copy case.plant
+    unmetered.links[meter].meter = none
+    if not can_balance(unmetered, others) { return none }
+    if reading.low > 0 or reading.high < 0 { could_be_dead = false }
+
+    for weights in all_checks(case.plant).filter(check => check[meter] != 0) {
+      limit = least_total(weights, others).abs()
+      for end in [reading.low.abs(), reading.high.abs()] {
+        if limit > 0 and end > 0 { candidates.push_unique((end, limit)) }
+      }
+    }
+  }
+
+  if could_be_dead { return (0, 1) }
+  candidates.first_where(ratio => explains(case.plant, days, meter, ratio.0, ratio.1))
+}
+
+// The first and last days that have a mismatch.
+pub fn spell(case: Case) -> (Int, Int)? {
+  var failed = List<Int>()
+  for at, day in case.days {
+    if not can_balance(case.plant, day.bands) { failed.push(at) }
+  }
+
+  (try failed.min(), try failed.max())
+}
+
+// The days that a meter is said to explain, and how far its fault could reach.
+pub data Finding { first: Int, last: Int, earliest: Int, latest: Int, is_high: Bool }
+
+pub fn finding(case: Case, meter: Int) -> Finding? {
+  (first, last) = try spell(case)
+  end = case.days.size - 1
+  if some_ratio(case, 0, end, meter) is some(ratio) {
+    return Finding { first: 0, last: end, earliest: 0, latest: end, is_high: ratio.0 > ratio.1 }
+  }
+
+  ratio = try some_ratio(case, first, last, meter)
+  var earliest = 0, latest = end
+  while some_ratio(case, earliest, last, meter) is none { earliest += 1 }
+  while some_ratio(case, first, latest, meter) is none { latest -= 1 }
+  Finding { first, last, earliest, latest, is_high: ratio.0 > ratio.1 }
+}
+
 // The days as they'd be if each of this meter's readings had been entered with the opposite sign.
 pub fn with_signs_reversed(plant: Plant, days: [Day], meter: Int) -> List<Day> {
   tolerance = plant.links[meter].meter else panic("only a meter has readings")
@@ -244,6 +297,41 @@ pub fn drawn_case(seed: u32) -> Case {
   }
 
   Case { plant, days }
+}
+
+// One meter reads `percent` percent of its flow from the first day to the last, and no other
+// reading is out.
+pub data PassingFault { case: Case, meter: Int, percent: Int, first: Int, last: Int }
+
+pub fn passing_fault(seed: u32) -> PassingFault {
+  var rng = random.new(seed)
+  plant = drawn_case(seed).plant
+  meter = rng.choice(plant.meters()) else 0
+  percent = [0, 50, 80, 97, 103, 110, 130, 900][rng.below(8)]
+  first = rng.below(3)
+  last = first + rng.below(3)
+  days = days_with_run(plant, meter, percent, first, last, edit rng)
+  PassingFault { case: Case { plant, days }, meter, percent, first, last }
+}
+
+// Some of the days have little or no flow, so that the fault can hide on them.
+pub fn days_with_run(
+  plant: Plant,
+  meter: Int,
+  percent: Int,
+  first: Int,
+  last: Int,
+  edit rng: random.Rng,
+) -> List<Day> {
+  var days = List<Day>()
+  for number in 0..=last + rng.below(3) {
+    scale = [0, 100, 100, 100][rng.below(4)]
+    var flows = true_flows(plant, edit rng).map(flow => flow * scale)
+    if first <= number <= last { flows[meter] = flows[meter] / 100 * percent }
+    days.push(Day { name: "d{number}", bands: bands_for(plant, flows, edit rng) })
+  }
+
+  days
 }
 
 // A fully metered plant whose readings are all a little out, so that several checks and sums of

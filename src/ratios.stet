@@ -29,6 +29,19 @@ pub fn Ratios.fitting(self, truth: Band, reading: Band) -> Ratios? {
   (try @scaling_to_at_most(truth.low, reading.high)).scaling_to_at_most(-truth.high, -reading.low)
 }
 
+// The ratios that are in both ranges, or none if none are.
+pub fn Ratios.shared_with(self, other: Ratios) -> Ratios? {
+  claim every ratio: Ratio {
+    has(result, ratio) == (has(self, ratio) and has(other, ratio))
+  }
+
+  claim if result is some(ratios) { has(result, ratios.least) }
+
+  above = try @scaling_to_at_most(-other.least.denominator, -other.least.numerator)
+  most = other.most else return above
+  above.scaling_to_at_most(most.denominator, most.numerator)
+}
+
 // Whether the flows in `truth`, times the ratio, are neither all above `reading` nor all below it.
 pub spec fn Ratio.spans(self, truth: Band, reading: Band) -> Bool {
   @numerator * truth.low <= reading.high * @denominator

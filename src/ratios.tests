@@ -15,6 +15,14 @@ test "days that need different ratios leave none, unless they just touch" {
   expect double.fitting(band(100, 100), band(220, 230)) is not none
 }
 
+test "two ranges share what's in both, if anything is" {
+  middle = Ratios { least: ratio(2, 1), most: ratio(4, 1) }
+  expect middle.shared_with(Ratios.all()) == middle and Ratios.all().shared_with(middle) == middle
+  expect middle.shared_with(Ratios { least: ratio(4, 1), most: none })
+    == Ratios { least: ratio(4, 1), most: ratio(4, 1) }
+  expect middle.shared_with(Ratios { least: ratio(0, 1), most: ratio(3, 2) }) is none
+}
+
 test "flows at or near 0" {
   expect Ratios.all().fitting(band(0, 0), band(-1, 1)) == Ratios.all()
   expect Ratios.all().fitting(band(0, 0), band(1, 2)) is none
