@@ -5,12 +5,14 @@ import ./balance { Flows, Outcome, can_balance, is_refuted }
 import ./checks { Check, Zones, are_alike_in, is_in_a_check, weight }
 import ./fault { explains, explains_all, is_explanation }
 import ./plant { Link, Plant }
-import ./ratios { Ratio, Ratios, has }
+import ./ratios { Ratio, has }
 import ./readings { Day }
+import ./spell { Fit, Run, explains_run, is_fit_of }
 
 pub data Diagnosis {
   outcomes: List<Outcome>,  // for each day
-  fits: List<Ratios?>,      // for each link, the ratios with which it would explain the mismatch
+  spell: Run?,              // from the first day with a mismatch to the last
+  fits: List<Fit?>,         // for each link, the days and ratios with which it would explain them
   is_accused: List<Bool>,   // for each link
   wrong_signs: List<Size>,  // the meters whose readings could all have the wrong sign
 }
@@ -35,6 +37,14 @@ pub spec fn could_read_high(plant: Plant, days: [Day], meter: Int) -> Bool {
   }
 }
 
+// Whether it would explain each day of the spell, as it does if it would explain every day.
+pub spec fn could_read_high_in(plant: Plant, days: [Day], spell: Run, meter: Int) -> Bool {
+  any ratio: Ratio {
+    ratio.numerator > ratio.denominator
+      and explains_run(plant, days, spell.first, spell.last, meter, ratio)
+  }
+}
+
 pub spec fn all_can_balance(plant: Plant, days: [Day]) -> Bool {
   every day in days { can_balance(plant, day.bands) }
 }
@@ -56,6 +66,8 @@ pub fn diagnose(plant: Plant, days: [Day]) -> Diagnosis {
   claim result.is_accused.size == plant.links.size
   claim are_outcomes_of(plant, days, result.outcomes)
   claim result.has_mismatch() == not all_can_balance(plant, days)
+  claim result.has_mismatch() == (result.spell is not none)
+  claim if result.spell is some(run) { run.is_spell_of(plant, days) }
 
   // A mismatch within the tolerances accuses nobody.
   claim if every day in days { can_balance(plant, day.bands) } {
@@ -71,20 +83,27 @@ pub fn diagnose(plant: Plant, days: [Day]) -> Diagnosis {
     if result.has_mismatch() and could_read_high(plant, days, meter) { result.is_accused[meter] }
   }
 
+  // So is one that could have been reading high for just the spell.
+  claim every meter in 0..plant.links.size {
+    if result.spell is some(run) and could_read_high_in(plant, days, run, meter) {
+      result.is_accused[meter]
+    }
+  }
+
   // A meter is only accused if it could be reading high, or the checks can't tell it from one that
   // could.
   claim every at, link in plant.links {
     if result.is_accused[at] {
-      any meter, like in plant.links {
-        are_alike_in(plant, link, like) and could_read_high(plant, days, meter)
+      result.spell is some(run) and any meter, like in plant.links {
+        are_alike_in(plant, link, like) and could_read_high_in(plant, days, run, meter)
       }
     }
   }
 
   // A meter's range has just the ratios with which it would explain the mismatch.
-  claim if result.has_mismatch() { are_fits_of(plant, days, result.fits) }
+  claim if result.spell is some(run) { are_fits_of(plant, days, run, result.fits) }
   claim every fit in result.fits {
-    if fit is some(ratios) { ratios.are_usable() }
+    if fit is some(found) { found.ratios.are_usable() }
   }
 
   // A sign is doubted exactly when reversing it turns a mismatch into a balance on every day.
@@ -94,24 +113,24 @@ pub fn diagnose(plant: Plant, days: [Day]) -> Diagnosis {
   }
 
   outcomes = settle_days(plant, days)
-  if not outcomes.any(outcome => outcome is :mismatched(_)) {
-    fits: List<Ratios?> = List.filled(plant.links.size, none)
+  run = spell.of(outcomes) else {
+    fits: List<Fit?> = List.filled(plant.links.size, none)
     is_accused = List.filled(plant.links.size, false)
-    return Diagnosis { outcomes, fits, is_accused, wrong_signs: [] }
+    return Diagnosis { outcomes, spell: none, fits, is_accused, wrong_signs: [] }
   }
 
-  fits = fit_meters(plant, days, outcomes)
+  fits = fit_meters(plant, days, outcomes, run)
   prove every meter, link in plant.links {
-    reads_high(fits[meter]) == could_read_high(plant, days, meter)
+    reads_high(fits[meter]) == could_read_high_in(plant, days, run, meter)
       and (is_in_a_check(plant, link) or not reads_high(fits[meter]))
   } by {
-    high_fit_is_high_ratio(plant, days, meter, fits[meter])
-    only_checked_meters_fit(plant, days, outcomes, meter)
+    high_fit_is_high_ratio(plant, days, run, meter, fits[meter])
+    only_checked_meters_fit(plant, days, outcomes, run, meter)
   }
 
   is_accused = accuse(plant, fits)
   wrong_signs = find_wrong_signs(plant, days, outcomes)
-  Diagnosis { outcomes, fits, is_accused, wrong_signs }
+  Diagnosis { outcomes, spell: run, fits, is_accused, wrong_signs }
 }
 
 // Each day has flows that fit it, or else a check that rules all flows out.
@@ -135,24 +154,20 @@ fn settle_days(plant: Plant, days: [Day]) -> List<Outcome> {
   outcomes
 }
 
-spec fn is_fit_of(plant: Plant, days: [Day], meter: Int, fit: Ratios?) -> Bool {
-  every ratio: Ratio { has(fit, ratio) == explains_all(plant, days, meter, ratio) }
-    and if fit is some(range) { has(fit, range.least) }
+pub spec fn are_fits_of(plant: Plant, days: [Day], run: Run, fits: [Fit?]) -> Bool {
+  fits.size == plant.links.size
+    and every meter, fit in fits { is_fit_of(plant, days, run, meter, fit) }
 }
 
-pub spec fn are_fits_of(plant: Plant, days: [Day], fits: [Ratios?]) -> Bool {
-  fits.size == plant.links.size and every meter, fit in fits { is_fit_of(plant, days, meter, fit) }
-}
+fn fit_meters(plant: Plant, days: [Day], outcomes: [Outcome], run: Run) -> List<Fit?> {
+  proved require are_outcomes_of(plant, days, outcomes) and run.is_spell_of(plant, days)
+  claim are_fits_of(plant, days, run, result)
 
-fn fit_meters(plant: Plant, days: [Day], outcomes: [Outcome]) -> List<Ratios?> {
-  proved require are_outcomes_of(plant, days, outcomes)
-  claim are_fits_of(plant, days, result)
-
-  var fits = List<Ratios?>()
+  var fits = List<Fit?>()
   for at, link in plant.links {
     proof bystander_explains_nothing(plant, days, outcomes, at)
     fits.push(
-      if is_in_every_failure(outcomes, link) { fault.fitting_ratios(plant, days, at) } else { none }
+      if is_in_every_failure(outcomes, link) { spell.fit(plant, days, run, at) } else { none }
     )
   }
 
@@ -203,7 +218,7 @@ fn is_in_every_failure(outcomes: [Outcome], link: Link) -> Bool {
   })
 }
 
-pub fn reads_high(fit: Ratios?) -> Bool { fit is some(ratios) and ratios.are_high() }
+pub fn reads_high(fit: Fit?) -> Bool { fit is some(found) and found.ratios.are_high() }
 
 pub spec fn are_accused_together(plant: Plant, is_accused: [Bool]) -> Bool {
   is_accused.size == plant.links.size and every a, first in plant.links {
@@ -220,7 +235,7 @@ pub spec fn are_only_checked_accused(plant: Plant, is_accused: [Bool]) -> Bool {
 }
 
 // Accuses each meter that could be reading high, and all that the checks can't tell from it.
-fn accuse(plant: Plant, fits: [Ratios?]) -> List<Bool> {
+fn accuse(plant: Plant, fits: [Fit?]) -> List<Bool> {
   require fits.size == plant.links.size
   claim are_accused_together(plant, result)
   claim are_only_checked_accused(plant, result)

@@ -27,6 +27,14 @@ test "nobody is accused of a low reading, a changing ratio or a second meter's f
   expect accused_in(chain, "day,a,b,c\n1,100,110,100\n2,100,100,110") == ""
 }
 
+test "a meter that reads high for the spell is accused, even if another explains every day" {
+  plant = "outside o\njunction j k\npipe a o -> j meter 0\npipe b j -> k meter 10"
+    + "\npipe c k -> o meter 0\npipe d j -> o meter 0"
+
+  // c reading low would explain both days.
+  expect accused_in(plant, "day,a,b,c,d\n1,100,0,0,100\n2,105,100,95,0") == "a d"
+}
+
 test "meters side by side are accused together, though the ratio fits only one" {
   split = "{chain}\npipe b2 j -> k meter 1%"
   expect accused_in(split, "day,a,b,b2,c\n1,100,108,10,100\n2,100,12,90,100") == "b b2"
@@ -50,12 +58,13 @@ test "a meter that reads high is accused with its likes, unless the days balance
   diagnosis = diagnose(plant, days)
   has_mismatch = not days.all(day => model.can_balance(plant, day.bands))
   expect diagnosis.has_mismatch() == has_mismatch
+  expect (diagnosis.spell is not none) == has_mismatch
   if percent > 100 { expect diagnosis.is_accused[faulty] == has_mismatch }
 
   for meter in plant.meters() {
     // Skipping the meters that aren't in a failed check loses no fit.
-    if has_mismatch and model.is_checked(plant, meter) {
-      expect diagnosis.fits[meter] == fault.fitting_ratios(plant, days, meter)
+    if diagnosis.spell is some(run) and model.is_checked(plant, meter) {
+      expect diagnosis.fits[meter] == spell.fit(plant, days, run, meter)
     }
 
     likes = plant.meters().filter(other => model.are_alike(plant, meter, other))

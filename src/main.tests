@@ -192,11 +192,11 @@ test "a small suspect's flow keeps to its ratio, whatever the large meters are o
         The mismatch is beyond the tolerances on 1 of 2 days.
 
         Suspects
-          raw   no constant ratio fits it
+          raw   explains Mon if it reads 100.00% low
                 the checks can't tell it from dose, out
           dose  explains every day if it reads 100.00% high
                 the checks can't tell it from raw, out
-          out   no constant ratio fits it
+          out   explains Mon if it reads 50.00% low
                 the checks can't tell it from raw, dose
 
         Another meter
@@ -209,11 +209,25 @@ test "a small suspect's flow keeps to its ratio, whatever the large meters are o
           day  check  in - out  allowed
           Mon  mixer     5.000    0.000
 
+        Flows if raw is at fault on Mon
+          day    raw*    dose    out
+          Mon  -5.000  10.000  5.000
+          * inferred from the meters
+
         Flows if dose is at fault
           day       raw  dose*       out
           Mon     0.000  5.000     5.000
           Tue  4955.000  5.000  4960.000
           * inferred from the meters
+
+        Flows if out is at fault on Mon
+          day    raw    dose    out*
+          Mon  0.000  10.000  10.000
+          * inferred from the meters
+
+        Flows on the other days
+          day       raw    dose       out
+          Tue  4950.000  10.000  4960.000
 
         """,
     }
@@ -452,6 +466,209 @@ test "a meter that's fitted backwards is named, but isn't accused and gets no ta
   })
 }
 
+test "a meter that starts to read high is accused for the spell" with scenarios {
+  totals = """
+    day,in,mid,out
+    Mon,1000,1000,1000
+    Tue,1200,1200,1200
+    Wed,1000,1100,1000
+    Thu,2000,2200,2000
+    Fri,1500,1650,1500
+    """
+  with_tool(() => {
+    expect run_on(mains, totals) == CommandResult {
+      exit_code: 1,
+      stdout: """
+        The mismatch is beyond the tolerances on 3 of 5 days.
+
+        Suspects
+          mid  explains Wed to Fri if it reads 7.82% to 12.23% high
+
+        Checks (in = out)
+          a:  in = mid
+          b:  mid = out
+
+        Mismatches
+          day  check  in - out  allowed
+          Wed  a      -100.000   21.000
+          Wed  b       100.000   21.000
+          Thu  a      -200.000   42.000
+          Thu  b       200.000   42.000
+          Fri  a      -150.000   31.500
+          Fri  b       150.000   31.500
+
+        Flows if mid is at fault from Wed to Fri
+          day        in      mid*       out
+          Wed  1000.000  1000.000  1000.000
+          Thu  2000.000  2000.000  2000.000
+          Fri  1500.000  1500.000  1500.000
+          * inferred from the meters
+
+        Flows on the other days
+          day        in       mid       out
+          Mon  1000.000  1000.000  1000.000
+          Tue  1200.000  1200.000  1200.000
+
+        """,
+    }
+  })
+}
+
+test "one suspect may explain the spell, and another every day" with scenarios {
+  plant = """
+    outside river town
+    junction a b
+    pipe in river -> a meter 0
+    pipe duty a -> b meter 0
+    pipe standby a -> b meter 0
+    pipe out b -> town meter 0
+    """
+  totals = """
+    day,in,duty,standby,out
+    Mon,1000,1000,0,1000
+    Tue,1400,1100,500,1400
+    Wed,2800,2200,1000,2800
+    """
+  with_tool(() => {
+    expect run_on(plant, totals) == CommandResult {
+      exit_code: 1,
+      stdout: """
+        The mismatch is beyond the tolerances on 2 of 3 days.
+
+        Suspects
+          duty     explains Tue to Wed if it reads 22.22% to 22.23% high
+                   the checks can't tell it from standby
+          standby  explains every day if it reads 66.66% to 66.67% high
+                   the checks can't tell it from duty
+
+        Another meter
+          in line with a suspect  would tell that one from all the others
+
+        Checks (in = out)
+          a:  in = duty + standby
+          b:  duty + standby = out
+
+        Mismatches
+          day  check  in - out  allowed
+          Tue  a      -200.000    0.000
+          Tue  b       200.000    0.000
+          Wed  a      -400.000    0.000
+          Wed  b       400.000    0.000
+
+        Flows if duty is at fault from Tue to Wed
+          day        in     duty*   standby       out
+          Tue  1400.000   900.000   500.000  1400.000
+          Wed  2800.000  1800.000  1000.000  2800.000
+          * inferred from the meters
+
+        Flows if standby is at fault
+          day        in      duty  standby*       out
+          Mon  1000.000  1000.000     0.000  1000.000
+          Tue  1400.000  1100.000   300.000  1400.000
+          Wed  2800.000  2200.000   600.000  2800.000
+          * inferred from the meters
+
+        Flows on the other days
+          day        in      duty  standby       out
+          Mon  1000.000  1000.000    0.000  1000.000
+
+        """,
+    }
+  })
+}
+
+test "a meter that goes wrong twice fits nothing" with scenarios {
+  totals = """
+    day,in,mid,out
+    Mon,900,900,900
+    Tue,1000,1100,1000
+    Wed,1000,1000,1000
+    Thu,1000,1100,1000
+    """
+  with_tool(() => {
+    expect run_on(mains, totals) == CommandResult {
+      exit_code: 1,
+      stdout: """
+        The mismatch is beyond the tolerances on 2 of 4 days.
+        No one meter reading high by a constant ratio explains it. Nobody is accused.
+
+        Checks (in = out)
+          a:  in = mid
+          b:  mid = out
+
+        Mismatches
+          day  check  in - out  allowed
+          Tue  a      -100.000   21.000
+          Tue  b       100.000   21.000
+          Thu  a      -100.000   21.000
+          Thu  b       100.000   21.000
+
+        Flows
+          day        in       mid       out
+          Mon   900.000   900.000   900.000
+          Tue         -         -         -
+          Wed  1000.000  1000.000  1000.000
+          Thu         -         -         -
+          - no flows fit that day's readings
+
+        """,
+    }
+  })
+}
+
+test "a meter that explains every day isn't named for the spell" with scenarios {
+  plant = """
+    outside river town
+    junction a b
+    pipe in river -> a meter 0
+    pipe mid a -> b meter 0
+    pipe out b -> town meter 0
+    """
+  totals = """
+    day,in,mid,out
+    Mon,0,0,0
+    Tue,1000,1100,1000
+    Wed,2000,2200,2000
+    """
+  with_tool(() => {
+    expect run_on(plant, totals) == CommandResult {
+      exit_code: 1,
+      stdout: """
+        The mismatch is beyond the tolerances on 2 of 3 days.
+
+        Suspects
+          mid  explains every day if it reads 10.00% high
+
+        Checks (in = out)
+          a:  in = mid
+          b:  mid = out
+
+        Mismatches
+          day  check  in - out  allowed
+          Tue  a      -100.000    0.000
+          Tue  b       100.000    0.000
+          Wed  a      -200.000    0.000
+          Wed  b       200.000    0.000
+
+        Flows if mid is at fault
+          day        in      mid*       out
+          Mon     0.000     0.000     0.000
+          Tue  1000.000  1000.000  1000.000
+          Wed  2000.000  2000.000  2000.000
+          * inferred from the meters
+
+        """,
+    }
+  })
+}
+
+test "a day's name can't break a table's heading" with scenarios {
+  with_tool(() => {
+    expect run_on(mains, "day,in,mid,out\nMon,900,900,900\n\"T\nue\",1000,1100,1000").stdout
+      .contains("\nFlows if mid is at fault on T\u{fffd}ue\n  day ")
+  })
+}
+
 // The plant's file. A drawn plant's tank is its first link, and so can be declared with its place.
 fn description_of(plant: Plant) -> Text {
   var text = "outside {plant.places[0]}\n"
@@ -493,7 +710,7 @@ fn totals_of(case: Case, columns: [Size]) -> Text {
 
 test "a drawn plant's files give its report, whatever the columns' order" (seed: u32)
     with scenarios {
-  case = model.drawn_case(seed)
+  case = model.each_case(seed)
   var columns = case.plant.meters(), rng = random.new(seed)
   rng.shuffle(edit columns)
   with_tool(() => {

@@ -334,6 +334,11 @@ pub fn days_with_run(
   days
 }
 
+// A test that calls this runs with both kinds of case.
+pub fn each_case(seed: u32) -> Case {
+  if each(true, false) { drawn_case(seed) } else { passing_fault(seed).case }
+}
+
 // A fully metered plant whose readings are all a little out, so that several checks and sums of
 // checks often fail on the same day.
 pub fn noisy_case(seed: u32) -> Case {

@@ -10,6 +10,7 @@ import ./fault
 import ./plant { Link, Plant }
 import ./ratios { Ratios }
 import ./readings { Day }
+import ./spell { Fit, Run }
 import ./volume
 
 // What the meters can check, whatever they read.
@@ -21,9 +22,9 @@ pub fn of_days(plant: Plant, days: [Day], diagnosis: Diagnosis) -> Text {
   join_sections([
     headline(diagnosis),
     wrong_signs_section(plant, diagnosis.wrong_signs),
-    suspects_section(plant, diagnosis),
+    suspects_section(plant, days, diagnosis),
     advice_section(plant, days, diagnosis.suspects()),
-    low_meters_section(plant, diagnosis),
+    low_meters_section(plant, days, diagnosis),
     of_plant(plant),
     mismatches_section(plant, days, diagnosis.outcomes),
     flows_sections(plant, days, diagnosis),
@@ -53,14 +54,14 @@ fn wrong_signs_section(plant: Plant, meters: [Size]) -> Text {
   ])))
 }
 
-fn suspects_section(plant: Plant, diagnosis: Diagnosis) -> Text {
+fn suspects_section(plant: Plant, days: [Day], diagnosis: Diagnosis) -> Text {
   zones = Zones.of(plant)
   suspects = diagnosis.suspects()
   var rows = List<List<Text>>()
   for suspect in suspects {
     link = plant.links[suspect]
     finding = match diagnosis.fits[suspect] {
-      some(ratios) => "explains every day if it reads {error_range(ratios)}"
+      some(fit) => explanation(days, fit)
       none => "no constant ratio fits it"
     }
 
@@ -92,15 +93,28 @@ fn advice_section(plant: Plant, days: [Day], suspects: [Size]) -> Text {
   section("Another meter", decisive + doubtful)
 }
 
-fn low_meters_section(plant: Plant, diagnosis: Diagnosis) -> Text {
+fn low_meters_section(plant: Plant, days: [Day], diagnosis: Diagnosis) -> Text {
   var rows = List<List<Text>>()
   for at, link in plant.links {
-    if diagnosis.fits[at] is some(ratios) and not diagnosis.is_accused[at] {
-      rows.push([label(link), "explains every day if it reads {error_range(ratios)}"])
+    if diagnosis.fits[at] is some(fit) and not diagnosis.is_accused[at] {
+      rows.push([label(link), explanation(days, fit)])
     }
   }
 
   section("Not accused, but could be reading low", rows)
+}
+
+fn explanation(days: [Day], fit: Fit) -> Text {
+  when = if fit.run.is_all_of(days) { "every day" } else { run_name(days, fit.run) }
+  "explains {when} if it reads {error_range(fit.ratios)}"
+}
+
+fn run_name(days: [Day], run: Run) -> Text {
+  if run.first == run.last {
+    days[run.first].name
+  } else {
+    "{days[run.first].name} to {days[run.last].name}"
+  }
 }
 
 // The ends are rounded outward, so that the range holds every ratio that fits.
@@ -165,13 +179,37 @@ fn flows_sections(plant: Plant, days: [Day], diagnosis: Diagnosis) -> Text {
     return flows_section("Flows", plant, days, diagnosis.outcomes)
   }
 
-  join_sections(culprits.map(culprit => {
-    ratios = diagnosis.fits[culprit] else panic("a ratio fits each culprit")
-    outcomes = days.map(day => Outcome.balanced(fault.flows_at_fault(plant, day, culprit, ratios)))
-    heading = "Flows if {label(plant.links[culprit])} is at fault"
-    flows_section(heading, plant.with_meter(culprit, none), days, outcomes)
-  }))
+  var sections = List<Text>(), has_spell = false
+  for culprit in culprits {
+    fit = diagnosis.fits[culprit] else panic("a ratio fits each culprit")
+    sections.push(culprit_section(plant, days, culprit, fit))
+    if not fit.run.is_all_of(days) { has_spell = true }
+  }
+
+  if has_spell and diagnosis.spell is some(run) {
+    others = days[..run.first] + days[run.last + 1..]
+    outcomes = diagnosis.outcomes[..run.first] + diagnosis.outcomes[run.last + 1..]
+    sections.push(flows_section("Flows on the other days", plant, others, outcomes))
+  }
+
+  join_sections(sections)
 }
+
+fn culprit_section(plant: Plant, days: [Day], culprit: Size, fit: Fit) -> Text {
+  var heading = "Flows if {label(plant.links[culprit])} is at fault"
+  if not fit.run.is_all_of(days) {
+    preposition = if fit.run.first == fit.run.last { "on" } else { "from" }
+    heading.add(" {preposition} {as_in_a_cell(run_name(days, fit.run))}")
+  }
+
+  covered = days[fit.run.first..=fit.run.last]
+  outcomes =
+    covered.map(day => Outcome.balanced(fault.flows_at_fault(plant, day, culprit, fit.ratios)))
+  flows_section(heading, plant.with_meter(culprit, none), covered, outcomes)
+}
+
+// A day's name may hold a line break or an escape, which a table replaces.
+fn as_in_a_cell(text: Str) -> Text { unicode.format_table([row([text])], []).trim_suffix("\n") }
 
 fn flows_section(heading: Str, plant: Plant, days: [Day], outcomes: [Outcome]) -> Text {
   is_determined = List.filled_by(plant.links.size, link => checks.is_determined(plant, link))

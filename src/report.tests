@@ -1,7 +1,7 @@
 // These tests read the report back, since that's all that an operator sees.
 import random
 import ./diagnosis { diagnose }
-import ./model { Case }
+import ./model { Case, Finding }
 import ./plant_file
 import ./ratios { Ratio }
 import ./volume { Band, Tolerance }
@@ -130,7 +130,7 @@ fn hundredths(word: Str) -> Int {
 
 // The least and the most that a meter is said to read high by, in hundredths of a percent.
 fn printed_range(finding: Str) -> (Int, Int?) {
-  range = finding.strip_prefix("explains every day if it reads ") else panic("{finding}")
+  range = finding.cut_text(" if it reads ").1 else panic("{finding}")
   match range.words().list() {
     ["at", "least", from, "high"] => (hundredths(from), none)
     [only, "high"] => (hundredths(only), hundredths(only))
@@ -141,13 +141,28 @@ fn printed_range(finding: Str) -> (Int, Int?) {
   }
 }
 
-// Expects the words to give the narrowest range, in hundredths of a percent, that holds the ratios.
-fn expect_finding(finding: Str, fit: Ratios?) {
-  ratios = fit else {
+// The words for the days that a meter explains: in its finding, and after its table's heading.
+fn words_for_days(case: Case, found: Finding) -> (Text, Text) {
+  (first, last) = (case.days[found.first].name, case.days[found.last].name)
+  if found.last - found.first + 1 == case.days.size { return ("every day", "") }
+  if first == last {
+    (first, " on {first}")
+  } else {
+    ("{first} to {last}", " from {first} to {last}")
+  }
+}
+
+// Expects the words to give the model's days, and the narrowest range, in hundredths of a percent,
+// that holds the ratios which explain them.
+fn expect_finding(finding: Str, case: Case, meter: Size) {
+  found = model.finding(case, meter) else {
     expect finding == "no constant ratio fits it"
     return
   }
 
+  expect finding.starts_with("explains {words_for_days(case, found).0} if it reads ")
+  ratios = fault.fitting_ratios(case.plant, case.days[found.first..=found.last], meter)
+    else panic("the model found a ratio")
   printed = printed_range(finding)
   expect not finding.contains("-")
   expect excess(printed.0, ratios.least) <= 0 < excess(printed.0 + 1, ratios.least)
@@ -163,14 +178,14 @@ fn excess(error: Int, ratio: Ratio) -> i128 {
 }
 
 test "each suspect is printed with its range and its likes, and nobody else is" (seed: u32) {
-  case = model.drawn_case(seed)
+  case = model.each_case(seed)
   plant = case.plant
   diagnosis = diagnose(plant, case.days)
   var rows = printed_rows(case, "Suspects")
   for suspect in plant.meters().filter(meter => diagnosis.is_accused[meter]) {
     [name, finding] = rows.remove(0) else panic("a suspect's row has two cells")
     expect name == name_of(plant, suspect)
-    expect_finding(finding, diagnosis.fits[suspect])
+    expect_finding(finding, case, suspect)
 
     likes =
       plant.meters().filter(other => other != suspect and model.are_alike(plant, suspect, other))
@@ -183,7 +198,7 @@ test "each suspect is printed with its range and its likes, and nobody else is" 
 }
 
 test "each other meter that a ratio fits is printed as reading low" (seed: u32) {
-  case = model.drawn_case(seed)
+  case = model.each_case(seed)
   diagnosis = diagnose(case.plant, case.days)
   meters = case.plant.meters()
     .filter(at => diagnosis.fits[at] is not none and not diagnosis.is_accused[at])
@@ -191,12 +206,12 @@ test "each other meter that a ratio fits is printed as reading low" (seed: u32) 
   expect rows.map(cells => cells[0]) == meters.map(meter => name_of(case.plant, meter))
   for at, meter in meters {
     expect rows[at][1].ends_with(" low")
-    expect_finding(rows[at][1], diagnosis.fits[meter])
+    expect_finding(rows[at][1], case, meter)
   }
 }
 
 test "the headline counts the mismatches, and says if nobody is accused" (seed: u32) {
-  Case { plant, days } = model.drawn_case(seed)
+  Case { plant, days } = model.each_case(seed)
   diagnosis = diagnose(plant, days)
   text = of_days(plant, days, diagnosis)
   count = days.count(day => not model.can_balance(plant, day.bands))
@@ -239,7 +254,7 @@ test "a sign is doubted exactly when reversing that meter turns a mismatch into 
 const doubt = ", as the tolerances could hide the fault"
 
 test "a pipe is printed for two suspects exactly when metering it parts their checks" (seed: u32) {
-  case = model.drawn_case(seed)
+  case = model.each_case(seed)
   plant = case.plant
   diagnosis = diagnose(plant, case.days)
   suspects = plant.meters().filter(meter => diagnosis.is_accused[meter])
@@ -318,7 +333,7 @@ test "a perfect meter that's said to tell suspects apart clears the innocent sid
 }
 
 test "a pipe within a failed check is decisive, if no meter bypasses it" (seed: u32) {
-  case = model.drawn_case(seed)
+  case = model.each_case(seed)
   plant = case.plant
   if not plant.meters().all(meter => model.is_checked(plant, meter)) { return }
 
@@ -413,9 +428,9 @@ test "no set of places fails without one of them being in that day's mismatches"
   }
 }
 
-// Expects a table of flows for every day, that trusts just the meters of `trusted`.
-fn expect_flows(case: Case, heading: Str, trusted: Plant) {
-  rows = printed_rows(case, heading)
+// Expects a table of flows for just the case's days, that trusts just the meters of `trusted`.
+fn expect_flows(rows: [List<Text>], case: Case, trusted: Plant) {
+  expect rows.count(cells => cells.size > 1) == case.days.size + 1
   for at, link in trusted.links {
     expect rows[0][at + 1] == name_of(trusted, at) + if link.meter is none { "*" } else { "" }
   }
@@ -430,7 +445,7 @@ fn expect_flows(case: Case, heading: Str, trusted: Plant) {
     })
 
     if not model.can_balance(trusted, bands) {
-      expect heading == "Flows" and cells.all(cell => cell == "-")
+      expect trusted == case.plant and cells.all(cell => cell == "-")
       continue
     }
 
@@ -451,22 +466,41 @@ fn expect_flows(case: Case, heading: Str, trusted: Plant) {
 test "each suspect that fits, or else each low meter, gets flows that keep the rest in tolerance" (
   seed: u32,
 ) {
-  case = model.drawn_case(seed)
+  case = model.each_case(seed)
   plant = case.plant
   diagnosis = diagnose(plant, case.days)
   fitting = plant.meters().filter(at => diagnosis.fits[at] is not none)
   accused = fitting.filter(at => diagnosis.is_accused[at])
   culprits = if accused.is_empty() { fitting } else { accused }
-  headings = culprits.map(culprit => "Flows if {name_of(plant, culprit)} is at fault")
+  var headings = List<Text>(), others = List<Day>()
+  for culprit in culprits {
+    found = model.finding(case, culprit) else panic("the model has no ratio for {culprit}")
+    heading = "Flows if {name_of(plant, culprit)} is at fault{words_for_days(case, found).1}"
+    covered = Case { plant, days: case.days[found.first..=found.last] }
+    expect_flows(printed_rows(case, heading), covered, plant.with_meter(culprit, none))
+    headings.push(heading)
+    if covered.days.size < case.days.size {
+      others = case.days[..found.first] + case.days[found.last + 1..]
+    }
+  }
+
+  if culprits.is_empty() {
+    expect_flows(printed_rows(case, "Flows"), case, plant)
+    headings.push("Flows")
+  }
+
+  if not others.is_empty() {
+    heading = "Flows on the other days"
+    expect others.all(day => model.can_balance(plant, day.bands))
+    expect_flows(printed_rows(case, heading), Case { plant, days: others }, plant)
+    headings.push(heading)
+  }
+
   expect of_days(plant, case.days, diagnosis)
       .lines()
       .filter(line => line.starts_with("Flows"))
       .join("\n")
-    == if culprits.is_empty() { "Flows" } else { headings.join("\n") }
-  if culprits.is_empty() { expect_flows(case, "Flows", plant) }
-  for at, culprit in culprits {
-    expect_flows(case, headings[at], plant.with_meter(culprit, none))
-  }
+    == headings.join("\n")
 }
 
 test "one meter that's off by any constant ratio, down to 0, leaves no day without flows" (
@@ -492,14 +526,15 @@ fn agrees(flow: Int, reading: Band, range: (Int, Int?)) -> Bool {
 }
 
 test "a meter's flow in its own table agrees with its reading and its printed range" (seed: u32) {
-  case = model.drawn_case(seed)
+  case = model.each_case(seed)
   findings = printed_rows(case, "Suspects") + printed_rows(case, "Not accused")
   for meter in case.plant.meters() {
     name = name_of(case.plant, meter)
     rows = printed_rows(case, "Flows if {name} is at fault")
     if rows.is_empty() { continue }
     finding = findings.first_where(cells => cells[0] == name) else panic("{name} has no range")
-    for number, day in case.days {
+    found = model.finding(case, meter) else panic("the model has no ratio for {name}")
+    for number, day in case.days[found.first..=found.last] {
       flow = decimal.read(rows[number + 1][meter + 1], 3) else panic("{name} has no flow")
       reading = day.bands[meter] else panic("{name} has no reading")
       expect agrees(flow, reading, printed_range(finding[1]))

@@ -1,10 +1,10 @@
 // Finds the days on which a meter could have been at fault. The spell runs from the first day with
 // a mismatch to the last, and a fault may have hidden on the days to either side.
-import ./balance { Outcome }
+import ./balance { Outcome, can_balance }
 import ./checks { Zones }
-import ./fault
+import ./fault { explains }
 import ./plant { Plant }
-import ./ratios { Ratios }
+import ./ratios { Ratio, Ratios, has }
 import ./readings { Day }
 
 // An unbroken run of days, by their positions. It includes both ends.
@@ -18,6 +18,53 @@ pub data Fit {
   reach: Run,      // how far the run could be stretched at each end, with a ratio explaining it
 }
 
+// Its first and last days have a mismatch, and no day outside it has.
+pub spec fn Run.is_spell_of(self, plant: Plant, days: [Day]) -> Bool {
+  @last < days.size
+    and not can_balance(plant, days[@first].bands)
+    and not can_balance(plant, days[@last].bands)
+    and every at, day in days { @first <= at <= @last or can_balance(plant, day.bands) }
+}
+
+// Whether the ratio explains each day from the first to the last.
+pub spec fn explains_run(
+  plant: Plant,
+  days: [Day],
+  first: Int,
+  last: Int,
+  meter: Int,
+  ratio: Ratio,
+) -> Bool {
+  ratio.numerator >= 0 and every at, day in days {
+    if first <= at <= last { explains(plant, day, meter, ratio) }
+  }
+}
+
+spec fn can_explain(plant: Plant, days: [Day], first: Int, last: Int, meter: Int) -> Bool {
+  any ratio: Ratio { explains_run(plant, days, first, last, meter, ratio) }
+}
+
+pub spec fn is_fit_of(plant: Plant, days: [Day], spell: Run, meter: Int, fit: Fit?) -> Bool {
+  Fit { run, ratios, reach } =
+    fit else return not can_explain(plant, days, spell.first, spell.last, meter)
+  (if can_explain(plant, days, 0, days.size - 1, meter) {
+    run.first == 0 and run.last == days.size - 1
+  } else {
+    run == spell
+  })
+    and has(ratios, ratios.least)
+    and every ratio: Ratio {
+      has(ratios, ratio) == explains_run(plant, days, run.first, run.last, meter, ratio)
+    }
+    and reach.last < days.size
+    and every at in 0..=run.first {
+      can_explain(plant, days, at, run.last, meter) == (at >= reach.first)
+    }
+    and every at in run.last..days.size {
+      can_explain(plant, days, run.first, at, meter) == (at <= reach.last)
+    }
+}
+
 // The spell, or none if every day balances.
 pub fn of(outcomes: [Outcome]) -> Run? {
   first = try outcomes.find_where(outcome => outcome is :mismatched(_))
@@ -29,6 +76,7 @@ pub fn of(outcomes: [Outcome]) -> Run? {
 // outward from the spell, so that no day is solved twice.
 pub fn fit(plant: Plant, days: [Day], spell: Run, meter: Size) -> Fit? {
   require spell.last < days.size and Zones.of(plant).is_checked(plant.links[meter])
+  claim is_fit_of(plant, days, spell, meter, result)
 
   ratios = try fault.fitting_ratios(plant, days[spell.first..=spell.last], meter)
   (first, before) = reach_back(plant, days, spell, meter, ratios)

@@ -18,7 +18,7 @@ proof fn bystander_explains_nothing(plant: Plant, days: [Day], outcomes: [Outcom
   require are_outcomes_of(plant, days, outcomes) and 0 <= meter < plant.links.size
   claim every at, outcome in outcomes {
     if outcome is :mismatched(check) and weight(check, plant.links[meter]) == 0 {
-      every ratio: Ratio { not explains_all(plant, days, meter, ratio) }
+      every ratio: Ratio { not explains(plant, days[at], meter, ratio) }
         and not all_balance_reversed(plant, days, meter)
     }
   } by {
@@ -28,19 +28,25 @@ proof fn bystander_explains_nothing(plant: Plant, days: [Day], outcomes: [Outcom
   }
 }
 
-proof fn only_checked_meters_fit(plant: Plant, days: [Day], outcomes: [Outcome], meter: Int) {
+proof fn only_checked_meters_fit(
+  plant: Plant,
+  days: [Day],
+  outcomes: [Outcome],
+  run: Run,
+  meter: Int,
+) {
   require are_outcomes_of(plant, days, outcomes) and 0 <= meter < plant.links.size
-  require every day in days { day.is_of(plant) } and not all_can_balance(plant, days)
-  claim if could_read_high(plant, days, meter) { is_in_a_check(plant, plant.links[meter]) }
+  require every day in days { day.is_of(plant) } and run.is_spell_of(plant, days)
+  claim if could_read_high_in(plant, days, run, meter) { is_in_a_check(plant, plant.links[meter]) }
 
   bystander_explains_nothing(plant, days, outcomes, meter)
 }
 
 // A ratio of 1 would explain no mismatch, so a range that has a high ratio has only high ones.
-proof fn high_fit_is_high_ratio(plant: Plant, days: [Day], meter: Int, fit: Ratios?) {
-  require is_fit_of(plant, days, meter, fit) and not all_can_balance(plant, days)
-  claim reads_high(fit) == could_read_high(plant, days, meter)
+proof fn high_fit_is_high_ratio(plant: Plant, days: [Day], run: Run, meter: Int, fit: Fit?) {
+  require is_fit_of(plant, days, run, meter, fit) and run.is_spell_of(plant, days)
+  claim reads_high(fit) == could_read_high_in(plant, days, run, meter)
 
   spec one = Ratio { numerator: 1, denominator: 1 }
-  prove not has(fit, one)
+  prove not explains(plant, days[run.first], meter, one)
 }
