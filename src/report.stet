@@ -60,13 +60,12 @@ fn suspects_section(plant: Plant, days: [Day], diagnosis: Diagnosis) -> Text {
   var rows = List<List<Text>>()
   for suspect in suspects {
     link = plant.links[suspect]
-    finding = match diagnosis.fits[suspect] {
-      some(fit) => explanation(days, fit)
-      none => "no constant ratio fits it"
+    match diagnosis.fits[suspect] {
+      some(fit) => rows.append(fit_rows(link, days, fit))
+      none => rows.push([label(link), "no constant ratio fits it"])
     }
 
     likes = suspects.filter(other => other != suspect and zones.are_alike(link, plant.links[other]))
-    rows.push([label(link), finding])
     if not likes.is_empty() {
       rows.push(["", "the checks can't tell it from {labels(plant, likes)}"])
     }
@@ -97,16 +96,27 @@ fn low_meters_section(plant: Plant, days: [Day], diagnosis: Diagnosis) -> Text {
   var rows = List<List<Text>>()
   for at, link in plant.links {
     if diagnosis.fits[at] is some(fit) and not diagnosis.is_accused[at] {
-      rows.push([label(link), explanation(days, fit)])
+      rows.append(fit_rows(link, days, fit))
     }
   }
 
   section("Not accused, but could be reading low", rows)
 }
 
-fn explanation(days: [Day], fit: Fit) -> Text {
+fn fit_rows(link: Link, days: [Day], fit: Fit) -> List<List<Text>> {
   when = if fit.run.is_all_of(days) { "every day" } else { run_name(days, fit.run) }
-  "explains {when} if it reads {error_range(fit.ratios)}"
+  var rows: List<List<Text>> = [
+    [label(link), "explains {when} if it reads {error_range(fit.ratios)}"],
+  ]
+  if fit.reach.first < fit.run.first {
+    rows.push(["", "it could have begun as early as {days[fit.reach.first].name}"])
+  }
+
+  if fit.reach.last > fit.run.last {
+    rows.push(["", "it could have lasted until {days[fit.reach.last].name}"])
+  }
+
+  rows
 }
 
 fn run_name(days: [Day], run: Run) -> Text {

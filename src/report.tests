@@ -152,15 +152,25 @@ fn words_for_days(case: Case, found: Finding) -> (Text, Text) {
   }
 }
 
-// Expects the words to give the model's days, and the narrowest range, in hundredths of a percent,
-// that holds the ratios which explain them.
-fn expect_finding(finding: Str, case: Case, meter: Size) {
+// Takes the meter's rows from the front. Expects them to give the model's days, and the narrowest
+// range, in hundredths of a percent, that holds the ratios which explain them.
+fn expect_finding(edit rows: List<List<Text>>, case: Case, meter: Size) {
+  [name, finding] = rows.remove(0) else panic("a meter's row has two cells")
+  expect name == name_of(case.plant, meter)
   found = model.finding(case, meter) else {
     expect finding == "no constant ratio fits it"
     return
   }
 
   expect finding.starts_with("explains {words_for_days(case, found).0} if it reads ")
+  if found.earliest != found.first {
+    expect rows.remove(0) == ["it could have begun as early as {case.days[found.earliest].name}"]
+  }
+
+  if found.latest != found.last {
+    expect rows.remove(0) == ["it could have lasted until {case.days[found.latest].name}"]
+  }
+
   ratios = fault.fitting_ratios(case.plant, case.days[found.first..=found.last], meter)
     else panic("the model found a ratio")
   printed = printed_range(finding)
@@ -183,9 +193,7 @@ test "each suspect is printed with its range and its likes, and nobody else is" 
   diagnosis = diagnose(plant, case.days)
   var rows = printed_rows(case, "Suspects")
   for suspect in plant.meters().filter(meter => diagnosis.is_accused[meter]) {
-    [name, finding] = rows.remove(0) else panic("a suspect's row has two cells")
-    expect name == name_of(plant, suspect)
-    expect_finding(finding, case, suspect)
+    expect_finding(edit rows, case, suspect)
 
     likes =
       plant.meters().filter(other => other != suspect and model.are_alike(plant, suspect, other))
@@ -202,12 +210,13 @@ test "each other meter that a ratio fits is printed as reading low" (seed: u32) 
   diagnosis = diagnose(case.plant, case.days)
   meters = case.plant.meters()
     .filter(at => diagnosis.fits[at] is not none and not diagnosis.is_accused[at])
-  rows = printed_rows(case, "Not accused")
-  expect rows.map(cells => cells[0]) == meters.map(meter => name_of(case.plant, meter))
-  for at, meter in meters {
-    expect rows[at][1].ends_with(" low")
-    expect_finding(rows[at][1], case, meter)
+  var rows = printed_rows(case, "Not accused")
+  for meter in meters {
+    expect rows[0][1].ends_with(" low")
+    expect_finding(edit rows, case, meter)
   }
+
+  expect rows == []
 }
 
 test "the headline counts the mismatches, and says if nobody is accused" (seed: u32) {
