@@ -1,7 +1,7 @@
 // These tests read the report back, since that's all that an operator sees.
 import random
 import ./diagnosis { diagnose }
-import ./model { Case, Finding }
+import ./model { Case, Finding, PassingFault }
 import ./plant_file
 import ./ratios { Ratio }
 import ./volume { Band, Tolerance }
@@ -219,6 +219,35 @@ test "each other meter that a ratio fits is printed as reading low" (seed: u32) 
   expect rows == []
 }
 
+// The position of the day that follows these words in one of the lines, if any has them.
+fn day_after(case: Case, lines: [List<Text>], words: Str) -> Size? {
+  line = try lines.first_where(cells => cells[0].starts_with(words))
+  case.days.find_where(day => line[0] == "{words} {day.name}") else panic("{line[0]}")
+}
+
+test "a meter that's off for one run of days is named, with a range and days that hold its fault" (
+  seed: u32,
+) {
+  PassingFault { case, meter, percent, first, last } = model.passing_fault(seed)
+  spell = model.spell(case) else return
+  name = name_of(case.plant, meter)
+  suspects = printed_rows(case, "Suspects")
+  rows = if percent > 100 { suspects } else { suspects + printed_rows(case, "Not accused") }
+  at = rows.find_where(cells => cells[0] == name) else panic("{name} isn't named")
+  finding = rows[at][1]
+  expect finding.starts_with("explains ")
+  if finding.starts_with("explains every day") { return }
+
+  (least, most) = printed_range(finding)
+  error = (percent - 100) * 100
+  expect least <= error <= (most else error)
+
+  rest = rows[at + 1..]
+  lines = rest[..rest.find_where(cells => cells.size > 1) else rest.size]
+  expect (day_after(case, lines, "it could have begun as early as") else spell.0) <= first
+  expect (day_after(case, lines, "it could have lasted until") else spell.1) >= last
+}
+
 test "the headline counts the mismatches, and says if nobody is accused" (seed: u32) {
   Case { plant, days } = model.each_case(seed)
   diagnosis = diagnose(plant, days)
@@ -323,8 +352,15 @@ test "a perfect meter that's said to tell suspects apart clears the innocent sid
   var all_metered = copy plant
   for link in plant.unmetered() { all_metered = all_metered.with_meter(link, Tolerance {}) }
 
+  is_passing = each(false, true)
   for faulty in plant.meters() {
-    days = model.days_with_fault(all_metered, faulty, 103 + rng.below(30), edit rng)
+    percent = 103 + rng.below(30)
+    days = if is_passing {
+      model.days_with_run(all_metered, faulty, percent, 1, 1 + rng.below(2), edit rng)
+    } else {
+      model.days_with_fault(all_metered, faulty, percent, edit rng)
+    }
+
     for cells in printed_rows(seen_by(plant, days), "Another meter") {
       link =
         plant.unmetered().first_where(at => cells[0] == "on {name_of(plant, at)}") else continue
@@ -518,7 +554,13 @@ test "one meter that's off by any constant ratio, down to 0, leaves no day witho
   var rng = random.new(seed)
   plant = model.busy_plant(edit rng)
   percent = each(0, 1 + rng.below(99), 101 + rng.below(200))
-  days = model.days_with_fault(plant, rng.below(plant.links.size), percent, edit rng)
+  faulty = rng.below(plant.links.size)
+  days = if each(true, false) {
+    model.days_with_fault(plant, faulty, percent, edit rng)
+  } else {
+    model.days_with_run(plant, faulty, percent, 1, 1 + rng.below(2), edit rng)
+  }
+
   rows = printed_flows(plant, days)
   expect rows.size >= days.size
   for flows in rows { expect plant.meters().all(meter => flows[meter] is not none) }

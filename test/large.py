@@ -1,5 +1,6 @@
 #!/usr/bin/env python3
 """Runs the built program on a large plant with one faulty meter, and checks what it prints.
+The fault lasts every day, and then just the middle third of them.
 
 Arguments, for timing by hand: the number of treatment trains, and the number of days.
 """
@@ -31,40 +32,66 @@ lines += [f"pipe {name} {a} -> {b}" + " meter 1%" * metered for name, a, b, mete
 meters = [name for name, _, _, metered in pipes if metered]
 tanks = [f"well{n}" for n in range(trains)]
 
-rows = [",".join(["day"] + meters + tanks)]
-for day in range(days):
-    flow = Counter()
-    for n in range(trains):
-        feed, sludge, rise = rng.randint(2000, 5000), rng.randint(50, 150), rng.randint(-99, 99)
-        flow.update({
-            "raw": feed, f"feed{n}": feed, f"sludge{n}": sludge, f"filtered{n}": feed - sludge,
-            f"well{n}": rise, f"pumped{n}": feed - sludge - rise, "supply": feed - sludge - rise,
-        })
-    flow[faulty] *= 1.08
-    cells = [flow[name] * rng.uniform(0.991, 1.009) for name in meters]
-    cells += [flow[name] + rng.uniform(-1.9, 1.9) for name in tanks]
-    rows.append(",".join([f"d{day}"] + [f"{cell:.3f}" for cell in cells]))
 
-for path, content in ("plant", lines), ("readings", rows):
-    with open(path, "w") as file:
-        file.write("\n".join(content) + "\n")
 
-start = time.monotonic()
-result = subprocess.run([os.environ["PROGRAM"], "plant", "readings"], capture_output=True, text=True)
-print(f"{len(pipes) + trains} pipes and tanks, {days} days: {time.monotonic() - start:.1f} s")
-assert result.returncode == 1, result.stderr
+def report_on(fault_days):
+    """The report's sections, if the faulty meter reads 8% high on these days."""
+    rows = [",".join(["day"] + meters + tanks)]
+    for day in range(days):
+        flow = Counter()
+        for n in range(trains):
+            feed, sludge, rise = rng.randint(2000, 5000), rng.randint(50, 150), rng.randint(-99, 99)
+            flow.update({
+                "raw": feed, f"feed{n}": feed, f"sludge{n}": sludge, f"filtered{n}": feed - sludge,
+                f"well{n}": rise, f"pumped{n}": feed - sludge - rise, "supply": feed - sludge - rise,
+            })
+        if day in fault_days:
+            flow[faulty] *= 1.08
+        cells = [flow[name] * rng.uniform(0.991, 1.009) for name in meters]
+        cells += [flow[name] + rng.uniform(-1.9, 1.9) for name in tanks]
+        rows.append(",".join([f"d{day}"] + [f"{cell:.3f}" for cell in cells]))
 
-sections = [section.splitlines() for section in result.stdout.split("\n\n")]
-[_, suspect] = sections[1]
-name, *_, least, _, most, direction = suspect.replace("%", "").split()
-assert (name, direction) == (faulty, "high") and float(least) <= 8 <= float(most), suspect
+    for path, content in ("plant", lines), ("readings", rows):
+        with open(path, "w") as file:
+            file.write("\n".join(content) + "\n")
 
-_, header, *table, _legend = sections[-1]
-assert len(table) == days
-for row in table:
-    printed = dict(zip(header.replace("*", "").split()[1:], map(Decimal, row.split()[1:])))
-    surplus = Counter({tank: -printed[f"change({tank})"] for tank in tanks})
-    for name, a, b, _ in pipes:
-        surplus[a] -= printed[name]
-        surplus[b] += printed[name]
-    assert {place for place in surplus if surplus[place]} <= {"river", "town", "lagoon"}, row
+    start = time.monotonic()
+    command = [os.environ["PROGRAM"], "plant", "readings"]
+    result = subprocess.run(command, capture_output=True, text=True)
+    size = f"{len(pipes) + trains} pipes and tanks, {len(fault_days)} of {days} days"
+    print(f"{size}: {time.monotonic() - start:.1f} s")
+    assert result.returncode == 1, result.stderr
+    return [section.splitlines() for section in result.stdout.split("\n\n")]
+
+
+def check_suspect(section, when):
+    [_, suspect] = section
+    assert suspect.startswith(f"  {faulty}  explains {when} if it reads "), suspect
+    *_, least, _, most, direction = suspect.replace("%", "").split()
+    assert direction == "high" and float(least) <= 8 <= float(most), suspect
+
+
+def check_flows(section, heading, covered):
+    title, header, *table, _legend = section
+    assert title == heading, title
+    assert [row.split()[0] for row in table] == [f"d{day}" for day in covered]
+    for row in table:
+        printed = dict(zip(header.replace("*", "").split()[1:], map(Decimal, row.split()[1:])))
+        surplus = Counter({tank: -printed[f"change({tank})"] for tank in tanks})
+        for name, a, b, _ in pipes:
+            surplus[a] -= printed[name]
+            surplus[b] += printed[name]
+        assert {place for place in surplus if surplus[place]} <= {"river", "town", "lagoon"}, row
+
+
+sections = report_on(range(days))
+check_suspect(sections[1], "every day")
+check_flows(sections[-1], f"Flows if {faulty} is at fault", range(days))
+
+spell = range(days // 3, 2 * days // 3)
+when = f"d{spell[0]} to d{spell[-1]}"
+sections = report_on(spell)
+check_suspect(sections[1], when)
+check_flows(sections[-2], f"Flows if {faulty} is at fault from {when}", spell)
+others = [day for day in range(days) if day not in spell]
+check_flows(sections[-1], "Flows on the other days", others)
