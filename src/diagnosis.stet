@@ -5,9 +5,9 @@ import ./balance { Flows, Outcome, can_balance, is_refuted }
 import ./checks { Check, Zones, are_alike_in, is_in_a_check, weight }
 import ./fault { explains, explains_all, is_explanation }
 import ./plant { Link, Plant }
-import ./ratios { Ratio, has }
+import ./ratios { Ratio }
 import ./readings { Day }
-import ./spell { Fit, Run, explains_run, is_fit_of }
+import ./spell { Fit, Run, could_read_high_in, is_fit_of }
 
 pub data Diagnosis {
   outcomes: List<Outcome>,  // for each day
@@ -34,14 +34,6 @@ pub fn Diagnosis.suspects(self) -> List<Size> {
 pub spec fn could_read_high(plant: Plant, days: [Day], meter: Int) -> Bool {
   any ratio: Ratio {
     ratio.numerator > ratio.denominator and explains_all(plant, days, meter, ratio)
-  }
-}
-
-// Whether it would explain each day of the spell, as it does if it would explain every day.
-pub spec fn could_read_high_in(plant: Plant, days: [Day], spell: Run, meter: Int) -> Bool {
-  any ratio: Ratio {
-    ratio.numerator > ratio.denominator
-      and explains_run(plant, days, spell.first, spell.last, meter, ratio)
   }
 }
 
@@ -124,7 +116,6 @@ pub fn diagnose(plant: Plant, days: [Day]) -> Diagnosis {
     reads_high(fits[meter]) == could_read_high_in(plant, days, run, meter)
       and (is_in_a_check(plant, link) or not reads_high(fits[meter]))
   } by {
-    high_fit_is_high_ratio(plant, days, run, meter, fits[meter])
     only_checked_meters_fit(plant, days, outcomes, run, meter)
   }
 

@@ -1,5 +1,7 @@
 // Finds the days on which a meter could have been at fault. The spell runs from the first day with
 // a mismatch to the last, and a fault may have hidden on the days to either side.
+part proofs/spell
+
 import ./balance { Outcome, can_balance }
 import ./checks { Zones }
 import ./fault { explains }
@@ -44,6 +46,28 @@ spec fn can_explain(plant: Plant, days: [Day], first: Int, last: Int, meter: Int
   any ratio: Ratio { explains_run(plant, days, first, last, meter, ratio) }
 }
 
+// Whether this meter, reading high by some constant ratio, would explain each day of the run.
+pub spec fn could_read_high_in(plant: Plant, days: [Day], run: Run, meter: Int) -> Bool {
+  any ratio: Ratio {
+    ratio.numerator > ratio.denominator
+      and explains_run(plant, days, run.first, run.last, meter, ratio)
+  }
+}
+
+// The range has just the ratios that explain each day from the first to the last.
+spec fn is_range_of(
+  plant: Plant,
+  days: [Day],
+  first: Int,
+  last: Int,
+  meter: Int,
+  ratios: Ratios,
+) -> Bool {
+  has(ratios, ratios.least) and every ratio: Ratio {
+    has(ratios, ratio) == explains_run(plant, days, first, last, meter, ratio)
+  }
+}
+
 pub spec fn is_fit_of(plant: Plant, days: [Day], spell: Run, meter: Int, fit: Fit?) -> Bool {
   Fit { run, ratios, reach } =
     fit else return not can_explain(plant, days, spell.first, spell.last, meter)
@@ -52,11 +76,16 @@ pub spec fn is_fit_of(plant: Plant, days: [Day], spell: Run, meter: Int, fit: Fi
   } else {
     run == spell
   })
-    and has(ratios, ratios.least)
-    and every ratio: Ratio {
-      has(ratios, ratio) == explains_run(plant, days, run.first, run.last, meter, ratio)
-    }
-    and reach.last < days.size
+    and is_range_of(plant, days, run.first, run.last, meter, ratios)
+    and ratios.are_high() == could_read_high_in(plant, days, spell, meter)
+    and is_reach_of(plant, days, run, meter, reach)
+}
+
+// One ratio explains the days from an earlier one to the run's end just if that's within the
+// reach, and likewise from the run's start to a later one.
+spec fn is_reach_of(plant: Plant, days: [Day], run: Run, meter: Int, reach: Run) -> Bool {
+  reach.first <= run.first
+    and run.last <= reach.last < days.size
     and every at in 0..=run.first {
       can_explain(plant, days, at, run.last, meter) == (at >= reach.first)
     }
@@ -75,17 +104,25 @@ pub fn of(outcomes: [Outcome]) -> Run? {
 // How this meter could explain the mismatch, or none if no one ratio explains the spell. It works
 // outward from the spell, so that no day is solved twice.
 pub fn fit(plant: Plant, days: [Day], spell: Run, meter: Size) -> Fit? {
-  require spell.last < days.size and Zones.of(plant).is_checked(plant.links[meter])
+  proved require spell.is_spell_of(plant, days)
+  require Zones.of(plant).is_checked(plant.links[meter])
   claim is_fit_of(plant, days, spell, meter, result)
 
   ratios = try fault.fitting_ratios(plant, days[spell.first..=spell.last], meter)
+  prove is_range_of(plant, days, spell.first, spell.last, meter, ratios)
   (first, before) = reach_back(plant, days, spell, meter, ratios)
   (last, after) = reach_forward(plant, days, spell, meter, ratios)
   reach = Run { first, last }
+  proof reach_is_exact(plant, days, spell, meter, reach)
+  proof high_fit_is_high_ratio(plant, days, spell, meter, ratios, ratios)
   if reach.is_all_of(days) and before.shared_with(after) is some(throughout) {
+    prove is_range_of(plant, days, 0, days.size - 1, meter, throughout)
+    proof reach_is_exact(plant, days, reach, meter, reach)
+    proof high_fit_is_high_ratio(plant, days, spell, meter, ratios, throughout)
     return Fit { run: reach, ratios: throughout, reach }
   }
 
+  prove not can_explain(plant, days, 0, days.size - 1, meter)
   Fit { run: spell, ratios, reach }
 }
 
@@ -98,8 +135,15 @@ fn reach_back(
   meter: Size,
   ratios: Ratios,
 ) -> (Size, Ratios) {
+  proved require spell.last < days.size
+  proved require is_range_of(plant, days, spell.first, spell.last, meter, ratios)
+  claim result.0 <= spell.first and is_range_of(plant, days, result.0, spell.last, meter, result.1)
+  claim result.0 == 0 or not can_explain(plant, days, result.0 - 1, spell.last, meter)
+
   var first = spell.first, left = ratios
   while first > 0 and fault.fitting_day(left, plant, days[first - 1], meter) is some(fewer) {
+    invariant first <= spell.first and is_range_of(plant, days, first, spell.last, meter, left)
+
     first -= 1
     left = fewer
   }
@@ -115,9 +159,18 @@ fn reach_forward(
   meter: Size,
   ratios: Ratios,
 ) -> (Size, Ratios) {
+  proved require spell.last < days.size
+  proved require is_range_of(plant, days, spell.first, spell.last, meter, ratios)
+  claim spell.last <= result.0 < days.size
+  claim is_range_of(plant, days, spell.first, result.0, meter, result.1)
+  claim result.0 == days.size - 1 or not can_explain(plant, days, spell.first, result.0 + 1, meter)
+
   var last = spell.last, left = ratios
   while last + 1 < days.size
       and fault.fitting_day(left, plant, days[last + 1], meter) is some(fewer) {
+    invariant spell.last <= last < days.size
+    invariant is_range_of(plant, days, spell.first, last, meter, left)
+
     last += 1
     left = fewer
   }

@@ -41,12 +41,3 @@ proof fn only_checked_meters_fit(
 
   bystander_explains_nothing(plant, days, outcomes, meter)
 }
-
-// A ratio of 1 would explain no mismatch, so a range that has a high ratio has only high ones.
-proof fn high_fit_is_high_ratio(plant: Plant, days: [Day], run: Run, meter: Int, fit: Fit?) {
-  require is_fit_of(plant, days, run, meter, fit) and run.is_spell_of(plant, days)
-  claim reads_high(fit) == could_read_high_in(plant, days, run, meter)
-
-  spec one = Ratio { numerator: 1, denominator: 1 }
-  prove not explains(plant, days[run.first], meter, one)
-}
