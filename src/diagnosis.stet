@@ -5,9 +5,9 @@ import ./balance { Flows, Outcome, can_balance, is_refuted }
 import ./checks { Check, Zones, are_alike_in, is_in_a_check, weight }
 import ./fault { explains, explains_all, is_explanation }
 import ./plant { Link, Plant }
-import ./ratios { Ratio }
+import ./ratios { Ratio, has }
 import ./readings { Day }
-import ./spell { Fit, Run, could_read_high_in, is_fit_of }
+import ./spell { Fit, Run, could_read_high_in, explains_run, is_fit_of }
 
 pub data Diagnosis {
   outcomes: List<Outcome>,  // for each day
@@ -53,6 +53,24 @@ pub spec fn all_balance_reversed(plant: Plant, days: [Day], meter: Int) -> Bool 
   every day in days { balances_reversed(plant, day, meter) }
 }
 
+// What may really have happened: this meter was off by the ratio on each day of the run, and every
+// other reading was within its tolerance.
+spec fn is_only_fault(plant: Plant, days: [Day], meter: Int, ratio: Ratio, run: Run) -> Bool {
+  run.last < days.size
+    and explains_run(plant, days, run.first, run.last, meter, ratio)
+    and every at, day in days { run.first <= at <= run.last or can_balance(plant, day.bands) }
+}
+
+// The meter is named, and whoever corrects their records by its range and its reach leaves none of
+// the fault out.
+spec fn Diagnosis.covers(self, days: [Day], meter: Int, ratio: Ratio, run: Run) -> Bool {
+  @fits.get(meter) is some(some(fit))
+    and (ratio.numerator <= ratio.denominator or @is_accused.get(meter) == true)
+    and (fit.run.is_all_of(days) or has(fit.ratios, ratio))
+    and fit.reach.first <= run.first
+    and run.last <= fit.reach.last
+}
+
 pub fn diagnose(plant: Plant, days: [Day]) -> Diagnosis {
   proved require every day in days { day.is_of(plant) }
   claim result.is_accused.size == plant.links.size
@@ -96,6 +114,17 @@ pub fn diagnose(plant: Plant, days: [Day]) -> Diagnosis {
   claim if result.spell is some(run) { are_fits_of(plant, days, run, result.fits) }
   claim every fit in result.fits {
     if fit is some(found) { found.ratios.are_usable() }
+  }
+
+  // A fault that lasts one run of days is never missed, if it causes a mismatch.
+  claim every meter in 0..plant.links.size {
+    every ratio: Ratio {
+      every fault_days: Run {
+        if result.has_mismatch() and is_only_fault(plant, days, meter, ratio, fault_days) {
+          result.covers(days, meter, ratio, fault_days)
+        }
+      }
+    }
   }
 
   // A sign is doubted exactly when reversing it turns a mismatch into a balance on every day.
