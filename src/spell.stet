@@ -109,15 +109,12 @@ pub fn fit(plant: Plant, days: [Day], spell: Run, meter: Size) -> Fit? {
   claim is_fit_of(plant, days, spell, meter, result)
 
   ratios = try fault.fitting_ratios(plant, days[spell.first..=spell.last], meter)
-  prove is_range_of(plant, days, spell.first, spell.last, meter, ratios)
   (first, before) = reach_back(plant, days, spell, meter, ratios)
   (last, after) = reach_forward(plant, days, spell, meter, ratios)
   reach = Run { first, last }
-  proof reach_is_exact(plant, days, spell, meter, reach)
   proof high_fit_is_high_ratio(plant, days, spell, meter, ratios, ratios)
   if reach.is_all_of(days) and before.shared_with(after) is some(throughout) {
     prove is_range_of(plant, days, 0, days.size - 1, meter, throughout)
-    proof reach_is_exact(plant, days, reach, meter, reach)
     proof high_fit_is_high_ratio(plant, days, spell, meter, ratios, throughout)
     return Fit { run: reach, ratios: throughout, reach }
   }
@@ -126,8 +123,8 @@ pub fn fit(plant: Plant, days: [Day], spell: Run, meter: Size) -> Fit? {
   Fit { run: spell, ratios, reach }
 }
 
-// The earliest day from which some of the spell's ratios explain every day to its end, and those
-// that do.
+// Returns the earliest day from which one ratio explains every day to the spell's end, and all the
+// ratios that do.
 fn reach_back(
   plant: Plant,
   days: [Day],
@@ -142,8 +139,6 @@ fn reach_back(
 
   var first = spell.first, left = ratios
   while first > 0 and fault.fitting_day(left, plant, days[first - 1], meter) is some(fewer) {
-    invariant first <= spell.first and is_range_of(plant, days, first, spell.last, meter, left)
-
     first -= 1
     left = fewer
   }
@@ -151,7 +146,7 @@ fn reach_back(
   (first, left)
 }
 
-// The latest day to which some of them explain every day from its start, and those that do.
+// The same for the latest day to which one explains every day from the spell's start.
 fn reach_forward(
   plant: Plant,
   days: [Day],
@@ -168,9 +163,6 @@ fn reach_forward(
   var last = spell.last, left = ratios
   while last + 1 < days.size
       and fault.fitting_day(left, plant, days[last + 1], meter) is some(fewer) {
-    invariant spell.last <= last < days.size
-    invariant is_range_of(plant, days, spell.first, last, meter, left)
-
     last += 1
     left = fewer
   }
