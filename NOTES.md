@@ -25,7 +25,7 @@ None.
   last, including any between them that balance.
 - A ratio *fits* a meter if it explains every day. If none does, one that explains each day of the
   spell fits it, and the meter is named for the spell. A ratio is never negative, so signs that are
-  reversed on only some days fit nothing.
+  reversed on only some days may fit nothing.
 - Only reading high accuses, and it does so for the spell even if another meter explains every day.
   A meter that fits by reading low is named beside the suspects, and is a suspect only if the checks
   can't tell it from one that could be reading high. Both lists are in the order of declaration.

@@ -1,7 +1,8 @@
 # Which Meter Is Lying
 
 A command that balances a water plant's metered flows, infers the unmetered ones, and finds which
-single meter, reading high by a constant ratio, could explain a mismatch.
+single meter, reading high by a constant ratio, could explain a mismatch, on every day or for a
+spell.
 
     stet build
     tmp/main examples/works.plant examples/week.csv
@@ -34,6 +35,26 @@ as rises can make its outlet seem to read high.
 
 Leave out the readings to see only the checks and the unchecked meters. The exit code is 0 if every
 day balances, 1 if one doesn't, 2 for bad input and 3 if the report was cut short.
+
+## A fault that lasts only some of the days
+
+The *spell* runs from the first day with a mismatch to the last, including any between them that
+balance. If no ratio of a meter's explains every day, but one explains each day of the spell, the
+meter is named for the spell. It's accused if it read high, even if another explains every day.
+
+    tmp/main examples/mains.plant examples/spell.csv
+
+    The mismatch is beyond the tolerances on 3 of 7 days.
+
+    Suspects
+      mid  explains Wed to Fri if it reads 7.82% to 12.23% high
+           it could have begun as early as Tue
+           it could have lasted until Sat
+
+A fault can hide within the tolerances, or on a day with no flow, as on Tue and Sat here. So the last
+two lines say how far your records may need correcting. Each is left out if it's the spell's own
+start or end. The meter's table, "Flows if mid is at fault from Wed to Fri", has only the spell's
+days, and the report ends with "Flows on the other days", which trusts every meter.
 
 ## The plant
 
@@ -68,12 +89,18 @@ day balances, 1 if one doesn't, 2 for bad input and 3 if the report was cut shor
     Tue,5620,161,5135,-85,5230,6,4
     Wed,5085,139,4668,40,4610,5,3
 
-The first column names the day. Each meter has a column, and each gauged tank has one for the rise in
-its contents, which is negative if they fell. Use one unit throughout, with at most three decimal
-places, up to a trillion. A negative flow runs against its pipe's arrow.
+The first column names the day, and the rows are in time order. Each meter has a column, and each
+gauged tank has one for the rise in its contents, which is negative if they fell. Use one unit
+throughout, with at most three decimal places, up to a trillion. A negative flow runs against its
+pipe's arrow.
 
 ## Limits
 
+- The rows must be in time order. A day's name is only a label, so nothing checks that they are.
+- A meter that drifts, or goes wrong twice, may fit nothing. So may one whose signs are reversed on
+  only some days, as a ratio is never negative.
+- A meter that explains every day may really have been further out for fewer days.
+- A new meter only helps while the fault lasts.
 - A pipe is only advised for suspects that the checks can't tell apart. None is advised for those
   that only the tolerances confuse, even where one would help.
 - The advice assumes a perfect meter, so a rough one may leave the same suspects.
@@ -109,8 +136,14 @@ means:
 - A day is a mismatch exactly when no such flows exist, and nobody is accused unless some day is
   one.
 - If there's a mismatch, a meter is accused exactly when it, or one that's like it, has a ratio
-  above 1 that explains every day. Each meter's range holds all the ratios from 0 up that do so, and
-  no others.
+  above 1 that explains each day of the spell, as one that explains every day does.
+- A meter's range then holds all the ratios from 0 up that explain every day, and no others. If there
+  are none, it holds just those that explain the spell, and its earliest and latest days are as far
+  as one ratio explains the days to the spell's end, and from its start.
+- If a mismatch comes from one meter being off by a constant ratio, from 0 up, for one unbroken run
+  of days, with every other reading within its tolerance, that meter is named. It's accused if it
+  read high. If it's named for the spell, its range holds that ratio, and that run lies within its
+  earliest and latest days.
 - A meter is named as possibly having the wrong sign exactly when there's a mismatch, and every day
   would balance with its readings reversed and no others.
 - In a meter's own table, its flow is less than a thousandth from one that agrees with that day's
@@ -125,7 +158,9 @@ means:
   meter in line with a suspect gives it a check of its own.
 - That where the report says a meter on a pipe "would tell" suspects apart, a perfect one clears
   those on one side. A real one has to be accurate enough, and the report doesn't say how accurate.
-- Which meters get tables, how a mismatch is shared, and that no two pipes or tanks print alike.
+- Which meters get tables, which days each table has, how a mismatch is shared, and that no two
+  pipes or tanks print alike.
 - The report and the exit code, since the proofs stop at the values that are passed to be printed.
-  The tests read back the headline, the wrong signs, the suspects and their ranges (rounded
-  outward), the advice, the checks, the unchecked meters, the mismatches and each table of flows.
+  The tests read back the headline, the wrong signs, the suspects, their days and their ranges
+  (rounded outward), the advice, the checks, the unchecked meters, the mismatches and each table of
+  flows.

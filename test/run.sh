@@ -26,6 +26,9 @@ expect_text out 'raw = sludge + filtered'
 expect_exit 1 "$PROGRAM" "$examples/works.plant" "$examples/week.csv"
 expect_text out 'would tell raw from sludge'
 
+expect_exit 1 "$PROGRAM" "$examples/mains.plant" "$examples/spell.csv"
+expect_text out 'mid  explains Wed to Fri if it reads 7.82% to 12.23% high'
+
 expect_exit 2 "$PROGRAM" missing
 expect_text err 'no such file or folder'
 
