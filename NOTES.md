@@ -1,7 +1,10 @@
 # Notes
 
 ## Open questions about the spec
-None.
+- Should a gap on every day change which meters are alike or unchecked? Today rules 3 and 4 go by
+  the checks that the report lists, which are those for a full row. So if `mid` is never read, `in`
+  can be accused without `out`, which is named only if it could be reading low. And a meter that
+  gaps leave out of every day's checks isn't listed as unchecked.
 
 ## Rules that must always hold
 1. The flows that I'm shown balance exactly at every junction and tank.
@@ -19,6 +22,8 @@ None.
     with every other reading within its tolerance, that meter is named. It's accused if it read high.
 11. If it's named for the spell, its range holds that ratio, and that run lies within the earliest
     and latest days that I'm given for it.
+12. Blanking a reading never turns a day that balanced into a mismatch.
+13. A file with no gaps gets the report that it got before gaps were accepted.
 
 ## Other rules
 - The rows are taken to be in time order. The *spell* runs from the first day with a mismatch to the
@@ -33,6 +38,16 @@ None.
   day to the spell's end, and the latest to which one does from the spell's start. Each is worked
   out alone, and is left out if it's the spell's own start or end.
 - Alike meters are accused together even where a ratio fits only one, and the report says which.
+- A meter's or gauge's cell that's empty, or only spaces, is a *gap*. That day is judged, and its
+  mismatches are listed, as if that meter weren't there. A row with only a day's name is all gaps.
+- A meter's own blank day is explained, at any ratio and with either sign, just when it balances.
+- If gaps leave a meter out of a day's checks and the other meters agree, any ratio above 0 explains
+  that day. A ratio of 0 does only if the reading is within its tolerance of 0.
+- "Missing readings" comes straight before the place for "Mismatches", if there are any gaps. Its
+  days are in the rows' order, and each day's meters in the order of declaration.
+- In a table of flows, a gap has the flow that the other meters give, with `*` before it unless the
+  column's heading has one. Any flow that the day's gaps leave undetermined is a plain `?` (rule 6),
+  even a suspect's in its own table.
 - A tank's gauge is a meter like any other, and can be accused.
 - The meters and gauges that could have the wrong sign come straight after the headline, in the
   order in which they're declared. That accuses nobody, clears nobody and adds no table.
@@ -55,12 +70,13 @@ None.
   place, so an unmetered way in and an unmetered way out make such a loop.
 - Water may run either way in any pipe, so a negative inferred flow is shown and isn't a mismatch.
 - A meter on a pipe "would tell" suspects apart only if, on some day, the checks at its two ends
-  couldn't both pass, whatever it read. Otherwise it "might not", and is listed last.
-- No pipe is advised for suspects that only the tolerances confuse, and the advice assumes a perfect
-  meter.
+  couldn't both pass, whatever it read. Those are the checks that are left by that day's gaps.
+  Otherwise it "might not", and is listed last.
+- No pipe is advised for suspects that only the tolerances or gaps confuse, and the advice assumes a
+  perfect meter.
 - There's no limit on the number of tables.
-- A missing reading, a repeated day, a column that isn't a meter's and a plant with no meters are
-  refused. Nothing is guessed or skipped, apart from rows that are wholly blank.
+- Text such as `n/a`, a row with too few cells, a missing column, a repeated day, a column that isn't
+  a meter's and a plant with no meters are refused. Only rows that are wholly blank are skipped.
 - A name is one word with no comma, `#` or control character. No two places share one, and nor do two
   pipes or tanks.
 - The words `gauge` and `meter` are refused among the names on a `junction` or `outside` line.
