@@ -36,7 +36,7 @@ pub fn fitting_ratios(plant: Plant, days: [Day], meter: Size) -> Ratios? {
     has(result, ratio) == explains_all(plant, days, meter, ratio)
   }
 
-  claim if result is some(range) { has(result, range.least) }
+  claim if result is some(range) { has(result, range.example()) }
 
   var ratios = Ratios.all()
   for at, day in days {
@@ -59,7 +59,7 @@ pub fn fitting_day(ratios: Ratios, plant: Plant, day: Day, meter: Size) -> Ratio
   }
 
   claim every ratio: Ratio { has(ratios, ratio) or not has(result, ratio) }
-  claim if result is some(range) { has(result, range.least) }
+  claim if result is some(range) { has(result, range.example()) }
 
   reading = day.bands[meter] else panic("a checked link has a meter")
   truth = try true_flow(plant, day.without(meter).bands, meter)

@@ -5,8 +5,9 @@ import ./volume { Band, Volume }
 
 pub data Ratio { numerator: Volume, denominator: Volume } where denominator > 0
 
-// Includes both ends, and has no upper end if `most` is none.
-pub data Ratios { least: Ratio, most: Ratio? }
+// Includes both ends, and has no upper end if `most` is none. If `is_above_zero`, it leaves out 0,
+// even where that's its lower end.
+pub data Ratios { least: Ratio, most: Ratio?, is_above_zero: Bool = false }
 
 // A meter may read anything from nothing upward, but not the opposite of its flow.
 pub fn Ratios.all() -> Ratios {
@@ -24,9 +25,20 @@ pub fn Ratios.fitting(self, truth: Band, reading: Band) -> Ratios? {
     has(result, ratio) == (has(self, ratio) and ratio.spans(truth, reading))
   }
 
-  claim if result is some(ratios) { has(result, ratios.least) }
+  claim if result is some(ratios) { has(result, ratios.example()) }
 
   (try @scaling_to_at_most(truth.low, reading.high)).scaling_to_at_most(-truth.high, -reading.low)
+}
+
+// Keeps the ratios that are above 0, or returns none if none are.
+pub fn Ratios.above_zero(self) -> Ratios? {
+  claim every ratio: Ratio {
+    has(result, ratio) == (has(self, ratio) and ratio.numerator > 0)
+  }
+
+  claim if result is some(ratios) { has(result, ratios.example()) }
+
+  Ratios { ..self, is_above_zero: true }.unless_empty()
 }
 
 // The ratios that are in both ranges, or none if none are.
@@ -35,9 +47,10 @@ pub fn Ratios.shared_with(self, other: Ratios) -> Ratios? {
     has(result, ratio) == (has(self, ratio) and has(other, ratio))
   }
 
-  claim if result is some(ratios) { has(result, ratios.least) }
+  claim if result is some(ratios) { has(result, ratios.example()) }
 
-  above = try @scaling_to_at_most(-other.least.denominator, -other.least.numerator)
+  start = if other.is_above_zero { try @above_zero() } else { self }
+  above = try start.scaling_to_at_most(-other.least.denominator, -other.least.numerator)
   most = other.most else return above
   above.scaling_to_at_most(most.denominator, most.numerator)
 }
@@ -54,8 +67,16 @@ spec fn is_at_most(a: Ratio, b: Ratio) -> Bool {
 
 pub spec fn has(range: Ratios?, ratio: Ratio) -> Bool {
   ratios = range else return false
+  if ratios.is_above_zero and ratio.numerator <= 0 { return false }
   most = ratios.most else return is_at_most(ratios.least, ratio)
   is_at_most(ratios.least, ratio) and is_at_most(ratio, most)
+}
+
+// A ratio that's in the range, unless that's empty. It's above 1 only if they all are.
+pub spec fn Ratios.example(self) -> Ratio {
+  if not @is_above_zero or @least.numerator > 0 { return @least }
+  if @most is some(most) and most.numerator < most.denominator { return most }
+  Ratio { numerator: 1, denominator: 1 }
 }
 
 fn Ratios.scaling_to_at_most(self, factor: Volume, limit: Volume) -> Ratios? {
@@ -75,7 +96,15 @@ fn Ratios.scaling_to_at_most(self, factor: Volume, limit: Volume) -> Ratios? {
     return none
   }
 
-  if ratios.most is some(most) and most.is_below(ratios.least) { none } else { ratios }
+  ratios.unless_empty()
+}
+
+fn Ratios.unless_empty(self) -> Ratios? {
+  claim every ratio: Ratio { has(result, ratio) == has(self, ratio) }
+  claim if result is some(ratios) { has(result, ratios.example()) }
+
+  most = @most else return self
+  if most.is_below(@least) or (@is_above_zero and most.numerator <= 0) { none } else { self }
 }
 
 // A ratio of any size, since a range with no end holds some that are too large for a Ratio.
@@ -83,6 +112,7 @@ spec data Fraction { numerator: Int, denominator: Int }
 
 spec fn Fraction.is_in(self, ratios: Ratios) -> Bool {
   @denominator > 0
+    and (@numerator > 0 or not ratios.is_above_zero)
     and ratios.least.numerator * @denominator <= @numerator * ratios.least.denominator
     and if ratios.most is some(most) {
       @numerator * most.denominator <= most.numerator * @denominator
@@ -102,7 +132,7 @@ pub spec fn Ratios.allow(self, flow: Int, reading: Band) -> Bool {
 }
 
 // The range has a ratio, and none that's negative.
-pub spec fn Ratios.are_usable(self) -> Bool { @least.numerator >= 0 and has(self, @least) }
+pub spec fn Ratios.are_usable(self) -> Bool { @least.numerator >= 0 and has(self, @example()) }
 
 // The nearest flow to this one that some of these ratios turn into a volume in `reading`. The flows
 // that they allow are rounded outward, since there may be no whole thousandth among them.
@@ -128,6 +158,7 @@ fn Ratios.most_flow(self, limit: Volume) -> Volume? {
     }
   }
 
+  if limit == 0 and @is_above_zero { return 0 }
   if limit >= 0 {
     return if @least.numerator == 0 { none } else { @least.flow_for(limit) }
   }

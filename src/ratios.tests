@@ -51,6 +51,24 @@ test "a ratio of 0, or one with no end, leaves the flow open on one side or both
   expect high.nearest_flow(flow, band(-4, 6)) == flow.clamp(-2, 3)
 }
 
+test "a range can leave out 0, and keep every ratio above it" {
+  dead = Ratios { least: ratio(0, 1), most: ratio(0, 1) }
+  positive = Ratios.all().above_zero() else panic("1 is above 0")
+  expect dead.above_zero() is none
+  expect dead.shared_with(positive) is none and positive.shared_with(dead) is none
+  expect positive.fitting(band(5, 6), band(0, 0)) is none
+  expect positive.fitting(band(1_000_000, 1_000_000), band(-1, 1))
+    == Ratios { least: ratio(0, 1), most: ratio(1, 1_000_000), is_above_zero: true }
+}
+
+test "without a ratio of 0, a flow can't run against its reading" {
+  low = Ratios { least: ratio(0, 1), most: ratio(1, 2), is_above_zero: true }
+  flow = each(-1000, 0, 1000)
+  expect low.nearest_flow(flow, band(-1, 1)) == flow
+  expect low.nearest_flow(flow, band(0, 2)) == max(flow, 0)
+  expect low.nearest_flow(flow, band(0, 0)) == 0
+}
+
 test "a ratio is rounded as asked" {
   expect ratio(4, 3).basis_points(:floor) == 3333 and ratio(4, 3).basis_points(:ceiling) == 3334
   expect ratio(2, 3).basis_points(:floor) == -3334

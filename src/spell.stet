@@ -63,7 +63,7 @@ spec fn is_range_of(
   meter: Int,
   ratios: Ratios,
 ) -> Bool {
-  has(ratios, ratios.least) and every ratio: Ratio {
+  has(ratios, ratios.example()) and every ratio: Ratio {
     has(ratios, ratio) == explains_run(plant, days, first, last, meter, ratio)
   }
 }

@@ -4,6 +4,7 @@ part of ratios
 // Whether the range's most favorable end scales the flow, or one just below it, to at most `limit`.
 spec fn is_low_enough(ratios: Ratios, flow: Int, limit: Int) -> Bool {
   least = ratios.least
+  if limit == 0 and ratios.is_above_zero { return flow <= 0 }
   if limit >= 0 {
     return least.numerator == 0 or least.numerator * (flow - 1) < limit * least.denominator
   }

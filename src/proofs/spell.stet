@@ -10,7 +10,7 @@ proof fn high_fit_is_high_ratio(
   ratios: Ratios,
   part: Ratios,
 ) {
-  require spell.is_spell_of(plant, days) and has(ratios, part.least)
+  require spell.is_spell_of(plant, days) and has(ratios, part.example())
   require is_range_of(plant, days, spell.first, spell.last, meter, ratios)
   claim part.are_high() == could_read_high_in(plant, days, spell, meter)
 
