@@ -41,11 +41,14 @@ pub spec fn all_can_balance(plant: Plant, days: [Day]) -> Bool {
   every day in days { can_balance(plant, day.bands) }
 }
 
-// Whether the day would balance if this meter's reading, and no other, had the opposite sign.
+// Whether the day would balance if this meter's reading, if any, and no other had the opposite
+// sign.
 spec fn balances_reversed(plant: Plant, day: Day, meter: Int) -> Bool {
-  day.bands.get(meter) is some(some(reading)) and any flows: Flows {
+  day.bands.get(meter) is some(band) and any flows: Flows {
     flows.fit(plant, day.bands.with_item_at(meter, none))
-      and reading.low * flows.parts <= -flows.amounts[meter] <= reading.high * flows.parts
+      and if band is some(reading) {
+        reading.low * flows.parts <= -flows.amounts[meter] <= reading.high * flows.parts
+      }
   }
 }
 
@@ -220,9 +223,8 @@ fn find_wrong_signs(plant: Plant, days: [Day], outcomes: [Outcome]) -> List<Size
 fn can_reverse(plant: Plant, day: Day, meter: Size) -> Bool {
   claim result == balances_reversed(plant, day, meter)
 
-  reading = day.bands[meter] else panic("each meter has a reading")
   var bands = copy day.bands
-  bands[meter] = reading.reversed()
+  bands[meter] = day.bands[meter].map(reading => reading.reversed())
   balance.refuting_check(plant, bands) is none
 }
 

@@ -1,5 +1,5 @@
 import random
-import ./model
+import ./model { Case }
 import ./plant_file
 
 fn accused_in(description: Str, totals: Str) -> Text {
@@ -54,7 +54,8 @@ test "a meter that reads high is accused with its likes, unless the days balance
   var rng = random.new(seed)
   plant = model.busy_plant(edit rng)
   faulty = rng.below(plant.links.size)
-  days = model.days_with_fault(plant, faulty, percent, edit rng)
+  whole = Case { plant, days: model.days_with_fault(plant, faulty, percent, edit rng) }
+  days = model.whole_or_gapped(whole, seed).days
   diagnosis = diagnose(plant, days)
   has_mismatch = not days.all(day => model.can_balance(plant, day.bands))
   expect diagnosis.has_mismatch() == has_mismatch
@@ -69,5 +70,13 @@ test "a meter that reads high is accused with its likes, unless the days balance
 
     likes = plant.meters().filter(other => model.are_alike(plant, meter, other))
     expect diagnosis.is_accused[meter] == likes.any(other => reads_high(diagnosis.fits[other]))
+  }
+}
+
+test "blanking readings never turns a day that balanced into a mismatch" (seed: u32) {
+  case = model.each_case(seed)
+  before = diagnose(case.plant, case.days).outcomes
+  for at, outcome in diagnose(case.plant, model.with_gaps(case, seed).days).outcomes {
+    if before[at] is :balanced(_) { expect outcome is :balanced(_) }
   }
 }

@@ -10,7 +10,7 @@ import ./readings { Day }
 import ./volume { Band, Volume }
 
 // Whether the day would balance with the other meters within their tolerances, and this one within
-// its tolerance of `ratio` times its true flow.
+// its tolerance of `ratio` times its true flow, if it was read.
 pub spec fn explains(plant: Plant, day: Day, meter: Int, ratio: Ratio) -> Bool {
   any flows: Flows { is_explanation(plant, day, meter, ratio, flows) }
 }
@@ -21,11 +21,13 @@ pub spec fn explains_all(plant: Plant, days: [Day], meter: Int, ratio: Ratio) ->
 }
 
 pub spec fn is_explanation(plant: Plant, day: Day, meter: Int, ratio: Ratio, flows: Flows) -> Bool {
-  day.bands.get(meter) is some(some(reading))
+  day.bands.get(meter) is some(band)
     and flows.fit(plant, day.bands.with_item_at(meter, none))
-    and reading.low * flows.parts * ratio.denominator
-      <= flows.amounts[meter] * ratio.numerator
-      <= reading.high * flows.parts * ratio.denominator
+    and if band is some(reading) {
+      reading.low * flows.parts * ratio.denominator
+        <= flows.amounts[meter] * ratio.numerator
+        <= reading.high * flows.parts * ratio.denominator
+    }
 }
 
 // The ratios of this meter's reading to its true flow with which every day would balance, while
@@ -52,6 +54,7 @@ pub fn fitting_ratios(plant: Plant, days: [Day], meter: Size) -> Ratios? {
 
 // Keeps the ratios that explain this day too.
 pub fn fitting_day(ratios: Ratios, plant: Plant, day: Day, meter: Size) -> Ratios? {
+  proved require has(ratios, ratios.example())
   claim every ratio: Ratio {
     if ratio.numerator >= 0 {
       has(result, ratio) == (has(ratios, ratio) and explains(plant, day, meter, ratio))
@@ -61,8 +64,18 @@ pub fn fitting_day(ratios: Ratios, plant: Plant, day: Day, meter: Size) -> Ratio
   claim every ratio: Ratio { has(ratios, ratio) or not has(result, ratio) }
   claim if result is some(range) { has(result, range.example()) }
 
-  reading = day.bands[meter] else panic("a checked link has a meter")
-  truth = try true_flow(plant, day.without(meter).bands, meter)
+  others = day.without(meter).bands
+  reading = day.bands[meter] else {
+    return if balance.refuting_check(plant, others) is none { ratios } else { none }
+  }
+
+  // If gaps leave its flow open, some flow suits the reading at any ratio but 0.
+  if not day.gaps(plant).is_empty() and is_on_unread_loop(plant, others, meter) {
+    if balance.refuting_check(plant, others) is not none { return none }
+    return if reading.has(0) { ratios } else { ratios.above_zero() }
+  }
+
+  truth = try true_flow(plant, others, meter)
   prove every ratio: Ratio {
     if ratio.numerator >= 0 {
       explains(plant, day, meter, ratio) == ratio.spans(truth, reading)
@@ -79,13 +92,13 @@ pub fn fitting_day(ratios: Ratios, plant: Plant, day: Day, meter: Size) -> Ratio
 pub fn flows_at_fault(plant: Plant, day: Day, meter: Size, ratios: Ratios) -> List<Volume> {
   claim balance.balances(plant, result)
   claim balance.is_within(day.bands.with_item_at(meter, none), result)
-  claim if ratios.are_usable() {
-    day.bands[meter] is some(band) and ratios.allow(result[meter], band)
+  claim if ratios.are_usable() and day.bands[meter] is some(band) {
+    ratios.allow(result[meter], band)
   }
 
-  reading = day.bands[meter] else panic("a ratio only fits a meter")
   var bands = day.without(meter).bands
   :balanced(free) = balance.settle(plant, bands) else panic("the other meters agree")
+  reading = day.bands[meter] else return free
   flow = ratios.nearest_flow(free[meter], reading)
   if flow == free[meter] { return free }
 
@@ -94,6 +107,13 @@ pub fn flows_at_fault(plant: Plant, day: Day, meter: Size, ratios: Ratios) -> Li
   bands[meter] = Band { low: flow, high: flow }
   :balanced(flows) = balance.settle(plant, bands) else panic("the ratios explain the day")
   flows
+}
+
+// Whether water could go round through this link without passing any of the others' meters.
+fn is_on_unread_loop(plant: Plant, others: [Band?], link: Size) -> Bool {
+  var bands = others.map(band => band.map(_ => Band { low: 0, high: 0 }))
+  bands[link] = Band { low: 1, high: 1 }
+  balance.refuting_check(plant, bands) is none
 }
 
 // Whether some flows that fit the bands put just this much through the link.

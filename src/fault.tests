@@ -1,5 +1,5 @@
 import random
-import ./model
+import ./model { Case }
 import ./plant_file
 import ./ratios { Ratio }
 
@@ -14,6 +14,24 @@ test "one ratio has to fit every day, even those that balance" {
   expect fit_of_first("1,110,100\n2,210,200") is none
   expect fit_of_first("1,110,100\n2,200,200") is none
   expect fit_of_first("1,110,100\n2,0,0") is not none
+}
+
+const chain = "outside o\njunction j k\npipe a o -> j meter 1\npipe b j -> k meter 1"
+  + "\npipe c k -> o meter 1"
+
+test "a meter's blank day is explained at any ratio, just when it balances" {
+  plant = plant_file.parse(chain)
+  days = readings.parse(plant, "day,a,b,c\n1,100,0,102\n2,100,0,103").map(day => day.without(1))
+  expect fitting_ratios(plant, days[..1], 1) == Ratios.all()
+  expect fitting_ratios(plant, days, 1) is none
+}
+
+test "a meter that gaps leave unchecked may have any ratio, but isn't dead if it reads a flow" {
+  plant = plant_file.parse(chain)
+  days =
+    readings.parse(plant, "day,a,b,c\n1,0,1,0\n2,0,100,0").map(day => day.without(0).without(2))
+  expect fitting_ratios(plant, days[..1], 1) == Ratios.all()
+  expect fitting_ratios(plant, days, 1) == Ratios.all().above_zero()
 }
 
 test "the other meters share what a meter's ratios leave, in proportion to their tolerances" {
@@ -44,7 +62,8 @@ test "the ratios are exactly those that explain the days in the model" (
   var rng = random.new(seed)
   plant = model.busy_plant(edit rng)
   faulty = rng.below(plant.links.size)
-  days = model.days_with_fault(plant, faulty, percent, edit rng)
+  whole = Case { plant, days: model.days_with_fault(plant, faulty, percent, edit rng) }
+  days = model.whole_or_gapped(whole, seed).days
   for meter in plant.meters().filter(link => model.is_checked(plant, link)) {
     fit = fitting_ratios(plant, days, meter)
     if meter == faulty { expect fit is not none }

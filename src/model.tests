@@ -97,10 +97,20 @@ pub fn are_alike(plant: Plant, a: Int, b: Int) -> Bool {
     or checks.all(weights => weights[a] == -weights[b])
 }
 
+// The plant as a day is judged: a pipe or a tank that has no reading has no meter.
+pub fn as_read(plant: Plant, bands: [Band?]) -> Plant {
+  var seen = copy plant
+  for at, band in bands {
+    if band is none { seen.links[at].meter = none }
+  }
+
+  seen
+}
+
 // By Hoffman's theorem, flows can balance exactly when no check is out by more than its meters
 // allow.
 pub fn can_balance(plant: Plant, bands: [Band?]) -> Bool {
-  all_checks(plant).all(weights => least_total(weights, bands) <= 0)
+  all_checks(as_read(plant, bands)).all(weights => least_total(weights, bands) <= 0)
 }
 
 fn least_total(weights: [Int], bands: [Band?]) -> Volume {
@@ -199,21 +209,19 @@ pub fn explains(
   })))
 }
 
-// A ratio that explains all of these days, if any does. The least that does is either 0, or takes
-// a limit that some check sets on the flow to an end of that day's reading.
+// A ratio that explains all of these days, if any does. If one of them has a mismatch, then either
+// 0 does, or one that takes a limit which some check sets on the flow to an end of a reading.
 fn some_ratio(case: Case, first: Int, last: Int, meter: Int) -> (Volume, Volume)? {
   days = case.days[first..=last]
   var candidates = List<(Volume, Volume)>(), could_be_dead = true
   for day in days {
-    reading = try day.bands[meter]
     var others = copy day.bands
     others[meter] = none
-    var unmetered = copy case.plant
-    unmetered.links[meter].meter = none
-    if not can_balance(unmetered, others) { return none }
+    if not can_balance(case.plant, others) { return none }
+    reading = day.bands[meter] else continue
     if reading.low > 0 or reading.high < 0 { could_be_dead = false }
 
-    for weights in all_checks(case.plant).filter(check => check[meter] != 0) {
+    for weights in all_checks(as_read(case.plant, day.bands)).filter(check => check[meter] != 0) {
       limit = least_total(weights, others).abs()
       for end in [reading.low.abs(), reading.high.abs()] {
         if limit > 0 and end > 0 { candidates.push_unique((end, limit)) }
@@ -332,6 +340,24 @@ pub fn days_with_run(
   }
 
   days
+}
+
+// The same case, with up to a third of its readings left out.
+pub fn with_gaps(case: Case, seed: u32) -> Case {
+  var rng = random.new(seed ^ 1), days = copy case.days
+  odds = 3 + rng.below(8)
+  for edit day in days {
+    for edit band in day.bands {
+      if rng.below(odds) == 0 { band = none }
+    }
+  }
+
+  Case { plant: case.plant, days }
+}
+
+// A test that calls this runs with the case as it is, and again with gaps.
+pub fn whole_or_gapped(case: Case, seed: u32) -> Case {
+  if each(true, false) { case } else { with_gaps(case, seed) }
 }
 
 // A test that calls this runs with both kinds of case.

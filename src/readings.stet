@@ -5,13 +5,23 @@ import ./plant { Plant }
 import ./problem { Problem }
 import ./volume { Band, Tolerance }
 
-// What each link's flow could have been, or none for a link that has no meter.
+// What each link's flow could have been, or none for a link that has no meter or wasn't read.
 pub data Day { name: Text, bands: List<Band?> }
 
-// The day has a band for each of the plant's meters, and for no other link.
+// The day has a band only for links that have a meter.
 pub spec fn Day.is_of(self, plant: Plant) -> Bool {
   @bands.size == plant.links.size
-    and every at, link in plant.links { (@bands[at] is none) == (link.meter is none) }
+    and every at, link in plant.links { @bands[at] is none or link.meter is not none }
+}
+
+// The meters that weren't read, in the order of declaration.
+pub fn Day.gaps(self, plant: Plant) -> List<Size> {
+  claim every at: Size {
+    result.has(at)
+      == (plant.links.get(at) is some(link) and link.meter is not none and @bands[at] is none)
+  }
+
+  plant.meters().filter(meter => @bands[meter] is none)
 }
 
 // The same day, with one meter's reading set aside.
