@@ -55,16 +55,25 @@ pub fn advise(plant: Plant, suspects: [Size]) -> List<Advice> {
 // other, but the tolerances may let both pass. This is true if there's a day on which no reading
 // of it could pass both, so that the suspects on one side would be cleared.
 pub fn Advice.is_decisive(self, plant: Plant, days: [Day]) -> Bool {
+  link = plant.links[@link]
   finer = Zones.if_metered(plant, @link)
-  upstream = finer.check_around(plant.links[@link].from)
-  downstream = finer.check_around(plant.links[@link].to)
   days.any(day => {
+    // Gaps join checks together, and may leave the new meter in none.
+    gaps = day.gaps(plant)
+    zones = if gaps.is_empty() {
+      finer
+    } else {
+      Zones.if_metered(plant.without_meters(gaps), @link)
+    }
+
+    if not zones.is_checked(link) { return false }
+
     // What it takes from one check it gives to the other, so any reading gives the same total.
     var bands = copy day.bands
     bands[@link] = Band { low: 0, high: 0 }
     (some(first), some(second)) = (
-      balance.imbalance(plant, bands, upstream),
-      balance.imbalance(plant, bands, downstream),
+      balance.imbalance(plant, bands, zones.check_around(link.from)),
+      balance.imbalance(plant, bands, zones.check_around(link.to)),
     ) else panic("only meters cross a check's edge")
     first.low + second.low > 0 or first.high + second.high < 0
   })

@@ -1,6 +1,7 @@
 import random
 import ./model
 import ./plant_file
+import ./readings
 import ./volume { Tolerance }
 
 test "the pipe that splits the suspects most evenly comes first" {
@@ -19,6 +20,23 @@ test "the pipe that splits the suspects most evenly comes first" {
     Advice { link: 5, these: [0, 1], those: [2, 3] },
     Advice { link: 4, these: [0], those: [1, 2, 3] },
   ]
+}
+
+test "advice is decisive on a day with a gap, unless water could bypass the new meter unseen" {
+  plant = plant_file.parse("""
+    outside o
+    junction j k l
+    pipe a o -> j meter 1
+    pipe jk j -> k
+    pipe bypass j -> k meter 1
+    pipe b k -> l meter 1
+    pipe c l -> o meter 1
+    """)
+  day = readings.parse(plant, "day,a,bypass,b,c\nMon,110,0,100,100")[0]
+  item = Advice { link: 1, these: [0], those: [3] }
+  expect item.is_decisive(plant, [day]) and item.is_decisive(plant, [day.without(3)])
+  expect not item.is_decisive(plant, [day.without(2)])
+  expect not item.is_decisive(plant, [day.without(0)])
 }
 
 test "a pipe is advised for two meters exactly when metering it tells them apart" (seed: u32) {

@@ -42,6 +42,13 @@ pub fn Plant.with_meter(self, link: Size, meter: Tolerance?) -> Plant {
   Plant { places: @places, links }
 }
 
+// The same plant, as if these links had no meters.
+pub fn Plant.without_meters(self, meters: [Size]) -> Plant {
+  var links = copy @links
+  for meter in meters { links[meter].meter = none }
+  Plant { places: @places, links }
+}
+
 fn Plant.links_where(self, is_wanted: fn(Link) -> Bool) -> List<Size> {
   var found = List<Size>()
   for at, link in @links {
