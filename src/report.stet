@@ -26,6 +26,7 @@ pub fn of_days(plant: Plant, days: [Day], diagnosis: Diagnosis) -> Text {
     advice_section(plant, days, diagnosis.suspects()),
     low_meters_section(plant, days, diagnosis),
     of_plant(plant),
+    gaps_section(plant, days),
     mismatches_section(plant, days, diagnosis.outcomes),
     flows_sections(plant, days, diagnosis),
   ])
@@ -161,11 +162,21 @@ fn unchecked_section(plant: Plant) -> Text {
   )
 }
 
+fn gaps_section(plant: Plant, days: [Day]) -> Text {
+  var rows = List<List<Text>>()
+  for day in days {
+    gaps = day.gaps(plant)
+    if not gaps.is_empty() { rows.push([day.name, labels(plant, gaps)]) }
+  }
+
+  section("Missing readings", rows)
+}
+
 fn mismatches_section(plant: Plant, days: [Day], outcomes: [Outcome]) -> Text {
-  zone_checks = Zones.of(plant).checks()
   var rows: List<List<Text>> = [["day", "check", "in - out", "allowed"]]
   for at, day in days {
     if outcomes[at] is :balanced(_) { continue }
+    zone_checks = Zones.of(plant.without_meters(day.gaps(plant))).checks()
     for failure in failures.find(plant, zone_checks, day.bands) {
       rows.push([
         day.name,

@@ -274,8 +274,9 @@ test "a sign is doubted exactly when reversing that meter turns a mismatch into 
   backwards = model.with_signs_reversed(plant, honest, reversed)
 
   // The signs are all right, all wrong, wrong on some days only, or wrong beside another fault.
-  days =
+  whole =
     each(drawn, backwards, backwards + honest, model.with_signs_reversed(plant, drawn, reversed))
+  days = model.whole_or_gapped(Case { plant, days: whole }, seed).days
   has_mismatch = not days.all(day => model.can_balance(plant, day.bands))
   doubted = plant.meters().filter(
     meter => has_mismatch
@@ -402,7 +403,7 @@ fn places_in(plant: Plant, list: Str) -> List<Size> {
 }
 
 test "the printed checks and unchecked meters are the model's" (seed: u32) {
-  case = model.drawn_case(seed)
+  case = model.whole_or_gapped(model.drawn_case(seed), seed)
   plant = case.plant
   var expected = model.smallest_checks(plant).map(places => {
     sides = [1, -1].map(direction => {
@@ -418,6 +419,17 @@ test "the printed checks and unchecked meters are the model's" (seed: u32) {
 
   unchecked = plant.meters().filter(meter => not model.is_checked(plant, meter))
   expect printed_rows(case, "Unchecked") == unchecked.map(meter => row([name_of(plant, meter)]))
+}
+
+test "each day that has gaps is listed with them, and no other is" (seed: u32) {
+  case = model.whole_or_gapped(model.drawn_case(seed), seed)
+  var expected = List<List<Text>>()
+  for day in case.days {
+    unread = case.plant.meters().filter(meter => day.bands[meter] is none)
+    if not unread.is_empty() { expected.push([day.name, names_of(case.plant, unread)]) }
+  }
+
+  expect printed_rows(case, "Missing readings") == expected
 }
 
 // The row that these places should have in the table of mismatches, or none if they pass.
@@ -438,12 +450,14 @@ fn mismatch_row(plant: Plant, day: Day, places: [Size]) -> List<Text>? {
 test "each failed check is printed with its totals, and then any sums of others that fail" (
   seed: u32,
 ) {
-  case = if each(true, false) { model.drawn_case(seed) } else { model.noisy_case(seed) }
+  whole = if each(true, false) { model.drawn_case(seed) } else { model.noisy_case(seed) }
+  case = model.whole_or_gapped(whole, seed)
   plant = case.plant
   rows = printed_rows(case, "Mismatches")
   var expected: List<List<Text>> = [["day", "check", "in - out", "allowed"]]
   for day in case.days.filter(each_day => not model.can_balance(plant, each_day.bands)) {
-    failed = model.smallest_checks(plant).filter_map(places => mismatch_row(plant, day, places))
+    failed = model.smallest_checks(model.as_read(plant, day.bands))
+      .filter_map(places => mismatch_row(plant, day, places))
     expected.extend(failed)
 
     // Any set of the plant's other places will do, so long as it does fail.
@@ -462,12 +476,13 @@ test "each failed check is printed with its totals, and then any sums of others 
 }
 
 test "no set of places fails without one of them being in that day's mismatches" (seed: u32) {
-  case = model.noisy_case(seed)
+  case = model.whole_or_gapped(model.noisy_case(seed), seed)
   plant = case.plant
   rows = printed_rows(case, "Mismatches")
   for day in case.days {
     named = rows.filter(cells => cells[0] == day.name).flat_map(cells => places_in(plant, cells[1]))
-    for places in model.enclosed_sets(plant).filter(set => not set.any(place => named.has(place))) {
+    sets = model.enclosed_sets(model.as_read(plant, day.bands))
+    for places in sets.filter(set => not set.any(place => named.has(place))) {
       expect mismatch_row(plant, day, places) is none
     }
   }
