@@ -74,7 +74,7 @@ test "a meter that reads high is accused with its likes, unless the days balance
 }
 
 test "blanking readings never turns a day that balanced into a mismatch" (seed: u32) {
-  case = model.each_case(seed)
+  case = model.each_whole_case(seed)
   before = diagnose(case.plant, case.days).outcomes
   for at, outcome in diagnose(case.plant, model.with_gaps(case, seed).days).outcomes {
     if before[at] is :balanced(_) { expect outcome is :balanced(_) }

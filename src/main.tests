@@ -957,7 +957,7 @@ fn totals_of(case: Case, columns: [Size]) -> Text {
 
 test "a drawn plant's files give its report, whatever the columns' order" (seed: u32)
     with scenarios {
-  case = model.each_case(seed)
+  case = model.each_whole_case(seed)
   var columns = case.plant.meters(), rng = random.new(seed)
   rng.shuffle(edit columns)
   with_tool(() => {

@@ -361,9 +361,11 @@ pub fn whole_or_gapped(case: Case, seed: u32) -> Case {
 }
 
 // A test that calls this runs with both kinds of case.
-pub fn each_case(seed: u32) -> Case {
+pub fn each_whole_case(seed: u32) -> Case {
   if each(true, false) { drawn_case(seed) } else { passing_fault(seed).case }
 }
+
+pub fn each_case(seed: u32) -> Case { whole_or_gapped(each_whole_case(seed), seed) }
 
 // A fully metered plant whose readings are all a little out, so that several checks and sums of
 // checks often fail on the same day.

@@ -233,14 +233,33 @@ fn culprit_section(plant: Plant, days: [Day], culprit: Size, fit: Fit) -> Text {
 fn as_in_a_cell(text: Str) -> Text { unicode.format_table([row([text])], []).trim_suffix("\n") }
 
 fn flows_section(heading: Str, plant: Plant, days: [Day], outcomes: [Outcome]) -> Text {
-  is_determined = List.filled_by(plant.links.size, link => checks.is_determined(plant, link))
   names = plant.links.map(link => if link.is_metered() { label(link) } else { label(link) + "*" })
   var rows: List<List<Text>> = [row(["day"]) + names]
+
+  // Which flows are known depends on the day's gaps, and many days have the same ones.
+  in_full_row = determined_flows(plant)
+  var by_gaps = Map.of_pairs([(List<Size>(), in_full_row)])
+  var has_inferred = not plant.unmetered().is_empty(), has_unknown = in_full_row.has(false)
   for at, day in days {
-    cells = List.filled_by(plant.links.size, link => match outcomes[at] {
-      :balanced(flows) => if is_determined[link] { volume.text(flows[link]) } else { "?" }
-      :mismatched(_) => "-"
+    :balanced(flows) = outcomes[at] else {
+      rows.push(row([day.name]) + List.filled(plant.links.size, "-"))
+      continue
+    }
+
+    gaps = day.gaps(plant)
+    is_determined =
+      by_gaps.get_or_insert_by(gaps, () => determined_flows(plant.without_meters(gaps)))
+    var cells = List.filled_by(plant.links.size, link => if is_determined[link] {
+      volume.text(flows[link])
+    } else {
+      "?"
     })
+
+    if is_determined.has(false) { has_unknown = true }
+    for gap in gaps.filter(meter => is_determined[meter]) {
+      cells[gap].insert(0, "*")
+      has_inferred = true
+    }
 
     rows.push(row([day.name]) + cells)
   }
@@ -249,8 +268,8 @@ fn flows_section(heading: Str, plant: Plant, days: [Day], outcomes: [Outcome]) -
   alignments[0] = :left
 
   var text = section(heading, rows, alignments)
-  if not plant.unmetered().is_empty() { text.add("  * inferred from the meters\n") }
-  if is_determined.has(false) {
+  if has_inferred { text.add("  * inferred from the meters\n") }
+  if has_unknown {
     text.add("  ? unknown, as it's on a loop that has no meter\n")
   }
 
@@ -259,6 +278,10 @@ fn flows_section(heading: Str, plant: Plant, days: [Day], outcomes: [Outcome]) -
   }
 
   text
+}
+
+fn determined_flows(plant: Plant) -> List<Bool> {
+  List.filled_by(plant.links.size, link => checks.is_determined(plant, link))
 }
 
 fn place_names(plant: Plant, check: Check) -> Text {

@@ -6,6 +6,8 @@ import ./plant_file
 import ./ratios { Ratio }
 import ./volume { Band, Tolerance }
 
+fn flow_in(cell: Str) -> Int? { decimal.read(cell.trim_prefix("*"), 3) }
+
 // The rows of every table of flows, with none for a cell that has no number.
 fn printed_flows(plant: Plant, days: [Day]) -> List<List<Int?>> {
   var rows = List<List<Int?>>(), is_in_flows = false
@@ -13,7 +15,7 @@ fn printed_flows(plant: Plant, days: [Day]) -> List<List<Int?>> {
     if not line.starts_with(" ") { is_in_flows = line.starts_with("Flows") }
     words = line.words().list()
     if is_in_flows and days.any(day => day.name == words[0]) {
-      rows.push(words[1..].map(word => decimal.read(word, 3)))
+      rows.push(words[1..].map(word => flow_in(word)))
     }
   }
 
@@ -26,11 +28,15 @@ test "the printed flows balance exactly at every junction" (seed: u32, percent: 
   var rng = random.new(seed)
   plant = model.busy_plant(edit rng)
   faulty = rng.below(plant.links.size)
-  days = model.days_with_fault(plant, faulty, percent, edit rng)
+  whole = model.days_with_fault(plant, faulty, percent, edit rng)
+  days = model.whole_or_gapped(Case { plant, days: whole }, seed).days
   rows = printed_flows(plant, days)
   expect rows.size >= days.size
   for flows in rows {
-    if percent >= 100 { expect plant.meters().all(meter => flows[meter] is not none) }
+    if percent >= 100 and days == whole {
+      expect plant.meters().all(meter => flows[meter] is not none)
+    }
+
     for place in 0..plant.places.size {
       var total = 0, is_known = true
       for at, link in plant.links {
@@ -57,9 +63,11 @@ test "with perfect meters, every flow that's printed is the true one" (seed: u32
   var plant = model.busy_plant(edit rng)
   for meter in plant.meters() { plant = plant.with_meter(meter, Tolerance {}) }
   truth = model.true_flows(plant, edit rng)
-  day = Day { name: "Mon", bands: model.bands_for(plant, truth, edit rng) }
+  whole = Day { name: "Mon", bands: model.bands_for(plant, truth, edit rng) }
+  day = model.whole_or_gapped(Case { plant, days: [whole] }, seed).days[0]
   for link, flow in printed_flows(plant, [day])[0] {
-    expect flow == if model.is_determined(plant, link) { truth[link] } else { none }
+    expect flow
+      == if model.is_determined(model.as_read(plant, day.bands), link) { truth[link] } else { none }
   }
 }
 
@@ -228,7 +236,8 @@ fn day_after(case: Case, lines: [List<Text>], words: Str) -> Size? {
 test "a meter that's off for one run of days is named, with a range and days that hold its fault" (
   seed: u32,
 ) {
-  PassingFault { case, meter, percent, first, last } = model.passing_fault(seed)
+  PassingFault { case: whole, meter, percent, first, last } = model.passing_fault(seed)
+  case = model.whole_or_gapped(whole, seed)
   spell = model.spell(case) else return
   name = name_of(case.plant, meter)
   suspects = printed_rows(case, "Suspects")
@@ -353,13 +362,21 @@ test "a perfect meter that's said to tell suspects apart clears the innocent sid
   var all_metered = copy plant
   for link in plant.unmetered() { all_metered = all_metered.with_meter(link, Tolerance {}) }
 
-  is_passing = each(false, true)
+  (is_passing, has_gaps) = (each(false, true), each(false, true))
   for faulty in plant.meters() {
     percent = 103 + rng.below(30)
-    days = if is_passing {
+    whole = if is_passing {
       model.days_with_run(all_metered, faulty, percent, 1, 1 + rng.below(2), edit rng)
     } else {
       model.days_with_fault(all_metered, faulty, percent, edit rng)
+    }
+
+    // The new meter is read on every day.
+    var days = copy whole
+    for edit day in days {
+      for meter in plant.meters() {
+        if has_gaps and rng.below(6) == 0 { day.bands[meter] = none }
+      }
     }
 
     for cells in printed_rows(seen_by(plant, days), "Another meter") {
@@ -383,8 +400,9 @@ test "a pipe within a failed check is decisive, if no meter bypasses it" (seed: 
   plant = case.plant
   if not plant.meters().all(meter => model.is_checked(plant, meter)) { return }
 
+  whole_days = case.days.filter(day => model.as_read(plant, day.bands) == plant)
   failed = model.smallest_checks(plant)
-    .filter(places => case.days.any(day => mismatch_row(plant, day, places) is not none))
+    .filter(places => whole_days.any(day => mismatch_row(plant, day, places) is not none))
   for cells in printed_rows(case, "Another meter") {
     link = plant.unmetered().first_where(at => cells[0] == "on {name_of(plant, at)}") else continue
     if failed.any(places => places.has(plant.links[link].from)) {
@@ -495,9 +513,11 @@ fn expect_flows(rows: [List<Text>], case: Case, trusted: Plant) {
     expect rows[0][at + 1] == name_of(trusted, at) + if link.meter is none { "*" } else { "" }
   }
 
+  var shown_cells = List<Text>()
   for number, day in case.days {
     expect rows[number + 1][0] == day.name
     cells = rows[number + 1][1..]
+    shown_cells.extend(cells)
     bands = List.filled_by(day.bands.size, at => if trusted.links[at].meter is none {
       none
     } else {
@@ -510,17 +530,31 @@ fn expect_flows(rows: [List<Text>], case: Case, trusted: Plant) {
     }
 
     // The flows that are shown have to balance, once those that aren't are chosen to suit.
-    shown = cells.map(cell => decimal.read(cell, 3).map(flow => Band { low: flow, high: flow }))
-    var exact = copy trusted
+    shown = cells.map(cell => flow_in(cell).map(flow => Band { low: flow, high: flow }))
+    as_read = model.as_read(trusted, bands)
+    var exact = copy as_read
     for at, cell in cells {
-      expect if model.is_determined(trusted, at) { shown[at] is not none } else { cell == "?" }
+      expect if model.is_determined(as_read, at) { shown[at] is not none } else { cell == "?" }
       flow = shown[at] else continue
+      expect cell.starts_with("*") == (trusted.links[at].meter is not none and bands[at] is none)
       exact = exact.with_meter(at, Tolerance {})
       if bands[at] is some(band) { expect band.low <= flow.low <= band.high }
     }
 
     expect model.can_balance(exact, shown)
   }
+
+  var legend = List<List<Text>>()
+  if (rows[0] + shown_cells).any(cell => cell.contains("*")) {
+    legend.push(["* inferred from the meters"])
+  }
+
+  if shown_cells.has("?") or trusted.unmetered().any(at => not model.is_determined(trusted, at)) {
+    legend.push(["? unknown, as it's on a loop that has no meter"])
+  }
+
+  if shown_cells.has("-") { legend.push(["- no flows fit that day's readings"]) }
+  expect rows[case.days.size + 1..] == legend
 }
 
 test "each suspect that fits, or else each low meter, gets flows that keep the rest in tolerance" (
@@ -601,8 +635,14 @@ test "a meter's flow in its own table agrees with its reading and its printed ra
     finding = findings.first_where(cells => cells[0] == name) else panic("{name} has no range")
     found = model.finding(case, meter) else panic("the model has no ratio for {name}")
     for number, day in case.days[found.first..=found.last] {
-      flow = decimal.read(rows[number + 1][meter + 1], 3) else panic("{name} has no flow")
-      reading = day.bands[meter] else panic("{name} has no reading")
+      cell = rows[number + 1][meter + 1]
+      if not model.is_determined(model.as_read(case.plant, day.without(meter).bands), meter) {
+        expect cell == "?"
+        continue
+      }
+
+      flow = decimal.read(cell, 3) else panic("{name} has no flow")
+      reading = day.bands[meter] else continue
       expect agrees(flow, reading, printed_range(finding[1]))
     }
   }

@@ -37,7 +37,7 @@ fn are_same(a: Ratio, b: Ratio) -> Bool {
 }
 
 test "the spell, and each meter's days and ratios, are the model's" (seed: u32) {
-  case = model.whole_or_gapped(model.each_case(seed), seed)
+  case = model.each_case(seed)
   (plant, days) = (case.plant, case.days)
   expect spell_in(plant, days).map(found => (found.first, found.last)) == model.spell(case)
   spell = spell_in(plant, days) else return
