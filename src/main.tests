@@ -916,6 +916,304 @@ test "a day's name can't break a table's heading" with scenarios {
   })
 }
 
+test "a gap is listed, and filled with the flow that the other meters give" with scenarios {
+  totals = "day,in,mid,out\nMon,1000,1000,1000\nTue,1200,,1200\nWed,0,0,0"
+  with_tool(() => {
+    expect run_on(mains, totals) == CommandResult {
+      stdout: """
+        Every day balances within the tolerances. Nobody is accused.
+
+        Checks (in = out)
+          a:  in = mid
+          b:  mid = out
+
+        Missing readings
+          Tue  mid
+
+        Flows
+          day        in        mid       out
+          Mon  1000.000   1000.000  1000.000
+          Tue  1200.000  *1200.000  1200.000
+          Wed     0.000      0.000     0.000
+          * inferred from the meters
+
+        """,
+    }
+  })
+}
+
+test "a gauge can have a gap, and each day's gaps are in the order of declaration" with scenarios {
+  plant = """
+    outside river town
+    junction a b c d
+    pipe in river -> a meter 1%
+    pipe mid a -> b meter 1%
+    pipe dosed b -> c
+    tank well gauge 5
+    pipe fill c -> well meter 1%
+    pipe pumped well -> d meter 1%
+    pipe out d -> town meter 1%
+    """
+  totals = """
+    day,well,out,pumped,fill,mid,in
+    Mon,100,900,900,1000,1000,1000
+    Tue,  ,1085,1085,1000,,1000
+    ,,,,,,
+    Wed,0,950,950,950,950,
+    """
+  with_tool(() => {
+    expect run_on(plant, totals) == CommandResult {
+      stdout: """
+        Every day balances within the tolerances. Nobody is accused.
+
+        Checks (in = out)
+          a:     in = mid
+          b, c:  mid = fill
+          d:     pumped = out
+          well:  fill = change(well) + pumped
+
+        Missing readings
+          Tue  mid, change(well)
+          Wed  in
+
+        Flows
+          day        in        mid    dosed*  change(well)      fill    pumped       out
+          Mon  1000.000   1000.000  1000.000       100.000  1000.000   900.000   900.000
+          Tue  1000.000  *1000.000  1000.000      *-85.000  1000.000  1085.000  1085.000
+          Wed  *950.000    950.000   950.000         0.000   950.000   950.000   950.000
+          * inferred from the meters
+
+        """,
+    }
+  })
+}
+
+test "a suspect's own gap is explained, and isn't marked twice" with scenarios {
+  totals = "day,in,mid,out\nMon,1000,1100,1000\nTue,1200,,1200\nWed,2000,2200,2000"
+  with_tool(() => {
+    expect run_on(mains, totals) == CommandResult {
+      exit_code: 1,
+      stdout: """
+        The mismatch is beyond the tolerances on 2 of 3 days.
+
+        Suspects
+          mid  explains every day if it reads 7.82% to 12.23% high
+
+        Checks (in = out)
+          a:  in = mid
+          b:  mid = out
+
+        Missing readings
+          Tue  mid
+
+        Mismatches
+          day  check  in - out  allowed
+          Mon  a      -100.000   21.000
+          Mon  b       100.000   21.000
+          Wed  a      -200.000   42.000
+          Wed  b       200.000   42.000
+
+        Flows if mid is at fault
+          day        in      mid*       out
+          Mon  1000.000  1000.000  1000.000
+          Tue  1200.000  1200.000  1200.000
+          Wed  2000.000  2000.000  2000.000
+          * inferred from the meters
+
+        """,
+    }
+  })
+}
+
+test "a day with a gap has its checks joined, and a fault could have begun on one" with scenarios {
+  plant = """
+    outside river town
+    junction a b c
+    pipe in river -> a meter 1%
+    pipe feed a -> b meter 1%
+    pipe mid b -> c meter 1%
+    pipe out c -> town meter 1%
+    """
+  totals = """
+    day,in,feed,mid,out
+    Mon,900,900,900,900
+    Tue,1200,1200,,1200
+    Wed,1000,1000,1100,1000
+    Thu,2000,,2200,2000
+    """
+  with_tool(() => {
+    expect run_on(plant, totals) == CommandResult {
+      exit_code: 1,
+      stdout: """
+        The mismatch is beyond the tolerances on 2 of 4 days.
+
+        Suspects
+          mid  explains Wed to Thu if it reads 7.82% to 12.23% high
+               it could have begun as early as Tue
+
+        Checks (in = out)
+          a:  in = feed
+          b:  feed = mid
+          c:  mid = out
+
+        Missing readings
+          Tue  mid
+          Thu  feed
+
+        Mismatches
+          day  check  in - out  allowed
+          Wed  b      -100.000   21.000
+          Wed  c       100.000   21.000
+          Thu  a, b   -200.000   42.000
+          Thu  c       200.000   42.000
+
+        Flows if mid is at fault from Wed to Thu
+          day        in       feed      mid*       out
+          Wed  1000.000   1000.000  1000.000  1000.000
+          Thu  2000.000  *2000.000  2000.000  2000.000
+          * inferred from the meters
+
+        Flows on the other days
+          day        in      feed        mid       out
+          Mon   900.000   900.000    900.000   900.000
+          Tue  1200.000  1200.000  *1200.000  1200.000
+          * inferred from the meters
+
+        """,
+    }
+  })
+}
+
+test "a meter doesn't explain its own blank day if that has a mismatch" with scenarios {
+  totals = "day,in,mid,out\nMon,1000,1100,1000\nTue,1000,,800\nWed,900,900,900"
+  with_tool(() => {
+    expect run_on(mains, totals) == CommandResult {
+      exit_code: 1,
+      stdout: """
+        The mismatch is beyond the tolerances on 2 of 3 days.
+        No one meter reading high by a constant ratio explains it. Nobody is accused.
+
+        Checks (in = out)
+          a:  in = mid
+          b:  mid = out
+
+        Missing readings
+          Tue  mid
+
+        Mismatches
+          day  check  in - out  allowed
+          Mon  a      -100.000   21.000
+          Mon  b       100.000   21.000
+          Tue  a, b    200.000   18.000
+
+        Flows
+          day       in      mid      out
+          Mon        -        -        -
+          Tue        -        -        -
+          Wed  900.000  900.000  900.000
+          - no flows fit that day's readings
+
+        """,
+    }
+  })
+}
+
+test "a meter with a gap can still have the wrong sign" with scenarios {
+  totals = "day,in,mid,out\nMon,1000,-1000,1000\nTue,1200,,1200\nWed,1100,-1100,1100"
+  with_tool(() => {
+    expect run_on(mains, totals) == CommandResult {
+      exit_code: 1,
+      stdout: """
+        The mismatch is beyond the tolerances on 2 of 3 days.
+        No one meter reading high by a constant ratio explains it. Nobody is accused.
+
+        Could have the wrong sign
+          mid  every day balances with its signs reversed
+
+        Checks (in = out)
+          a:  in = mid
+          b:  mid = out
+
+        Missing readings
+          Tue  mid
+
+        Mismatches
+          day  check   in - out  allowed
+          Mon  a       2000.000   20.000
+          Mon  b      -2000.000   20.000
+          Wed  a       2200.000   22.000
+          Wed  b      -2200.000   22.000
+
+        Flows
+          day        in        mid       out
+          Mon         -          -         -
+          Tue  1200.000  *1200.000  1200.000
+          Wed         -          -         -
+          * inferred from the meters
+          - no flows fit that day's readings
+
+        """,
+    }
+  })
+}
+
+test "beside a gap, text and a short row are still refused" with scenarios {
+  with_tool(() => {
+    expect run_on(mains, "day,in,mid,out\nMon,1000,,1000\nTue,1200,n/a,1200\n") == refusal(
+      "readings: line 3: 'mid' reads 'n/a': expected a number of up to a trillion, "
+        + "with at most 3 decimal places"
+    )
+    expect run_on(mains, "day,in,mid,out\nMon,1000,1000,\nTue,1200,1200\n")
+      == refusal("readings: line 3: expected 4 cells, not 3")
+  })
+}
+
+test "a round that was missed altogether balances, and has no known flows" with scenarios {
+  with_tool(() => {
+    expect run_on(mains, "day,in,mid,out\nMon,900,900,900\nTue,,,") == CommandResult {
+      stdout: """
+        Every day balances within the tolerances. Nobody is accused.
+
+        Checks (in = out)
+          a:  in = mid
+          b:  mid = out
+
+        Missing readings
+          Tue  in, mid, out
+
+        Flows
+          day       in      mid      out
+          Mon  900.000  900.000  900.000
+          Tue        ?        ?        ?
+          ? unknown, as it's on a loop that has no meter
+
+        """,
+    }
+  })
+}
+
+test "a suspect that's the only meter read on a day has no known flow then" with scenarios {
+  with_tool(() => {
+    expect run_on(mains, "day,in,mid,out\nMon,1000,1100,1000\nTue,,1200,").stdout.ends_with("""
+      Flows if mid is at fault
+        day        in      mid*       out
+        Mon  1000.000  1000.000  1000.000
+        Tue         ?         ?         ?
+        * inferred from the meters
+        ? unknown, as it's on a loop that has no meter
+
+      """)
+  })
+}
+
+test "a meter wasn't dead on a day when it read a flow, even if nothing checked it" with scenarios {
+  with_tool(() => {
+    expect run_on(mains, "day,in,mid,out\nMon,1000,0,1000\nTue,,0,\nWed,,1200,").stdout.contains(
+      "  mid  explains Mon if it reads 100.00% low\n       it could have lasted until Tue\n"
+    )
+  })
+}
+
 // The plant's file. A drawn plant's tank is its first link, and so can be declared with its place.
 fn description_of(plant: Plant) -> Text {
   var text = "outside {plant.places[0]}\n"
@@ -946,10 +1244,12 @@ fn meter_of(link: Link, keyword: Str) -> Text {
 fn totals_of(case: Case, columns: [Size]) -> Text {
   var text = "day,{columns.map(meter => case.plant.links[meter].name).join(",")}\n"
   for day in case.days {
-    bands = columns.filter_map(meter => day.bands[meter])
-    text.add(
-      "{day.name},{bands.map(band => decimal.text((band.low + band.high) / 2, 3)).join(",")}\n"
-    )
+    cells = columns.map(meter => match day.bands[meter] {
+      some(band) => decimal.text((band.low + band.high) / 2, 3)
+      none => ""
+    })
+
+    text.add("{day.name},{cells.join(",")}\n")
   }
 
   text
@@ -957,7 +1257,7 @@ fn totals_of(case: Case, columns: [Size]) -> Text {
 
 test "a drawn plant's files give its report, whatever the columns' order" (seed: u32)
     with scenarios {
-  case = model.each_whole_case(seed)
+  case = model.each_case(seed)
   var columns = case.plant.meters(), rng = random.new(seed)
   rng.shuffle(edit columns)
   with_tool(() => {
@@ -979,7 +1279,8 @@ test "a drawn plant's files give its report, whatever the columns' order" (seed:
 
 test "bad readings are refused" with scenarios {
   with_tool(() => {
-    expect run_on(chain, "day,a,b,c\n1,9,,9") == refusal("readings: line 2: 'b' has no reading")
+    expect run_on(chain, "day,a,c\n1,9,9")
+      == refusal("readings: line 1: expected a column for 'b' after the day's column")
     expect run_command("works x") == refusal("x: no such file or folder")
   })
 }

@@ -365,6 +365,7 @@ pub fn each_whole_case(seed: u32) -> Case {
   if each(true, false) { drawn_case(seed) } else { passing_fault(seed).case }
 }
 
+// The same, and with each both whole and with gaps.
 pub fn each_case(seed: u32) -> Case { whole_or_gapped(each_whole_case(seed), seed) }
 
 // A fully metered plant whose readings are all a little out, so that several checks and sums of

@@ -1,5 +1,5 @@
 // Reads the daily totals from CSV. The first column names the day, and there's one more for each
-// meter and each tank's gauge, in any order.
+// meter and each tank's gauge, in any order. A blank cell is a reading that wasn't taken.
 import csv
 import ./plant { Plant }
 import ./problem { Problem }
@@ -37,7 +37,13 @@ type Column { name: Text, link: Size, tolerance: Tolerance }
 
 type Row { line: Int, cells: List<Text> }
 
-// Each meter's band is its own tolerance around the number in the column that has its name.
+// A blank cell gives no band, and any other gives the tolerance around its number.
+spec fn is_band_of(band: Band?, tolerance: Tolerance, cell: Str) -> Bool {
+  if cell.trim().is_empty() { return band is none }
+  volume.parse_reading(cell.trim()) is some(reading) and band == tolerance.band(reading)
+}
+
+// Each meter's band comes from its own tolerance, and the column that has its name.
 spec fn is_read_from(day: Day, plant: Plant, header: Row, row: Row) -> Bool {
   day.is_of(plant)
     and row.cells.size == header.cells.size
@@ -47,8 +53,7 @@ spec fn is_read_from(day: Day, plant: Plant, header: Row, row: Row) -> Bool {
       if link.meter is some(tolerance) {
         any column in 1..header.cells.size {
           header.cells[column].trim() == link.name
-            and volume.parse_reading(row.cells[column].trim()) is some(reading)
-            and day.bands[at] == tolerance.band(reading)
+            and is_band_of(day.bands[at], tolerance, row.cells[column])
         }
       }
     }
@@ -169,9 +174,7 @@ fn parse_day(plant: Plant, columns: [Column], row: Row) -> Day {
     }
 
     cell = cells[at + 1].trim()
-    if cell.is_empty() {
-      fail Problem { line, message: "'{column.name}' has no reading" }
-    }
+    if cell.is_empty() { continue }
 
     reading = volume.parse_reading(cell) else fail Problem {
       line,

@@ -16,6 +16,14 @@ test "columns are found by name, and each reading gets its meter's tolerance" {
   expect read_days(text) == [Day { name: "Mon", bands }]
 }
 
+test "a blank cell is a gap, and a zero is a reading" {
+  blank = each("", "  ", "\"\"", "\" \"")
+  expect read_days("day,t,a\nMon,{blank},0\n{blank},,\nTue,,{blank}") == [
+    Day { name: "Mon", bands: [none, Band { low: 0, high: 0 }, none] },
+    Day { name: "Tue", bands: [none, none, none] },
+  ]
+}
+
 test "a header has to name each meter once" {
   expect refusal("") == "the file is empty"
   expect refusal("day,t,a") == "there are no days below the header"
@@ -25,11 +33,11 @@ test "a header has to name each meter once" {
   expect refusal("day,t,a,c") == "line 1: the plant has no pipe or tank named 'c'"
 }
 
-test "a row has to have a new day and every reading" {
+test "a row has to have a new day, and a number or a blank for every meter" {
   expect refusal("day,t,a\nMon,1") == "line 2: expected 3 cells, not 2"
   expect refusal("day,t,a\nMon,1,1,200") == "line 2: expected 3 cells, not 4"
   expect refusal("day,t,a\n,1,2") == "line 2: the day has no name"
-  expect refusal("day,t,a\nMon,1,") == "line 2: 'a' has no reading"
+  expect refusal("day,t,a\nMon,1,-").starts_with("line 2: 'a' reads '-': expected a number")
   expect refusal("day,t,a\nMon,1,2\n\nMon,1,2") == "line 4: there's already a row for 'Mon'"
   expect refusal("day,t,a\nMon,1,n/a").starts_with("line 2: 'a' reads 'n/a': expected a number")
   expect refusal("day,t,a\nMon,1,\"2").starts_with("line 2: ")

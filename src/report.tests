@@ -86,6 +86,13 @@ test "the largest readings and tolerances don't overflow" {
   ]
 }
 
+test "nor does the least ratio, on a day when gaps put no limit on the flow" {
+  plant = plant_file.parse("outside o\njunction j\npipe a o -> j meter 0\npipe b j -> o meter 0")
+  days = readings.parse(plant, "day,a,b\nMon,1000000000000,0.001\nTue,,1000000000000")
+  most = 1_000_000_000_000_000
+  expect printed_flows(plant, days) == [[1, 1], [most, most], [most, most], [none, none]]
+}
+
 // The cells of each row under the heading that starts like this, or no rows if there's none.
 fn printed_rows(case: Case, heading: Str) -> List<List<Text>> {
   var rows = List<List<Text>>(), is_under_heading = false
@@ -644,6 +651,20 @@ test "a meter's flow in its own table agrees with its reading and its printed ra
       flow = decimal.read(cell, 3) else panic("{name} has no flow")
       reading = day.bands[meter] else continue
       expect agrees(flow, reading, printed_range(finding[1]))
+    }
+  }
+}
+
+test "a day with gaps has the mismatches and the flows that it would with no meters there" (
+  seed: u32,
+) {
+  Case { plant, days } = model.with_gaps(model.noisy_case(seed), seed)
+  for day in days {
+    unmetered = model.as_read(plant, day.bands)
+    mismatches = printed_rows(Case { plant, days: [day] }, "Mismatches")
+    expect mismatches == printed_rows(Case { plant: unmetered, days: [day] }, "Mismatches")
+    if mismatches.is_empty() {
+      expect printed_flows(plant, [day]) == printed_flows(unmetered, [day])
     }
   }
 }
