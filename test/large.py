@@ -1,6 +1,6 @@
 #!/usr/bin/env python3
 """Runs the built program on a large plant with one faulty meter, and checks what it prints.
-The fault lasts every day, and then just the middle third of them.
+The fault lasts every day, and then just the middle third of them, with and without gaps.
 
 Arguments, for timing by hand: the number of treatment trains, and the number of days.
 """
@@ -34,8 +34,9 @@ tanks = [f"well{n}" for n in range(trains)]
 
 
 
-def report_on(fault_days):
-    """The report's sections, if the faulty meter reads 8% high on these days."""
+def report_on(fault_days, gaps=None):
+    """The report's sections, if the faulty meter reads 8% high on these days.
+    If there are gaps, they name the meter that's left blank on each day."""
     rows = [",".join(["day"] + meters + tanks)]
     for day in range(days):
         flow = Counter()
@@ -49,7 +50,10 @@ def report_on(fault_days):
             flow[faulty] *= 1.08
         cells = [flow[name] * rng.uniform(0.991, 1.009) for name in meters]
         cells += [flow[name] + rng.uniform(-1.9, 1.9) for name in tanks]
-        rows.append(",".join([f"d{day}"] + [f"{cell:.3f}" for cell in cells]))
+        cells = [f"{cell:.3f}" for cell in cells]
+        if gaps:
+            cells[meters.index(gaps[day])] = ""
+        rows.append(",".join([f"d{day}"] + cells))
 
     for path, content in ("plant", lines), ("readings", rows):
         with open(path, "w") as file:
@@ -59,6 +63,7 @@ def report_on(fault_days):
     command = [os.environ["PROGRAM"], "plant", "readings"]
     result = subprocess.run(command, capture_output=True, text=True)
     size = f"{len(pipes) + trains} pipes and tanks, {len(fault_days)} of {days} days"
+    size += ", with gaps" if gaps else ""
     print(f"{size}: {time.monotonic() - start:.1f} s")
     assert result.returncode == 1, result.stderr
     return [section.splitlines() for section in result.stdout.split("\n\n")]
@@ -76,7 +81,8 @@ def check_flows(section, heading, covered):
     assert title == heading, title
     assert [row.split()[0] for row in table] == [f"d{day}" for day in covered]
     for row in table:
-        printed = dict(zip(header.replace("*", "").split()[1:], map(Decimal, row.split()[1:])))
+        flows = map(Decimal, row.replace("*", "").split()[1:])
+        printed = dict(zip(header.replace("*", "").split()[1:], flows))
         surplus = Counter({tank: -printed[f"change({tank})"] for tank in tanks})
         for name, a, b, _ in pipes:
             surplus[a] -= printed[name]
@@ -95,3 +101,13 @@ check_suspect(sections[1], when)
 check_flows(sections[-2], f"Flows if {faulty} is at fault from {when}", spell)
 others = [day for day in range(days) if day not in spell]
 check_flows(sections[-1], "Flows on the other days", others)
+
+# The gaps keep clear of the faulty meter's train, so that they don't hide the fault.
+clear = [name for name, a, b, metered in pipes if metered and not {a, b} & {"clarifier3", "well3"}]
+gaps = [rng.choice(clear) for _ in range(days)]
+sections = report_on(spell, gaps)
+check_suspect(sections[1], when)
+assert [line.split() for line in sections[-4][1:]] == [[f"d{n}", gap] for n, gap in enumerate(gaps)]
+check_flows(sections[-2], f"Flows if {faulty} is at fault from {when}", spell)
+check_flows(sections[-1], "Flows on the other days", others)
+assert all(row.count("*") == 1 for section in sections[-2:] for row in section[2:])
