@@ -156,6 +156,20 @@ pub fn diagnose(plant: Plant, days: [Day]) -> Diagnosis {
   Diagnosis { outcomes, spell: run, fits, is_accused, wrong_signs }
 }
 
+// Blanking any of a day's readings never turns it from a balance into a mismatch.
+pub proof fn gaps_cause_no_mismatch(plant: Plant, whole: Day, gapped: Day) {
+  require whole.bands.size == gapped.bands.size
+  require every at, band in gapped.bands { band is none or band == whole.bands[at] }
+  claim if can_balance(plant, whole.bands) { can_balance(plant, gapped.bands) }
+}
+
+// A meter's own blank day is explained, at any ratio and with either sign, just when it balances.
+pub proof fn blank_day_is_neutral(plant: Plant, day: Day, meter: Size, ratio: Ratio) {
+  require day.bands.get(meter) == some(none)
+  claim explains(plant, day, meter, ratio) == can_balance(plant, day.bands)
+  claim balances_reversed(plant, day, meter) == can_balance(plant, day.bands)
+}
+
 // Each day has flows that fit it, or else a check that rules all flows out.
 pub spec fn are_outcomes_of(plant: Plant, days: [Day], outcomes: [Outcome]) -> Bool {
   outcomes.size == days.size and every at, day in days {

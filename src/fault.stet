@@ -72,6 +72,15 @@ pub fn fitting_day(ratios: Ratios, plant: Plant, day: Day, meter: Size) -> Ratio
   // If gaps leave its flow open, some flow suits the reading at any ratio but 0.
   if not day.gaps(plant).is_empty() and is_on_unread_loop(plant, others, meter) {
     if balance.refuting_check(plant, others) is not none { return none }
+    prove every ratio: Ratio {
+      if ratio.numerator >= 0 {
+        explains(plant, day, meter, ratio)
+          == (ratio.numerator > 0 or reading.low <= 0 <= reading.high)
+      }
+    } by {
+      open_flow_explains(plant, day, meter, ratio, reading)
+    }
+
     return if reading.has(0) { ratios } else { ratios.above_zero() }
   }
 
@@ -111,6 +120,10 @@ pub fn flows_at_fault(plant: Plant, day: Day, meter: Size, ratios: Ratios) -> Li
 
 // Whether water could go round through this link without passing any of the others' meters.
 fn is_on_unread_loop(plant: Plant, others: [Band?], link: Size) -> Bool {
+  claim if result {
+    any flows: Flows { is_unread_loop(plant, others, link, flows) }
+  }
+
   var bands = others.map(band => band.map(_ => Band { low: 0, high: 0 }))
   bands[link] = Band { low: 1, high: 1 }
   balance.refuting_check(plant, bands) is none

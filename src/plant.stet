@@ -44,6 +44,11 @@ pub fn Plant.with_meter(self, link: Size, meter: Tolerance?) -> Plant {
 
 // The same plant, as if these links had no meters.
 pub fn Plant.without_meters(self, meters: [Size]) -> Plant {
+  claim result.places == @places and result.links.size == @links.size
+  claim every at, link in @links {
+    result.links[at] == if meters.has(at) { Link { ..link, meter: none } } else { link }
+  }
+
   var links = copy @links
   for meter in meters { links[meter].meter = none }
   Plant { places: @places, links }

@@ -8,6 +8,7 @@ pub data Ratio { numerator: Volume, denominator: Volume } where denominator > 0
 // Includes both ends, and has no upper end if `most` is none. If `is_above_zero`, it leaves out 0,
 // even where that's its lower end.
 pub data Ratios { least: Ratio, most: Ratio?, is_above_zero: Bool = false }
+  where least.numerator >= 0
 
 // A meter may read anything from nothing upward, but not the opposite of its flow.
 pub fn Ratios.all() -> Ratios {

@@ -164,10 +164,14 @@ fn parse_day(plant: Plant, columns: [Column], row: Row) -> Day {
 
   var bands: List<Band?> = List.filled(plant.links.size, none)
   for at, column in columns {
-    invariant every done in columns[..at] { bands.get(done.link) is some(some(_)) }
+    invariant every done in 0..at {
+      cells[done + 1].trim().is_empty() or bands.get(columns[done].link) is some(some(_))
+    }
+
     invariant every link, band in bands {
       band is none or any done in 0..at {
         columns[done].link == link
+          and not cells[done + 1].trim().is_empty()
           and volume.parse_reading(cells[done + 1].trim()) is some(value)
           and band == columns[done].tolerance.band(value)
       }

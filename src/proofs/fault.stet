@@ -160,3 +160,70 @@ proof fn explains_if_it_spans(
     between_explains(plant, day, meter, ratio, truth, reading, least, most)
   }
 }
+
+// The flows send a thousandth through the link, and nothing through any of the others' meters.
+spec fn is_unread_loop(plant: Plant, others: [Band?], link: Int, flows: Flows) -> Bool {
+  flows.parts > 0
+    and balance.balances(plant, flows.amounts)
+    and flows.amounts.size == others.size
+    and flows.amounts.get(link) == flows.parts
+    and every at in 0..others.size { at == link or others[at] is none or flows.amounts[at] == 0 }
+}
+
+// Sending water round the loop changes the meter's flow and no other reading, so just enough can be
+// sent to meet the low end of its own.
+proof fn loop_explains(
+  plant: Plant,
+  day: Day,
+  meter: Int,
+  ratio: Ratio,
+  reading: Band,
+  base: Flows,
+  round: Flows,
+) {
+  require day.bands.get(meter) == some(some(reading)) and ratio.numerator > 0
+
+  spec others = day.bands.with_item_at(meter, none)
+
+  require base.fit(plant, others) and is_unread_loop(plant, others, meter, round)
+
+  claim explains(plant, day, meter, ratio)
+
+  spec scale = ratio.numerator * round.parts
+  spec turns = reading.low * base.parts * ratio.denominator - base.amounts[meter] * ratio.numerator
+  spec mixed = Flows { ..blend(base, scale, round, turns), parts: base.parts * scale }
+  prove every place in 0..plant.places.size {
+    gain(plant.links, mixed.amounts, place, plant.links.size) == 0
+  } by {
+    blend_gains(plant, base, scale, round, turns, place, plant.links.size)
+  }
+
+  prove mixed.fit(plant, others)
+  prove mixed.amounts[meter] * ratio.numerator == reading.low * mixed.parts * ratio.denominator
+  prove is_explanation(plant, day, meter, ratio, mixed)
+}
+
+proof fn open_flow_explains(plant: Plant, day: Day, meter: Int, ratio: Ratio, reading: Band) {
+  require day.bands.get(meter) == some(some(reading))
+
+  spec others = day.bands.with_item_at(meter, none)
+
+  require can_balance(plant, others)
+  require any flows: Flows { is_unread_loop(plant, others, meter, flows) }
+
+  claim if ratio.numerator >= 0 {
+    explains(plant, day, meter, ratio) == (ratio.numerator > 0 or reading.low <= 0 <= reading.high)
+  }
+
+  prove every base: Flows {
+    every round: Flows {
+      if ratio.numerator > 0
+          and base.fit(plant, others)
+          and is_unread_loop(plant, others, meter, round) {
+        explains(plant, day, meter, ratio)
+      }
+    }
+  } by {
+    loop_explains(plant, day, meter, ratio, reading, base, round)
+  }
+}

@@ -18,7 +18,8 @@ spec fn fraction(ratio: Ratio) -> Fraction {
 }
 
 // If neither end of the range allows the flow, then a ratio between them scales it to the edge of
-// the reading. For a flow of 0, any ratio that's large enough will do.
+// the reading. For a flow of 0, any ratio that's large enough will do. And where 0 would but is
+// left out, so will any that's small enough.
 proof fn allowed_within_ends(ratios: Ratios, flow: Int, reading: Band) {
   claim if ratios.are_usable()
       and is_low_enough(ratios, flow, reading.high)
@@ -37,7 +38,12 @@ proof fn allowed_within_ends(ratios: Ratios, flow: Int, reading: Band) {
       Fraction { numerator: edge, denominator: flow.abs() }
     }
 
-    if least.allows(flow, reading) {
+    if ratios.is_above_zero and least.numerator == 0 and reading.low <= 0 <= reading.high {
+      spec scale = if ratios.most is some(most) { most.denominator } else { 1 }
+      spec small = Fraction { numerator: 1, denominator: scale * (flow.abs() + 2) }
+      prove small.allows(flow, reading)
+      prove small.is_in(ratios)
+    } else if least.allows(flow, reading) {
       prove least.is_in(ratios)
     } else if ratios.most is some(most) and fraction(most).allows(flow, reading) {
       prove fraction(most).is_in(ratios)
