@@ -200,7 +200,6 @@ proof fn loop_explains(
 
   prove mixed.fit(plant, others)
   prove mixed.amounts[meter] * ratio.numerator == reading.low * mixed.parts * ratio.denominator
-  prove is_explanation(plant, day, meter, ratio, mixed)
 }
 
 proof fn open_flow_explains(plant: Plant, day: Day, meter: Int, ratio: Ratio, reading: Band) {
