@@ -94,32 +94,70 @@ gauged tank has one for the rise in its contents, which is negative if they fell
 throughout, with at most three decimal places, up to a trillion. A negative flow runs against its
 pipe's arrow.
 
+## A reading that wasn't taken
+
+To leave a gap, keep the commas and leave the cell empty, or only spaces. A zero is a reading. Text
+such as `n/a`, a row with too few cells and a missing column are refused.
+
+    day,in,mid,out
+    Mon,1000,1000,1000
+    Tue,1200,,1200
+    Wed,,,
+
+That day is judged, and its mismatches are listed, as if that pipe had no meter or that tank no
+gauge. The other days still use it, and "Checks" still lists the checks for a full row. A meter's own
+blank day counts as explained, at any ratio and with either sign, just when that day balances.
+
+    tmp/main examples/mains.plant examples/gaps.csv
+
+    Missing readings
+      Tue  mid
+      Wed  in, mid, out
+
+    Flows
+      day        in        mid       out
+      Mon  1000.000   1000.000  1000.000
+      Tue  1200.000  *1200.000  1200.000
+      Wed         ?          ?         ?
+      * inferred from the meters
+      ? unknown, as it's on a loop that has no meter
+
+A gap is filled with the flow that the other meters give, and has a `*` unless its column's heading
+does. Any flow that they don't determine that day is a `?`.
+
 ## Limits
 
 - The rows must be in time order. A day's name is only a label, so nothing checks that they are.
 - A meter that drifts, or goes wrong twice, may fit nothing. So may one whose signs are reversed on
   only some days, as a ratio is never negative.
 - A meter that explains every day may really have been further out for fewer days.
+- A gap can hide a fault, as that day has fewer checks. Which meters are alike or unchecked goes by
+  the checks for a full row, even if a meter has a gap on every day.
 - A new meter only helps while the fault lasts.
 - A pipe is only advised for suspects that the checks can't tell apart. None is advised for those
-  that only the tolerances confuse, even where one would help.
+  that only the tolerances or gaps confuse, even where one would help.
 - The advice assumes a perfect meter, so a rough one may leave the same suspects.
 - There's no limit on the number of tables. A year of readings takes about 0.2 s for 50 pipes, 2 s
   for 240 and 50 s for 1,200, if there are few tables. With 240 suspects on one header, it takes over
   a minute and 700 MB of memory, and the report is 200 MB long. It takes about 7 minutes if their
   ranges are so narrow that the other meters have to share most days' mismatches.
+- Gaps add little time unless many pipes are unmetered. With 1,000 of those, a year that has
+  different gaps every day takes about 6 s more for each table.
 
 ## How sure it is
 
 A *check* is any set of places whose edge only meters cross. Two meters are *alike* if they enter
 every check in the same way, or every check in opposite ways. A ratio *explains* a day if some flows
 balance, with that meter within its tolerance of the ratio times its flow, and the rest within
-theirs.
+theirs. A meter that wasn't read sets no limit on that day's flows.
 
 **Proved**
 - Each row that's read after the header becomes a day. Each meter's allowed range there comes from
   the column with its name and from its own tolerance, on either side and rounded up to a
-  thousandth. An unmetered link has none.
+  thousandth. An unmetered link has none, and a meter has none just when its cell is blank.
+- If some flows fit a day, then some still do with any of its readings blanked.
+- A meter's own blank day is explained, at any ratio and with either sign, just when some flows fit
+  it.
 - Meters that are alike are accused together. The unchecked meters are exactly those in no check,
   and they're never accused.
 - A flow that's called known is the only one that the metered flows allow. Those have tolerances, so
@@ -133,8 +171,8 @@ one were wrong, the program would stop and print no report. It's proved that pas
 means:
 - The flows that are found balance exactly at every junction and tank, and keep every trusted meter
   within its tolerance.
-- A day is a mismatch exactly when no such flows exist, and nobody is accused unless some day is
-  one.
+- A day is a mismatch exactly when no such flows exist, so blanking a reading never makes it one.
+  Nobody is accused unless some day is one.
 - If there's a mismatch, a meter is accused exactly when it, or one that's like it, has a ratio
   above 1 that explains each day of the spell, as one that explains every day does.
 - A meter's range then holds all the ratios from 0 up that explain every day, and no others. If there
@@ -147,13 +185,16 @@ means:
 - A meter is named as possibly having the wrong sign exactly when there's a mismatch, and every day
   would balance with its readings reversed and no others.
 - In a meter's own table, its flow is less than a thousandth from one that agrees with that day's
-  reading, at some ratio in its range.
+  reading, if it has one, at some ratio in its range.
 
 **Only tested,** with examples and against a slow model on random plants
 - That the program finishes, accepts good files and never fails one of those checks.
 - Reading the plant's file, splitting the CSV into rows and cells, skipping blank rows, and reading
   a number from a cell.
 - That every flow which could be known is shown, on the days that get flows.
+- That a day's mismatches, and which of its flows are called known, go by the meters that were read
+  that day, and that gaps are listed and marked.
+- That a file with no gaps gets the report that it did before gaps were accepted.
 - That every pipe which would put alike suspects in different checks is listed, and that a second
   meter in line with a suspect gives it a check of its own.
 - That where the report says a meter on a pipe "would tell" suspects apart, a perfect one clears

@@ -29,6 +29,9 @@ expect_text out 'would tell raw from sludge'
 expect_exit 1 "$PROGRAM" "$examples/mains.plant" "$examples/spell.csv"
 expect_text out 'mid  explains Wed to Fri if it reads 7.82% to 12.23% high'
 
+expect_exit 0 "$PROGRAM" "$examples/mains.plant" "$examples/gaps.csv"
+expect_text out 'Tue  1200.000  *1200.000  1200.000'
+
 expect_exit 2 "$PROGRAM" missing
 expect_text err 'no such file or folder'
 
