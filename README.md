@@ -149,7 +149,12 @@ does. Any flow that they don't determine that day is a `?`.
 A *check* is any set of places whose edge only meters cross. Two meters are *alike* if they enter
 every check in the same way, or every check in opposite ways. A ratio *explains* a day if some flows
 balance, with that meter within its tolerance of the ratio times its flow, and the rest within
-theirs. A meter that wasn't read sets no limit on that day's flows.
+theirs. Flows *fit* a day if they balance and keep every meter within its tolerance. A meter that
+wasn't read sets no limit on that day's flows.
+
+What's proved of alike meters, unchecked meters and advised pipes goes by the checks for a full row.
+Gaps can leave a meter in no check without its being called unchecked, or make two meters impossible
+to tell apart without their being accused together.
 
 **Proved**
 - Each row that's read after the header becomes a day. Each meter's allowed range there comes from
@@ -160,28 +165,32 @@ theirs. A meter that wasn't read sets no limit on that day's flows.
   it.
 - Meters that are alike are accused together. The unchecked meters are exactly those in no check,
   and they're never accused.
-- A flow that's called known is the only one that the metered flows allow. Those have tolerances, so
-  it's no more exact than they are.
-- A new meter on an advised pipe puts those suspects in different checks. The tolerances may still
-  hide the fault, and the report's word on that is only tested.
-- Both ends of a check's imbalance are the sums of its meters' ranges.
+- An inferred flow is the only one that the metered flows allow. Those have tolerances, so it's no
+  more exact than they are. Leaving out the meters that weren't read, and a suspect in its own table,
+  when deciding which flows are a `?` is only tested.
+- A new meter on an advised pipe puts those suspects in different checks. The tolerances or a gap may
+  still hide the fault, and the report's word on that is only tested. It blames the tolerances even
+  where a gap is the cause.
+- The least and the most that a check's "in - out" could be are added up exactly from its meters'
+  allowed ranges.
 
 **Checked on every run.** The search for flows isn't proved. Each of its answers is checked, and if
 one were wrong, the program would stop and print no report. It's proved that passing those checks
 means:
 - The flows that are found balance exactly at every junction and tank, and keep every trusted meter
   within its tolerance.
-- A day is a mismatch exactly when no such flows exist, so blanking a reading never makes it one.
+- A day is a mismatch exactly when no flows fit it, so blanking a reading never makes it one.
   Nobody is accused unless some day is one.
 - If there's a mismatch, a meter is accused exactly when it, or one that's like it, has a ratio
-  above 1 that explains each day of the spell, as one that explains every day does.
-- A meter's range then holds all the ratios from 0 up that explain every day, and no others. If there
-  are none, it holds just those that explain the spell, and its earliest and latest days are as far
-  as one ratio explains the days to the spell's end, and from its start.
+  above 1 that explains each day of the spell.
+- A named meter's range holds all the ratios from 0 up that explain every day, and no others. If there
+  are none, it holds just those that explain the spell.
+- Its earliest day is the first from which one ratio explains every day to the spell's end. Its
+  latest is the last to which one ratio explains every day from the spell's start.
 - If a mismatch comes from one meter being off by a constant ratio, from 0 up, for one unbroken run
   of days, with every other reading within its tolerance, that meter is named. It's accused if it
   read high. If it's named for the spell, its range holds that ratio, and that run lies within its
-  earliest and latest days.
+  earliest and latest days. If it's said to explain every day, its range may miss that ratio.
 - A meter is named as possibly having the wrong sign exactly when there's a mismatch, and every day
   would balance with its readings reversed and no others.
 - In a meter's own table, its flow is less than a thousandth from one that agrees with that day's
@@ -192,8 +201,8 @@ means:
 - Reading the plant's file, splitting the CSV into rows and cells, skipping blank rows, and reading
   a number from a cell.
 - That every flow which could be known is shown, on the days that get flows.
-- That a day's mismatches, and which of its flows are called known, go by the meters that were read
-  that day, and that gaps are listed and marked.
+- Which checks are listed as a day's mismatches, with or without gaps, and that gaps are listed and
+  marked.
 - That a file with no gaps gets the report that it did before gaps were accepted.
 - That every pipe which would put alike suspects in different checks is listed, and that a second
   meter in line with a suspect gives it a check of its own.
