@@ -1214,6 +1214,75 @@ test "a meter wasn't dead on a day when it read a flow, even if nothing checked 
   })
 }
 
+test "a meter that gaps leave out of every day's checks is unchecked" with scenarios {
+  totals = "day,in,mid,out\nMon,99999,,\nTue,,500,500\nWed,,,"
+  with_tool(() => {
+    expect run_on(mains, totals) == CommandResult {
+      stdout: """
+        Every day balances within the tolerances. Nobody is accused.
+
+        Checks (in = out)
+          a:  in = mid
+          b:  mid = out
+
+        Unchecked meters (in no check, so a fault in one would go unseen)
+          in  gaps leave it out of every day's checks
+
+        Missing readings
+          Mon  mid, out
+          Tue  in
+          Wed  in, mid, out
+
+        Flows
+          day         in         mid         out
+          Mon  99999.000  *99999.000  *99999.000
+          Tue   *500.000     500.000     500.000
+          Wed          ?           ?           ?
+          * inferred from the meters
+          ? unknown, as the readings that were taken don't determine it
+
+        """,
+    }
+  })
+}
+
+test "an unread gauge is unchecked, and so are the outlets that it hides" with scenarios {
+  totals = """
+    day,raw,sludge,filtered,clearwell,supply,sample,rinse
+    Mon,5008,148,4860,,9450,6,3
+    Tue,5296,161,5135,,10460,6,4
+    """
+  with_tool(() => {
+    write_file("readings", totals)
+    expect run_command("works readings") == CommandResult {
+      stdout: """
+        Every day balances within the tolerances. Nobody is accused.
+
+        Checks (in = out)
+          inlet, clarifier, filters:  raw = sludge + filtered
+          clearwell:                  filtered = change(clearwell) + supply + sample
+
+        Unchecked meters (in no check, so a fault in one would go unseen)
+          change(clearwell)  gaps leave it out of every day's checks
+          supply             gaps leave it out of every day's checks
+          sample             gaps leave it out of every day's checks
+          rinse
+
+        Missing readings
+          Mon  change(clearwell)
+          Tue  change(clearwell)
+
+        Flows
+          day  change(clearwell)       raw    dosed*   sludge  settled*  filtered     supply  sample  rinse  lab_waste*
+          Mon         *-4596.000  5008.000  5008.000  148.000  4860.000  4860.000   9450.000   6.000  3.000       9.000
+          Tue         *-5331.000  5296.000  5296.000  161.000  5135.000  5135.000  10460.000   6.000  4.000      10.000
+          * inferred from the meters
+
+        """,
+    }
+  })
+}
+
 // The plant's file. A drawn plant's tank is its first link, and so can be declared with its place.
 fn description_of(plant: Plant) -> Text {
   var text = "outside {plant.places[0]}\n"
