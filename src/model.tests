@@ -107,6 +107,10 @@ pub fn as_read(plant: Plant, bands: [Band?]) -> Plant {
   seen
 }
 
+pub fn is_ever_checked(case: Case, meter: Int) -> Bool {
+  case.days.any(day => is_checked(as_read(case.plant, day.bands), meter))
+}
+
 // By Hoffman's theorem, flows can balance exactly when no check is out by more than its meters
 // allow.
 pub fn can_balance(plant: Plant, bands: [Band?]) -> Bool {
@@ -342,7 +346,7 @@ pub fn days_with_run(
   days
 }
 
-// The same case, with up to a third of its readings left out.
+// The same case, with up to a third of its readings left out, and sometimes all of one meter's.
 pub fn with_gaps(case: Case, seed: u32) -> Case {
   var rng = random.new(seed ^ 1), days = copy case.days
   odds = 3 + rng.below(8)
@@ -350,6 +354,10 @@ pub fn with_gaps(case: Case, seed: u32) -> Case {
     for edit band in day.bands {
       if rng.below(odds) == 0 { band = none }
     }
+  }
+
+  if rng.below(3) == 0 and rng.choice(case.plant.meters()) is some(unread) {
+    for edit day in days { day.bands[unread] = none }
   }
 
   Case { plant: case.plant, days }

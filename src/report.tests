@@ -427,7 +427,7 @@ fn places_in(plant: Plant, list: Str) -> List<Size> {
     .map(name => plant.places.find_where(other => other == name) else panic("{name}"))
 }
 
-test "the printed checks and unchecked meters are the model's" (seed: u32) {
+test "the printed checks are the model's" (seed: u32) {
   case = model.whole_or_gapped(model.drawn_case(seed), seed)
   plant = case.plant
   var expected = model.smallest_checks(plant).map(places => {
@@ -441,9 +441,23 @@ test "the printed checks and unchecked meters are the model's" (seed: u32) {
 
   if expected.is_empty() { expected.push(["none"]) }
   expect printed_rows(case, "Checks") == expected
+}
 
-  unchecked = plant.meters().filter(meter => not model.is_checked(plant, meter))
-  expect printed_rows(case, "Unchecked") == unchecked.map(meter => row([name_of(plant, meter)]))
+test "a meter is unchecked exactly when no day's checks include it, and isn't then accused" (
+  seed: u32,
+) {
+  case = model.each_case(seed)
+  plant = case.plant
+  suspects = printed_rows(case, "Suspects")
+  var expected = List<List<Text>>()
+  for meter in plant.meters().filter(at => not model.is_ever_checked(case, at)) {
+    var cells: List<Text> = [name_of(plant, meter)]
+    expect not suspects.any(suspect => suspect[0] == cells[0])
+    if model.is_checked(plant, meter) { cells.push("gaps leave it out of every day's checks") }
+    expected.push(cells)
+  }
+
+  expect printed_rows(case, "Unchecked") == expected
 }
 
 test "each day that has gaps is listed with them, and no other is" (seed: u32) {
