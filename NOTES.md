@@ -1,16 +1,14 @@
 # Notes
 
 ## Open questions about the spec
-- Should a gap on every day change which meters are alike or unchecked? Today rules 3 and 4 go by
-  the checks that the report lists, which are those for a full row. So if `mid` is never read, `in`
-  can be accused without `out`, which is named only if it could be reading low. And a meter that
-  gaps leave out of every day's checks isn't listed as unchecked.
+None.
 
 ## Rules that must always hold
 1. The flows that I'm shown balance exactly at every junction and tank.
 2. If the readings could all be right to within their tolerances, nobody is accused.
 3. Meters that the checks can't tell apart are accused together.
-4. A meter that takes part in no check is reported as unchecked, and is never accused.
+4. A meter is reported as unchecked exactly when no day's checks include it, and is then never
+   accused.
 5. If one meter reading high by a constant ratio explains a mismatch on every day, it's accused.
 6. I'm never shown a flow that the meters don't determine.
 7. If I'm told that a new meter would tell suspects apart, a perfect one clears those on one side.

@@ -125,13 +125,17 @@ blank day counts as explained, at any ratio and with either sign, just when that
 A gap is filled with the flow that the other meters give, and has a `*` unless its column's heading
 does. Any flow that they don't determine that day is a `?`.
 
+A meter or gauge that's in no check on any day is listed as unchecked, even if it was never read. If
+a full row would check it, the list says that "gaps leave it out of every day's checks". That
+doesn't change the headline or the exit code.
+
 ## Limits
 
 - The rows must be in time order. A day's name is only a label, so nothing checks that they are.
 - A meter that drifts, or goes wrong twice, may fit nothing. So may one whose signs are reversed on
   only some days, as a ratio is never negative.
 - A meter that explains every day may really have been further out for fewer days.
-- A gap can hide a fault, as that day has fewer checks. Which meters are alike or unchecked goes by
+- A gap can hide a fault, as that day has fewer checks. Which meters are alike goes by
   the checks for a full row, even if a meter has a gap on every day.
 - A new meter only helps while the fault lasts.
 - A pipe is only advised for suspects that the checks can't tell apart. None is advised for those
@@ -152,9 +156,8 @@ balance, with that meter within its tolerance of the ratio times its flow, and t
 theirs. Flows *fit* a day if they balance and keep every meter within its tolerance. A meter that
 wasn't read sets no limit on that day's flows.
 
-What's proved of alike meters, unchecked meters and advised pipes goes by the checks for a full row.
-Gaps can leave a meter in no check without its being called unchecked, or make two meters impossible
-to tell apart without their being accused together.
+What's proved of alike meters and advised pipes goes by the checks for a full row. Gaps can make two
+meters impossible to tell apart without their being accused together.
 
 **Proved**
 - Each row that's read after the header becomes a day. Each meter's allowed range there comes from
@@ -163,8 +166,8 @@ to tell apart without their being accused together.
 - If some flows fit a day, then some still do with any of its readings blanked.
 - A meter's own blank day is explained, at any ratio and with either sign, just when some flows fit
   it.
-- Meters that are alike are accused together. The unchecked meters are exactly those in no check,
-  and they're never accused.
+- Meters that are alike are accused together. The unchecked meters are exactly those in no check on
+  any day. One that a full row wouldn't check is never accused.
 - An inferred flow is the only one that the metered flows allow. Those have tolerances, so it's no
   more exact than they are. Leaving out the meters that weren't read, and a suspect in its own table,
   when deciding which flows are a `?` is only tested.

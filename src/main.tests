@@ -1239,7 +1239,7 @@ test "a meter that gaps leave out of every day's checks is unchecked" with scena
           Tue   *500.000     500.000     500.000
           Wed          ?           ?           ?
           * inferred from the meters
-          ? unknown, as the readings that were taken don't determine it
+          ? unknown, as it's on a loop that has no meter
 
         """,
     }

@@ -4,6 +4,7 @@ import unicode
 import ./advice
 import ./balance { Outcome }
 import ./checks { Check, Crossing, Zones }
+import ./coverage
 import ./diagnosis { Diagnosis }
 import ./failures
 import ./fault
@@ -15,7 +16,7 @@ import ./volume
 
 // What the meters can check, whatever they read.
 pub fn of_plant(plant: Plant) -> Text {
-  join_sections([checks_section(plant), unchecked_section(plant)])
+  join_sections([checks_section(plant), unchecked_section(plant, checks.unchecked_meters(plant))])
 }
 
 pub fn of_days(plant: Plant, days: [Day], diagnosis: Diagnosis) -> Text {
@@ -25,7 +26,8 @@ pub fn of_days(plant: Plant, days: [Day], diagnosis: Diagnosis) -> Text {
     suspects_section(plant, days, diagnosis),
     advice_section(plant, days, diagnosis.suspects()),
     low_meters_section(plant, days, diagnosis),
-    of_plant(plant),
+    checks_section(plant),
+    unchecked_section(plant, coverage.unchecked_meters(plant, days)),
     gaps_section(plant, days),
     mismatches_section(plant, days, diagnosis.outcomes),
     flows_sections(plant, days, diagnosis),
@@ -155,11 +157,21 @@ fn terms(plant: Plant, check: Check, crossing: Crossing) -> Text {
   if links.is_empty() { "0" } else { links.map(link => label(link)).join(" + ") }
 }
 
-fn unchecked_section(plant: Plant) -> Text {
-  section(
-    "Unchecked meters (in no check, so a fault in one would go unseen)",
-    checks.unchecked_meters(plant).map(meter => row([label(plant.links[meter])])),
-  )
+fn unchecked_section(plant: Plant, meters: [Size]) -> Text {
+  in_full_row = Zones.of(plant)
+  var rows = List<List<Text>>()
+  for meter in meters {
+    link = plant.links[meter]
+    reason = if in_full_row.is_checked(link) {
+      "gaps leave it out of every day's checks"
+    } else {
+      ""
+    }
+
+    rows.push([label(link), reason])
+  }
+
+  section("Unchecked meters (in no check, so a fault in one would go unseen)", rows)
 }
 
 fn gaps_section(plant: Plant, days: [Day]) -> Text {
@@ -176,7 +188,7 @@ fn mismatches_section(plant: Plant, days: [Day], outcomes: [Outcome]) -> Text {
   var rows: List<List<Text>> = [["day", "check", "in - out", "allowed"]]
   for at, day in days {
     if outcomes[at] is :balanced(_) { continue }
-    zone_checks = Zones.of(plant.without_meters(day.gaps(plant))).checks()
+    zone_checks = coverage.zones_on(plant, day).checks()
     for failure in failures.find(plant, zone_checks, day.bands) {
       rows.push([
         day.name,
