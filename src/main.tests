@@ -1283,6 +1283,144 @@ test "an unread gauge is unchecked, and so are the outlets that it hides" with s
   })
 }
 
+test "meters that gaps make alike are accused together" with scenarios {
+  totals = "day,in,mid,out\nMon,1100,,1000\nTue,1320,,1200"
+  with_tool(() => {
+    expect run_on(mains, totals) == CommandResult {
+      exit_code: 1,
+      stdout: """
+        The mismatch is beyond the tolerances on 2 of 2 days.
+
+        Suspects
+          in   explains every day if it reads 7.82% to 12.23% high
+               the checks can't tell it from out
+          out  explains every day if it reads 7.25% to 10.90% low
+               the checks can't tell it from in
+
+        Another meter
+          in line with a suspect  would tell that one from all the others
+
+        Checks (in = out)
+          a:  in = mid
+          b:  mid = out
+
+        Unchecked meters (in no check, so a fault in one would go unseen)
+          mid  gaps leave it out of every day's checks
+
+        Missing readings
+          Mon  mid
+          Tue  mid
+
+        Mismatches
+          day  check  in - out  allowed
+          Mon  a, b    100.000   21.000
+          Tue  a, b    120.000   25.200
+
+        Flows if in is at fault
+          day       in*        mid       out
+          Mon  1000.000  *1000.000  1000.000
+          Tue  1200.000  *1200.000  1200.000
+          * inferred from the meters
+
+        Flows if out is at fault
+          day        in        mid      out*
+          Mon  1100.000  *1100.000  1100.000
+          Tue  1320.000  *1320.000  1320.000
+          * inferred from the meters
+
+        """,
+    }
+  })
+}
+
+test "a gap makes meters alike for a spell of one day, whatever the other days could tell"
+    with scenarios {
+  totals = """
+    day,in,mid,out
+    Mon,1000,1000,1000
+    Tue,1320,,1200
+    Wed,1000,1000,1000
+    """
+  with_tool(() => {
+    expect run_on(mains, totals) == CommandResult {
+      exit_code: 1,
+      stdout: """
+        The mismatch is beyond the tolerances on 1 of 3 days.
+
+        Suspects
+          in   explains Tue if it reads 7.82% to 12.23% high
+               the checks can't tell it from out
+          out  explains Tue if it reads 7.25% to 10.90% low
+               the checks can't tell it from in
+
+        Another meter
+          in line with a suspect  would tell that one from all the others
+
+        Checks (in = out)
+          a:  in = mid
+          b:  mid = out
+
+        Missing readings
+          Tue  mid
+
+        Mismatches
+          day  check  in - out  allowed
+          Tue  a, b    120.000   25.200
+
+        Flows if in is at fault on Tue
+          day       in*        mid       out
+          Tue  1200.000  *1200.000  1200.000
+          * inferred from the meters
+
+        Flows if out is at fault on Tue
+          day        in        mid      out*
+          Tue  1320.000  *1320.000  1320.000
+          * inferred from the meters
+
+        Flows on the other days
+          day        in       mid       out
+          Mon  1000.000  1000.000  1000.000
+          Wed  1000.000  1000.000  1000.000
+
+        """,
+    }
+  })
+}
+
+test "one day of the spell is enough to tell meters apart" with scenarios {
+  totals = "day,in,mid,out\nMon,1100,,1000\nTue,1320,1200,1200"
+  with_tool(() => {
+    expect run_on(mains, totals) == CommandResult {
+      exit_code: 1,
+      stdout: """
+        The mismatch is beyond the tolerances on 2 of 2 days.
+
+        Suspects
+          in  explains every day if it reads 7.82% to 12.23% high
+
+        Checks (in = out)
+          a:  in = mid
+          b:  mid = out
+
+        Missing readings
+          Mon  mid
+
+        Mismatches
+          day  check  in - out  allowed
+          Mon  a, b    100.000   21.000
+          Tue  a       120.000   25.200
+
+        Flows if in is at fault
+          day       in*        mid       out
+          Mon  1000.000  *1000.000  1000.000
+          Tue  1200.000   1200.000  1200.000
+          * inferred from the meters
+
+        """,
+    }
+  })
+}
+
 // The plant's file. A drawn plant's tank is its first link, and so can be declared with its place.
 fn description_of(plant: Plant) -> Text {
   var text = "outside {plant.places[0]}\n"
