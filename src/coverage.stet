@@ -16,6 +16,21 @@ pub spec fn is_ever_checked(plant: Plant, days: [Day], link: Link) -> Bool {
   any day in days { is_checked_on(plant, day, link) }
 }
 
+// An error in one of these links has the same effect on each of the day's checks as some error in
+// the other.
+spec fn are_alike_on(plant: Plant, day: Day, a: Link, b: Link) -> Bool {
+  every check: Check {
+    not is_enclosed(plant, day.bands, check) or weight(check, a) == weight(check, b)
+  }
+    or every check: Check {
+      not is_enclosed(plant, day.bands, check) or weight(check, a) == -weight(check, b)
+    }
+}
+
+pub spec fn are_always_alike(plant: Plant, days: [Day], a: Link, b: Link) -> Bool {
+  every day in days { are_alike_on(plant, day, a, b) }
+}
+
 // The zones that are left by the day's gaps.
 pub fn zones_on(plant: Plant, day: Day) -> Zones {
   claim result.of_place.size == plant.places.size

@@ -3,6 +3,7 @@ part proofs/diagnosis
 
 import ./balance { Flows, Outcome, can_balance, is_refuted }
 import ./checks { Check, Zones, are_alike_in, is_in_a_check, weight }
+import ./coverage { are_always_alike }
 import ./fault { explains, explains_all, is_explanation }
 import ./plant { Link, Plant }
 import ./ratios { Ratio, has }
@@ -90,6 +91,17 @@ pub fn diagnose(plant: Plant, days: [Day]) -> Diagnosis {
   claim result.has_mismatch() or not result.is_accused.has(true)
   claim are_accused_together(plant, result.is_accused)
   claim are_only_checked_accused(plant, result.is_accused)
+
+  // Meters that no day of the spell can tell apart are accused together.
+  claim if result.spell is some(run) {
+    every a, first in plant.links {
+      every b, second in plant.links {
+        if are_always_alike(plant, days[run.first..=run.last], first, second) {
+          result.is_accused[a] == result.is_accused[b]
+        }
+      }
+    }
+  }
 
   // A meter that could be causing a mismatch by reading high is accused.
   claim every meter in 0..plant.links.size {

@@ -68,7 +68,8 @@ test "a meter that reads high is accused with its likes, unless the days balance
       expect diagnosis.fits[meter] == spell.fit(plant, days, run, meter)
     }
 
-    likes = plant.meters().filter(other => model.are_alike(plant, meter, other))
+    likes =
+      plant.meters().filter(other => model.are_alike_in_spell(Case { plant, days }, meter, other))
     expect diagnosis.is_accused[meter] == likes.any(other => reads_high(diagnosis.fits[other]))
   }
 }

@@ -247,6 +247,11 @@ pub fn spell(case: Case) -> (Int, Int)? {
   (try failed.min(), try failed.max())
 }
 
+pub fn are_alike_in_spell(case: Case, a: Int, b: Int) -> Bool {
+  (first, last) = spell(case) else return true
+  case.days[first..=last].all(day => are_alike(as_read(case.plant, day.bands), a, b))
+}
+
 // The days that a meter is said to explain, and how far its fault could reach.
 pub data Finding { first: Int, last: Int, earliest: Int, latest: Int, is_high: Bool }
 

@@ -210,8 +210,8 @@ test "each suspect is printed with its range and its likes, and nobody else is" 
   for suspect in plant.meters().filter(meter => diagnosis.is_accused[meter]) {
     expect_finding(edit rows, case, suspect)
 
-    likes =
-      plant.meters().filter(other => other != suspect and model.are_alike(plant, suspect, other))
+    likes = plant.meters()
+      .filter(other => other != suspect and model.are_alike_in_spell(case, suspect, other))
     if not likes.is_empty() {
       expect rows.remove(0) == ["the checks can't tell it from {names_of(plant, likes)}"]
     }
