@@ -6,7 +6,7 @@ None.
 ## Rules that must always hold
 1. The flows that I'm shown balance exactly at every junction and tank.
 2. If the readings could all be right to within their tolerances, nobody is accused.
-3. Meters that the checks can't tell apart are accused together.
+3. Meters that no day of the spell can tell apart are accused together.
 4. A meter is reported as unchecked exactly when no day's checks include it, and is then never
    accused.
 5. If one meter reading high by a constant ratio explains a mismatch on every day, it's accused.
@@ -30,8 +30,9 @@ None.
   spell fits it, and the meter is named for the spell. A ratio is never negative, so signs that are
   reversed on only some days may fit nothing.
 - Only reading high accuses, and it does so for the spell even if another meter explains every day.
-  A meter that fits by reading low is named beside the suspects, and is a suspect only if the checks
-  can't tell it from one that could be reading high. Both lists are in the order of declaration.
+  A meter that fits by reading low is named beside the suspects, and is a suspect only if no day of
+  the spell can tell it from one that could be reading high. Both lists are in the order of
+  declaration.
 - A meter that's named for the spell is given the earliest day from which one ratio explains every
   day to the spell's end, and the latest to which one does from the spell's start. Each is worked
   out alone, and is left out if it's the spell's own start or end.

@@ -129,17 +129,19 @@ A meter or gauge that's in no check on any day is listed as unchecked, even if i
 a full row would check it, the list says that "gaps leave it out of every day's checks". That
 doesn't change the headline or the exit code.
 
+Gaps can also make meters alike. If `mid` is blank on each day of the spell, nothing tells `in` from
+`out`, so they're accused together. Days outside the spell don't count.
+
 ## Limits
 
 - The rows must be in time order. A day's name is only a label, so nothing checks that they are.
 - A meter that drifts, or goes wrong twice, may fit nothing. So may one whose signs are reversed on
   only some days, as a ratio is never negative.
 - A meter that explains every day may really have been further out for fewer days.
-- A gap can hide a fault, as that day has fewer checks. Which meters are alike goes by
-  the checks for a full row, even if a meter has a gap on every day.
+- A gap can hide a fault, as that day has fewer checks.
 - A new meter only helps while the fault lasts.
-- A pipe is only advised for suspects that the checks can't tell apart. None is advised for those
-  that only the tolerances or gaps confuse, even where one would help.
+- A pipe is only advised for suspects that a full row's checks can't tell apart. None is advised for
+  those that only the tolerances or gaps confuse, even where one would help.
 - The advice assumes a perfect meter, so a rough one may leave the same suspects.
 - There's no limit on the number of tables. A year of readings takes about 0.2 s for 50 pipes, 2 s
   for 240 and 50 s for 1,200, if there are few tables. With 240 suspects on one header, it takes over
@@ -150,14 +152,12 @@ doesn't change the headline or the exit code.
 
 ## How sure it is
 
-A *check* is any set of places whose edge only meters cross. Two meters are *alike* if they enter
-every check in the same way, or every check in opposite ways. A ratio *explains* a day if some flows
-balance, with that meter within its tolerance of the ratio times its flow, and the rest within
-theirs. Flows *fit* a day if they balance and keep every meter within its tolerance. A meter that
-wasn't read sets no limit on that day's flows.
-
-What's proved of alike meters and advised pipes goes by the checks for a full row. Gaps can make two
-meters impossible to tell apart without their being accused together.
+A day's *checks* are the sets of places whose edge is only crossed by meters that were read. Two
+meters are *alike* if, on each day of the spell, they enter every check in the same way, or every
+check in opposite ways. A ratio *explains* a day if some flows balance, with that meter within its
+tolerance of the ratio times its flow, and the rest within theirs. Flows *fit* a day if they balance
+and keep every meter within its tolerance. A meter that wasn't read sets no limit on that day's
+flows.
 
 **Proved**
 - Each row that's read after the header becomes a day. Each meter's allowed range there comes from
@@ -166,13 +166,14 @@ meters impossible to tell apart without their being accused together.
 - If some flows fit a day, then some still do with any of its readings blanked.
 - A meter's own blank day is explained, at any ratio and with either sign, just when some flows fit
   it.
-- Meters that are alike are accused together. The unchecked meters are exactly those in no check on
-  any day. One that a full row wouldn't check is never accused.
+- Meters that are alike are accused together. That includes any that a full row can't tell apart.
+- The unchecked meters are exactly those in no check on any day. Without readings, they're those in
+  none of a full row's checks.
 - An inferred flow is the only one that the metered flows allow. Those have tolerances, so it's no
   more exact than they are. Leaving out the meters that weren't read, and a suspect in its own table,
   when deciding which flows are a `?` is only tested.
-- A new meter on an advised pipe puts those suspects in different checks. The tolerances or a gap may
-  still hide the fault, and the report's word on that is only tested. It blames the tolerances even
+- A new meter on an advised pipe puts those suspects in different checks, on a day with no gaps. The
+  tolerances or a gap may still hide the fault, and the report's word on that is only tested. It blames the tolerances even
   where a gap is the cause.
 - The least and the most that a check's "in - out" could be are added up exactly from its meters'
   allowed ranges.
@@ -184,6 +185,7 @@ means:
   within its tolerance.
 - A day is a mismatch exactly when no flows fit it, so blanking a reading never makes it one.
   Nobody is accused unless some day is one.
+- An unchecked meter is never accused.
 - If there's a mismatch, a meter is accused exactly when it, or one that's like it, has a ratio
   above 1 that explains each day of the spell.
 - A named meter's range holds all the ratios from 0 up that explain every day, and no others. If there

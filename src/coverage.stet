@@ -1,7 +1,9 @@
 // What the checks cover on days that may have gaps. Each day is judged as if the meters that
 // weren't read weren't there, so it may have fewer checks than a full row does.
+part proofs/coverage
+
 import ./balance { is_enclosed }
-import ./checks { Check, Zones, weight }
+import ./checks { Check, Zones, are_alike_in, weight }
 import ./plant { Link, Plant }
 import ./readings { Day }
 
@@ -31,14 +33,76 @@ pub spec fn are_always_alike(plant: Plant, days: [Day], a: Link, b: Link) -> Boo
   every day in days { are_alike_on(plant, day, a, b) }
 }
 
+// Meters that a full row's checks can't tell apart are alike on any days, whatever their gaps.
+pub proof fn gaps_tell_nothing_apart(plant: Plant, days: [Day], a: Link, b: Link) {
+  require every day in days { day.is_of(plant) }
+  claim if are_alike_in(plant, a, b) { are_always_alike(plant, days, a, b) }
+}
+
+// The zones say of each link just what all of the day's checks do.
+spec fn describe_day(zones: Zones, plant: Plant, day: Day) -> Bool {
+  zones.of_place.size == plant.places.size
+    and every link in plant.links { zones.is_checked(link) == is_checked_on(plant, day, link) }
+    and every a in plant.links {
+      every b in plant.links { zones.are_alike(a, b) == are_alike_on(plant, day, a, b) }
+    }
+}
+
 // The zones that are left by the day's gaps.
 pub fn zones_on(plant: Plant, day: Day) -> Zones {
-  claim result.of_place.size == plant.places.size
-  claim if day.is_of(plant) {
-    every link in plant.links { result.is_checked(link) == is_checked_on(plant, day, link) }
+  claim if day.is_of(plant) { describe_day(result, plant, day) }
+
+  seen = plant.without_meters(day.gaps(plant))
+  zones = Zones.of(seen)
+  prove if day.is_of(plant) { is_as_read(seen, plant, day) }
+  prove every a, first in plant.links {
+    every b, second in plant.links {
+      if day.is_of(plant) {
+        zones.are_alike(first, second) == are_alike_on(plant, day, first, second)
+      }
+    }
+  } by {
+    if day.is_of(plant) { alike_as_read(seen, plant, day, zones, a, b) }
   }
 
-  Zones.of(plant.without_meters(day.gaps(plant)))
+  zones
+}
+
+// The zones on each of some days.
+pub type Coverage { daily: List<Zones> }
+
+pub fn Coverage.of(plant: Plant, days: [Day]) -> Coverage {
+  spec are_of_plant = every day in days { day.is_of(plant) }
+  claim if are_of_plant { result.describes(plant, days) }
+
+  var daily = List<Zones>()
+  for at, day in days {
+    invariant if are_of_plant { are_zones_of(daily, plant, days, at) }
+
+    // Most days have the same zones as the day before, and so add nothing.
+    zones = zones_on(plant, day)
+    if daily.last() != zones { daily.push(zones) }
+  }
+
+  Coverage { daily }
+}
+
+pub spec fn Coverage.describes(self, plant: Plant, days: [Day]) -> Bool {
+  every zones in @daily { zones.of_place.size == plant.places.size }
+    and every link in plant.links {
+      (any zones in @daily { zones.is_checked(link) }) == is_ever_checked(plant, days, link)
+    }
+    and every a in plant.links {
+      every b in plant.links {
+        (every zones in @daily { zones.are_alike(a, b) }) == are_always_alike(plant, days, a, b)
+      }
+    }
+}
+
+pub fn Coverage.is_checked(self, link: Link) -> Bool { @daily.any(zones => zones.is_checked(link)) }
+
+pub fn Coverage.are_alike(self, a: Link, b: Link) -> Bool {
+  @daily.all(zones => zones.are_alike(a, b))
 }
 
 // The meters that are in no check on any of these days, in the order of declaration.
@@ -52,6 +116,6 @@ pub fn unchecked_meters(plant: Plant, days: [Day]) -> List<Size> {
     }
   }
 
-  daily = days.map(day => zones_on(plant, day))
-  plant.meters().filter(meter => not daily.any(zones => zones.is_checked(plant.links[meter])))
+  coverage = Coverage.of(plant, days)
+  plant.meters().filter(meter => not coverage.is_checked(plant.links[meter]))
 }

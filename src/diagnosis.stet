@@ -2,8 +2,8 @@
 part proofs/diagnosis
 
 import ./balance { Flows, Outcome, can_balance, is_refuted }
-import ./checks { Check, Zones, are_alike_in, is_in_a_check, weight }
-import ./coverage { are_always_alike }
+import ./checks { Check, weight }
+import ./coverage { Coverage, are_always_alike, is_ever_checked }
 import ./fault { explains, explains_all, is_explanation }
 import ./plant { Link, Plant }
 import ./ratios { Ratio, has }
@@ -89,18 +89,11 @@ pub fn diagnose(plant: Plant, days: [Day]) -> Diagnosis {
   }
 
   claim result.has_mismatch() or not result.is_accused.has(true)
-  claim are_accused_together(plant, result.is_accused)
-  claim are_only_checked_accused(plant, result.is_accused)
+  claim are_only_checked_accused(plant, days, result.is_accused)
 
   // Meters that no day of the spell can tell apart are accused together.
   claim if result.spell is some(run) {
-    every a, first in plant.links {
-      every b, second in plant.links {
-        if are_always_alike(plant, days[run.first..=run.last], first, second) {
-          result.is_accused[a] == result.is_accused[b]
-        }
-      }
-    }
+    are_accused_together(plant, days[run.first..=run.last], result.is_accused)
   }
 
   // A meter that could be causing a mismatch by reading high is accused.
@@ -115,12 +108,13 @@ pub fn diagnose(plant: Plant, days: [Day]) -> Diagnosis {
     }
   }
 
-  // A meter is only accused if it could be reading high, or the checks can't tell it from one that
-  // could.
+  // A meter is only accused if it could be reading high, or no day of the spell can tell it from
+  // one that could.
   claim every at, link in plant.links {
     if result.is_accused[at] {
       result.spell is some(run) and any meter, like in plant.links {
-        are_alike_in(plant, link, like) and could_read_high_in(plant, days, run, meter)
+        are_always_alike(plant, days[run.first..=run.last], link, like)
+          and could_read_high_in(plant, days, run, meter)
       }
     }
   }
@@ -158,12 +152,12 @@ pub fn diagnose(plant: Plant, days: [Day]) -> Diagnosis {
   fits = fit_meters(plant, days, outcomes, run)
   prove every meter, link in plant.links {
     reads_high(fits[meter]) == could_read_high_in(plant, days, run, meter)
-      and (is_in_a_check(plant, link) or not reads_high(fits[meter]))
+      and (coverage.is_checked_on(plant, days[run.first], link) or not reads_high(fits[meter]))
   } by {
     only_checked_meters_fit(plant, days, outcomes, run, meter)
   }
 
-  is_accused = accuse(plant, fits)
+  is_accused = accuse(plant, days[run.first..=run.last], fits)
   wrong_signs = find_wrong_signs(plant, days, outcomes)
   Diagnosis { outcomes, spell: run, fits, is_accused, wrong_signs }
 }
@@ -268,53 +262,36 @@ fn is_in_every_failure(outcomes: [Outcome], link: Link) -> Bool {
 
 pub fn reads_high(fit: Fit?) -> Bool { fit is some(found) and found.ratios.are_high() }
 
-pub spec fn are_accused_together(plant: Plant, is_accused: [Bool]) -> Bool {
+pub spec fn are_accused_together(plant: Plant, days: [Day], is_accused: [Bool]) -> Bool {
   is_accused.size == plant.links.size and every a, first in plant.links {
     every b, second in plant.links {
-      if are_alike_in(plant, first, second) { is_accused[a] == is_accused[b] }
+      if are_always_alike(plant, days, first, second) { is_accused[a] == is_accused[b] }
     }
   }
 }
 
-pub spec fn are_only_checked_accused(plant: Plant, is_accused: [Bool]) -> Bool {
+pub spec fn are_only_checked_accused(plant: Plant, days: [Day], is_accused: [Bool]) -> Bool {
   is_accused.size == plant.links.size and every at, link in plant.links {
-    if is_accused[at] { link.meter is not none and is_in_a_check(plant, link) }
+    if is_accused[at] {
+      link.meter is not none and is_ever_checked(plant, days, link)
+    }
   }
 }
 
-// Accuses each meter that could be reading high, and all that the checks can't tell from it.
-fn accuse(plant: Plant, fits: [Fit?]) -> List<Bool> {
+// Accuses each meter that could be reading high, and all that no day of the spell can tell from it.
+fn accuse(plant: Plant, spell_days: [Day], fits: [Fit?]) -> List<Bool> {
   require fits.size == plant.links.size
-  claim are_accused_together(plant, result)
-  claim are_only_checked_accused(plant, result)
-  claim if every fit in fits { fit is none } { not result.has(true) }
+  proved require every day in spell_days { day.is_of(plant) }
+  claim are_accused_together(plant, spell_days, result)
   claim every at, link in plant.links {
-    if reads_high(fits[at]) and is_in_a_check(plant, link) { result[at] }
-  }
-
-  claim every at, link in plant.links {
-    if result[at] {
-      any meter, like in plant.links { are_alike_in(plant, link, like) and reads_high(fits[meter]) }
+    result[at] == any meter, like in plant.links {
+      are_always_alike(plant, spell_days, link, like)
+        and like.meter is not none
+        and reads_high(fits[meter])
     }
   }
 
-  zones = Zones.of(plant)
-  var high = Set<(Size, Size)>()
-  for at, link in plant.links {
-    invariant every pair in high {
-      any done in 0..at {
-        reads_high(fits[done]) and zones.between(plant.links[done]) == pair
-      }
-    }
-
-    invariant every done in 0..at {
-      if reads_high(fits[done]) and zones.between(plant.links[done]) is some(pair) {
-        high.has(pair)
-      }
-    }
-
-    if reads_high(fits[at]) and zones.between(link) is some(pair) { high.add(pair) }
-  }
-
-  plant.links.map(link => zones.between(link) is some(pair) and high.has(pair))
+  in_spell = Coverage.of(plant, spell_days)
+  high = plant.meters().filter(meter => reads_high(fits[meter]))
+  plant.links.map(link => high.any(meter => in_spell.are_alike(link, plant.links[meter])))
 }

@@ -4,7 +4,7 @@ import unicode
 import ./advice
 import ./balance { Outcome }
 import ./checks { Check, Crossing, Zones }
-import ./coverage
+import ./coverage { Coverage }
 import ./diagnosis { Diagnosis }
 import ./failures
 import ./fault
@@ -58,7 +58,8 @@ fn wrong_signs_section(plant: Plant, meters: [Size]) -> Text {
 }
 
 fn suspects_section(plant: Plant, days: [Day], diagnosis: Diagnosis) -> Text {
-  zones = Zones.of(plant)
+  run = diagnosis.spell else return ""
+  in_spell = Coverage.of(plant, days[run.first..=run.last])
   suspects = diagnosis.suspects()
   var rows = List<List<Text>>()
   for suspect in suspects {
@@ -68,7 +69,8 @@ fn suspects_section(plant: Plant, days: [Day], diagnosis: Diagnosis) -> Text {
       none => rows.push([label(link), "no constant ratio fits it"])
     }
 
-    likes = suspects.filter(other => other != suspect and zones.are_alike(link, plant.links[other]))
+    likes =
+      suspects.filter(other => other != suspect and in_spell.are_alike(link, plant.links[other]))
     if not likes.is_empty() {
       rows.push(["", "the checks can't tell it from {labels(plant, likes)}"])
     }

@@ -37,7 +37,9 @@ proof fn only_checked_meters_fit(
 ) {
   require are_outcomes_of(plant, days, outcomes) and 0 <= meter < plant.links.size
   require every day in days { day.is_of(plant) } and run.is_spell_of(plant, days)
-  claim if could_read_high_in(plant, days, run, meter) { is_in_a_check(plant, plant.links[meter]) }
+  claim if could_read_high_in(plant, days, run, meter) {
+    coverage.is_checked_on(plant, days[run.first], plant.links[meter])
+  }
 
   bystander_explains_nothing(plant, days, outcomes, meter)
 }

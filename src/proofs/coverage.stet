@@ -1,0 +1,38 @@
+// Why a day's zones stand for its checks: those are the checks of a plant that lacks the meters
+// that weren't read.
+part of coverage
+
+spec fn is_as_read(seen: Plant, plant: Plant, day: Day) -> Bool {
+  seen.places == plant.places
+    and seen.links.size == plant.links.size == day.bands.size
+    and every at, link in plant.links {
+      seen.links[at].from == link.from
+        and seen.links[at].to == link.to
+        and (seen.links[at].meter is none) == (day.bands[at] is none)
+    }
+}
+
+proof fn alike_as_read(seen: Plant, plant: Plant, day: Day, zones: Zones, a: Size, b: Size) {
+  require is_as_read(seen, plant, day) and zones.describe(seen)
+  require a < plant.links.size and b < plant.links.size
+  claim zones.are_alike(plant.links[a], plant.links[b])
+    == are_alike_on(plant, day, plant.links[a], plant.links[b])
+
+  prove every check: Check {
+    checks.is_check_of(seen, check) == is_enclosed(plant, day.bands, check)
+  }
+
+  prove zones.are_alike(plant.links[a], plant.links[b])
+    == are_alike_in(seen, seen.links[a], seen.links[b])
+}
+
+// Each of these zones is some day's, and each day has its zones among them.
+spec fn are_zones_of(daily: [Zones], plant: Plant, days: [Day], count: Int) -> Bool {
+  0 <= count <= days.size
+    and every zones in daily {
+      any at in 0..count { describe_day(zones, plant, days[at]) }
+    }
+    and every at in 0..count {
+      any zones in daily { describe_day(zones, plant, days[at]) }
+    }
+}
