@@ -1492,6 +1492,21 @@ test "bad readings are refused" with scenarios {
   })
 }
 
+test "a repeated header is refused, even if the meters' names are numbers" with scenarios {
+  numbered = """
+    outside river town
+    junction a b
+    pipe 101 river -> a meter 1%
+    pipe 102 a -> b meter 1%
+    pipe 201 b -> town meter 1%
+    """
+  header = each("day,101,102,201", "date, 201,101,102")
+  totals = "day,101,102,201\nMon,1000,1000,1000\n{header}\nTue,1000,1000,1000\n"
+  with_tool(() => {
+    expect run_on(numbered, totals) == refusal("readings: line 3: this row is a repeated header")
+  })
+}
+
 test "a bad plant is refused" with scenarios {
   with_tool(() => {
     write_file("bad", "\npipe p")
