@@ -21,7 +21,8 @@ None.
 11. If it's named for the spell, its range holds that ratio, and that run lies within the earliest
     and latest days that I'm given for it.
 12. Blanking a reading never turns a day that balanced into a mismatch.
-13. A file with no gaps gets the report that it got before gaps were accepted.
+13. A file with no gaps gets the report that it got before gaps were accepted, unless it has a
+    repeated header.
 
 ## Other rules
 - The rows are taken to be in time order. The *spell* runs from the first day with a mismatch to the

@@ -94,6 +94,10 @@ gauged tank has one for the rise in its contents, which is negative if they fell
 throughout, with at most three decimal places, up to a trillion. A negative flow runs against its
 pipe's arrow.
 
+A row whose cells after the first are just the meters' and gauges' names, in any order, is refused
+as a repeated header. If the names are numbers and real readings happen to match them, write one
+another way, such as `101.0` for `101`.
+
 ## A reading that wasn't taken
 
 To leave a gap, keep the commas and leave the cell empty, or only spaces. A zero is a reading. Text
@@ -203,12 +207,13 @@ means:
 
 **Only tested,** with examples and against a slow model on random plants
 - That the program finishes, accepts good files and never fails one of those checks.
-- Reading the plant's file, splitting the CSV into rows and cells, skipping blank rows, and reading
-  a number from a cell.
+- Reading the plant's file, splitting the CSV into rows and cells, skipping blank rows, refusing a
+  repeated header, and reading a number from a cell.
 - That every flow which could be known is shown, on the days that get flows.
 - Which checks are listed as a day's mismatches, with or without gaps, and that gaps are listed and
   marked.
-- That a file with no gaps gets the report that it did before gaps were accepted.
+- That a file with no gaps gets the report that it did before gaps were accepted, unless it has a
+  repeated header.
 - That every pipe which would put alike suspects in different checks is listed, and that a second
   meter in line with a suspect gives it a check of its own.
 - That where the report says a meter on a pipe "would tell" suspects apart, a perfect one clears

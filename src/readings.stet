@@ -159,6 +159,11 @@ fn parse_day(plant: Plant, columns: [Column], row: Row) -> Day {
     fail Problem { line, message: "expected {columns.size + 1} cells, not {cells.size}" }
   }
 
+  // If the meters' names are numbers, a header could pass for readings.
+  if columns.all(column => cells[1..].any(cell => cell.trim() == column.name)) {
+    fail Problem { line, message: "this row is a repeated header" }
+  }
+
   name = cells[0].trim()
   if name.is_empty() { fail Problem { line, message: "the day has no name" } }
 
