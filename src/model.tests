@@ -80,6 +80,17 @@ pub fn direction(link: Link, places: [Size]) -> Int {
   places.count(place => place == link.to) - places.count(place => place == link.from)
 }
 
+// Whether pipes among these places join them all, so that one crosses any way of parting them.
+pub fn are_joined(plant: Plant, places: [Size]) -> Bool {
+  within = plant.links.filter(link => places.has(link.from) and places.has(link.to))
+  for set in 1..(1 << places.size) - 1 {
+    side = places.filter(place => ((set >> (places.find(place) else never)) & 1) == 1)
+    if within.all(link => direction(link, side) == 0) { return false }
+  }
+
+  true
+}
+
 pub fn is_checked(plant: Plant, meter: Int) -> Bool {
   all_checks(plant).any(weights => weights[meter] != 0)
 }
@@ -393,4 +404,47 @@ pub fn noisy_case(seed: u32) -> Case {
   }
 
   Case { plant, days }
+}
+
+// Several trains through up to seven junctions, which shut pipes may join. On each day a train is
+// shut, or its readings drift along it, mostly by too little for any one check to fail.
+pub fn trains_case(seed: u32) -> Case {
+  var rng = random.new(seed)
+  places = List.filled_by(5 + rng.below(4), place => "j{place}")
+  var junctions: List<Size> = List.filled_by(places.size - 1, at => at + 1)
+  rng.shuffle(edit junctions)
+
+  fine = Tolerance { share: 1000 }
+  var links = List<Link>(), trains = List<List<Size>>()
+  for stops in junctions.chunks(2 + rng.below(5)) {
+    route: List<Size> = [0] + stops + [0]
+    trains.push(List.filled_by(route.size - 1, at => links.size + at))
+    for at in 1..route.size {
+      links.push(Link { name: "p{links.size}", from: route[at - 1], to: route[at], meter: fine })
+    }
+  }
+
+  for _ in 0..rng.below(3) {
+    (from, to) = (rng.below(places.size), rng.below(places.size))
+    meter = Tolerance { ..fine, margin: 500 * rng.below(2) }
+    links.push(Link { name: "p{links.size}", from, to, meter })
+  }
+
+  var days = List<Day>()
+  for number in 0..4 {
+    var bands = links.map(link => link.meter?.band(0))
+    for train in trains {
+      start = [0, 100_000, 1_000_000, -1_000_000][rng.below(4)]
+      drift = start / [200, -200][rng.below(2)]
+      var reading = start
+      for link in train {
+        bands[link] = fine.band(reading)
+        reading += drift * [0, 0, 2, 3, 3, 3, -3, 5][rng.below(8)]
+      }
+    }
+
+    days.push(Day { name: "{number}", bands })
+  }
+
+  Case { plant: Plant { places, links }, days }
 }

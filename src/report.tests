@@ -471,8 +471,8 @@ test "each day that has gaps is listed with them, and no other is" (seed: u32) {
   expect printed_rows(case, "Missing readings") == expected
 }
 
-// The row that these places should have in the table of mismatches, or none if they pass.
-fn mismatch_row(plant: Plant, day: Day, places: [Size]) -> List<Text>? {
+// What enters these places less what leaves, and how far from 0 the tolerances allow that to be.
+fn totals(plant: Plant, day: Day, places: [Size]) -> (i128, i128) {
   var difference: i128 = 0, allowed: i128 = 0
   for at, link in plant.links {
     direction = model.direction(link, places)
@@ -482,40 +482,60 @@ fn mismatch_row(plant: Plant, day: Day, places: [Size]) -> List<Text>? {
     allowed += (band.high - band.low) / 2
   }
 
-  if difference.abs() <= allowed { return none }
+  (difference, allowed)
+}
+
+// How much these places fail by, which is 0 or less if they pass.
+fn fails_by(plant: Plant, day: Day, places: [Size]) -> i128 {
+  (difference, allowed) = totals(plant, day, places)
+  difference.abs() - allowed
+}
+
+// The row that these places should have in the table of mismatches, or none if they pass.
+fn mismatch_row(plant: Plant, day: Day, places: [Size]) -> List<Text>? {
+  if fails_by(plant, day, places) <= 0 { return none }
+  (difference, allowed) = totals(plant, day, places)
   row([day.name, place_list(plant, places), decimal.text(difference, 3), decimal.text(allowed, 3)])
 }
 
 test "each failed check is printed with its totals, and then any sums of others that fail" (
   seed: u32,
 ) {
-  whole = if each(true, false) { model.drawn_case(seed) } else { model.noisy_case(seed) }
+  whole = each(model.drawn_case(seed), model.noisy_case(seed), model.trains_case(seed))
   case = model.whole_or_gapped(whole, seed)
   plant = case.plant
   rows = printed_rows(case, "Mismatches")
   var expected: List<List<Text>> = [["day", "check", "in - out", "allowed"]]
   for day in case.days.filter(each_day => not model.can_balance(plant, each_day.bands)) {
-    failed = model.smallest_checks(model.as_read(plant, day.bands))
-      .filter_map(places => mismatch_row(plant, day, places))
+    day_checks = model.smallest_checks(model.as_read(plant, day.bands))
+    failed = day_checks.filter_map(places => mismatch_row(plant, day, places))
     expected.extend(failed)
 
-    // Any set of the plant's other places will do, so long as it does fail.
-    var named = failed.flat_map(cells => places_in(plant, cells[1]))
+    // A sum may be any set of the other places that's joined, and fails by less without any one of
+    // its checks.
+    var named = failed.flat_map(cells => places_in(plant, cells[1])), first_places = List<Size>()
     while rows.get(expected.size) is some(cells) and cells[0] == day.name {
       places = places_in(plant, cells[1])
       expect not places.has(0) and not places.any(place => named.has(place))
+      expect model.are_joined(plant, places)
+      for check in day_checks.filter(other => places.has(other[0])) {
+        rest = places.filter(place => not check.has(place))
+        expect fails_by(plant, day, rest) < fails_by(plant, day, places)
+      }
+
       named.extend(places)
+      first_places.push(places[0])
       expected.push(mismatch_row(plant, day, places) else panic("the printed check passes"))
     }
 
-    expect not named.is_empty()
+    expect not named.is_empty() and first_places.is_sorted()
   }
 
   expect rows == if expected.size > 1 { expected } else { [] }
 }
 
 test "no set of places fails without one of them being in that day's mismatches" (seed: u32) {
-  case = model.whole_or_gapped(model.noisy_case(seed), seed)
+  case = model.whole_or_gapped(each(model.noisy_case(seed), model.trains_case(seed)), seed)
   plant = case.plant
   rows = printed_rows(case, "Mismatches")
   for day in case.days {
