@@ -22,7 +22,7 @@ None.
     and latest days that I'm given for it.
 12. Blanking a reading never turns a day that balanced into a mismatch.
 13. A file with no gaps gets the report that it got before gaps were accepted, unless it has a
-    repeated header.
+    repeated header, and apart from the sums under "Mismatches".
 
 ## Other rules
 - The rows are taken to be in time order. The *spell* runs from the first day with a mismatch to the
@@ -54,6 +54,10 @@ None.
 - A day balances only if all of its checks can pass at once. Checks that each pass may still fail
   together, and then the report shows their sum. No place is in two of a day's rows, and the checks
   that are in none can all pass at once.
+- Checks are summed in one row only if pipes among the row's own places join them all, and leaving
+  out any one of them would make the row fail by less, or pass. A row fails by the size of its
+  "in - out" less what's allowed. A day's sums follow its other rows, in their first places' order of
+  declaration.
 - A suspect's reading has to be within its tolerance of the ratio times its true flow, on every day
   that it's said to explain, including those that balance. The range of ratios is printed rounded
   outward.

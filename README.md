@@ -210,10 +210,10 @@ means:
 - Reading the plant's file, splitting the CSV into rows and cells, skipping blank rows, refusing a
   repeated header, and reading a number from a cell.
 - That every flow which could be known is shown, on the days that get flows.
-- Which checks are listed as a day's mismatches, with or without gaps, and that gaps are listed and
-  marked.
+- Which checks are listed as a day's mismatches, with or without gaps, which of them are summed in one
+  row, and that gaps are listed and marked.
 - That a file with no gaps gets the report that it did before gaps were accepted, unless it has a
-  repeated header.
+  repeated header, and apart from the sums under "Mismatches".
 - That every pipe which would put alike suspects in different checks is listed, and that a second
   meter in line with a suspect gives it a check of its own.
 - That where the report says a meter on a pipe "would tell" suspects apart, a perfect one clears

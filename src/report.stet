@@ -190,8 +190,7 @@ fn mismatches_section(plant: Plant, days: [Day], outcomes: [Outcome]) -> Text {
   var rows: List<List<Text>> = [["day", "check", "in - out", "allowed"]]
   for at, day in days {
     if outcomes[at] is :balanced(_) { continue }
-    zone_checks = coverage.zones_on(plant, day).checks()
-    for failure in failures.find(plant, zone_checks, day.bands) {
+    for failure in failures.find(plant, coverage.zones_on(plant, day), day.bands) {
       rows.push([
         day.name,
         place_names(plant, failure.check),
