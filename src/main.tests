@@ -1494,6 +1494,62 @@ test "one day of the spell is enough to tell meters apart" with scenarios {
   })
 }
 
+test "a gap is given as a reason for doubting advice, and for an unknown flow" with scenarios {
+  exact = """
+    outside river town
+    junction a b
+    pipe in river -> a meter 0
+    pipe main a -> b
+    pipe bypass a -> b meter 0
+    pipe out b -> town meter 0
+    """
+  totals = "day,in,bypass,out\nMon,1100,,1000"
+  with_tool(() => {
+    expect run_on(exact, totals) == CommandResult {
+      exit_code: 1,
+      stdout: """
+        The mismatch is beyond the tolerances on 1 of 1 day.
+
+        Suspects
+          in   explains every day if it reads 10.00% high
+               the checks can't tell it from out
+          out  explains every day if it reads 9.09% to 9.10% low
+               the checks can't tell it from in
+
+        Another meter
+          in line with a suspect  would tell that one from all the others
+          on main                 might not tell in from out, as the tolerances or a gap could hide the fault
+
+        Checks (in = out)
+          a, b:  in = out
+
+        Unchecked meters (in no check, so a fault in one would go unseen)
+          bypass
+
+        Missing readings
+          Mon  bypass
+
+        Mismatches
+          day  check  in - out  allowed
+          Mon  a, b    100.000    0.000
+
+        Flows if in is at fault
+          day       in*  main*  bypass       out
+          Mon  1000.000      ?       ?  1000.000
+          * inferred from the meters
+          ? unknown, as the readings that were taken don't determine it
+
+        Flows if out is at fault
+          day        in  main*  bypass      out*
+          Mon  1100.000      ?       ?  1100.000
+          * inferred from the meters
+          ? unknown, as the readings that were taken don't determine it
+
+        """,
+    }
+  })
+}
+
 // The plant's file. A drawn plant's tank is its first link, and so can be declared with its place.
 fn description_of(plant: Plant) -> Text {
   var text = "outside {plant.places[0]}\n"
