@@ -1258,7 +1258,7 @@ test "a round that was missed altogether balances, and has no known flows" with 
           day       in      mid      out
           Mon  900.000  900.000  900.000
           Tue        ?        ?        ?
-          ? unknown, as it's on a loop that has no meter
+          ? unknown, as the readings that were taken don't determine it
 
         """,
     }
@@ -1273,7 +1273,7 @@ test "a suspect that's the only meter read on a day has no known flow then" with
         Mon  1000.000  1000.000  1000.000
         Tue         ?         ?         ?
         * inferred from the meters
-        ? unknown, as it's on a loop that has no meter
+        ? unknown, as the readings that were taken don't determine it
 
       """)
   })
@@ -1312,7 +1312,7 @@ test "a meter that gaps leave out of every day's checks is unchecked" with scena
           Tue   *500.000     500.000     500.000
           Wed          ?           ?           ?
           * inferred from the meters
-          ? unknown, as it's on a loop that has no meter
+          ? unknown, as the readings that were taken don't determine it
 
         """,
     }
@@ -1547,6 +1547,14 @@ test "a gap is given as a reason for doubting advice, and for an unknown flow" w
 
         """,
     }
+  })
+}
+
+test "a gap outside the spell isn't given as a reason for doubting advice" with scenarios {
+  totals = "day,raw,pre,post,supply,lime\n1,5000,24,20,5040,-40\n2,,0,0,5000,0"
+  with_tool(() => {
+    expect run_on(dosed, totals).stdout
+      .contains("might not tell pre from post, as the tolerances could hide the fault\n")
   })
 }
 

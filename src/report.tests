@@ -306,7 +306,15 @@ test "a sign is doubted exactly when reversing that meter turns a mismatch into 
     ]))
 }
 
-const doubt = ", as the tolerances could hide the fault"
+// How advice that might not help has to end.
+fn doubt(case: Case) -> Text {
+  (first, last) = model.spell(case) else panic("there's no advice without a mismatch")
+  if case.days[first..=last].all(day => model.as_read(case.plant, day.bands) == case.plant) {
+    ", as the tolerances could hide the fault"
+  } else {
+    ", as the tolerances or a gap could hide the fault"
+  }
+}
 
 test "a pipe is printed for two suspects exactly when metering it parts their checks" (seed: u32) {
   case = model.each_case(seed)
@@ -324,7 +332,7 @@ test "a pipe is printed for two suspects exactly when metering it parts their ch
   var printed = List<Text>()
   for cells in rows {
     sides = cells[1].strip_prefix("would tell ")
-      else cells[1].strip_prefix("might not tell ")?.strip_suffix(doubt)
+      else cells[1].strip_prefix("might not tell ")?.strip_suffix(doubt(case))
       else panic("{cells[1]}")
     (these, some(those)) = sides.cut_text(" from ") else panic("{cells[1]}")
     for a in these.split_text(", ") {
@@ -554,7 +562,7 @@ fn expect_flows(rows: [List<Text>], case: Case, trusted: Plant) {
     expect rows[0][at + 1] == name_of(trusted, at) + if link.meter is none { "*" } else { "" }
   }
 
-  var shown_cells = List<Text>()
+  var shown_cells = List<Text>(), has_hidden_flow = false
   for number, day in case.days {
     expect rows[number + 1][0] == day.name
     cells = rows[number + 1][1..]
@@ -576,6 +584,7 @@ fn expect_flows(rows: [List<Text>], case: Case, trusted: Plant) {
     var exact = copy as_read
     for at, cell in cells {
       expect if model.is_determined(as_read, at) { shown[at] is not none } else { cell == "?" }
+      if cell == "?" and model.is_determined(trusted, at) { has_hidden_flow = true }
       flow = shown[at] else continue
       expect cell.starts_with("*") == (trusted.links[at].meter is not none and bands[at] is none)
       exact = exact.with_meter(at, Tolerance {})
@@ -590,7 +599,9 @@ fn expect_flows(rows: [List<Text>], case: Case, trusted: Plant) {
     legend.push(["* inferred from the meters"])
   }
 
-  if shown_cells.has("?") or trusted.unmetered().any(at => not model.is_determined(trusted, at)) {
+  if has_hidden_flow {
+    legend.push(["? unknown, as the readings that were taken don't determine it"])
+  } else if trusted.unmetered().any(at => not model.is_determined(trusted, at)) {
     legend.push(["? unknown, as it's on a loop that has no meter"])
   }
 
