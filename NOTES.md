@@ -48,6 +48,8 @@ None.
 - In a table of flows, a gap has the flow that the other meters give, with `*` before it unless the
   column's heading has one. Any flow that the day's gaps leave undetermined is a plain `?` (rule 6),
   even a suspect's in its own table.
+- A table has one note on `?`. It blames the readings that were taken if a full row would have given
+  any of its `?`s, and otherwise a loop that has no meter.
 - A tank's gauge is a meter like any other, and can be accused.
 - The meters and gauges that could have the wrong sign come straight after the headline, in the
   order in which they're declared. That accuses nobody, clears nobody and adds no table.
@@ -75,7 +77,8 @@ None.
 - Water may run either way in any pipe, so a negative inferred flow is shown and isn't a mismatch.
 - A meter on a pipe "would tell" suspects apart only if, on some day, the checks at its two ends
   couldn't both pass, whatever it read. Those are the checks that are left by that day's gaps.
-  Otherwise it "might not", and is listed last.
+  Otherwise it "might not", and is listed last. The reason that's given is "the tolerances or a gap"
+  if any day of the spell has a gap, and otherwise "the tolerances".
 - No pipe is advised for suspects that only the tolerances or gaps confuse, and the advice assumes a
   perfect meter.
 - There's no limit on the number of tables.

@@ -124,10 +124,11 @@ blank day counts as explained, at any ratio and with either sign, just when that
       Tue  1200.000  *1200.000  1200.000
       Wed         ?          ?         ?
       * inferred from the meters
-      ? unknown, as it's on a loop that has no meter
+      ? unknown, as the readings that were taken don't determine it
 
 A gap is filled with the flow that the other meters give, and has a `*` unless its column's heading
-does. Any flow that they don't determine that day is a `?`.
+does. Any flow that they don't determine that day is a `?`. If a full row wouldn't have given any of
+a table's `?`s either, its note says "as it's on a loop that has no meter" instead.
 
 A meter or gauge that's in no check on any day is listed as unchecked, even if it was never read. If
 a full row would check it, the list says that "gaps leave it out of every day's checks". That
@@ -177,8 +178,7 @@ flows.
   more exact than they are. Leaving out the meters that weren't read, and a suspect in its own table,
   when deciding which flows are a `?` is only tested.
 - A new meter on an advised pipe puts those suspects in different checks, on a day with no gaps. The
-  tolerances or a gap may still hide the fault, and the report's word on that is only tested. It blames the tolerances even
-  where a gap is the cause.
+  tolerances or a gap may still hide the fault, and the report's word on that is only tested.
 - The least and the most that a check's "in - out" could be are added up exactly from its meters'
   allowed ranges.
 

@@ -24,7 +24,7 @@ pub fn of_days(plant: Plant, days: [Day], diagnosis: Diagnosis) -> Text {
     headline(diagnosis),
     wrong_signs_section(plant, diagnosis.wrong_signs),
     suspects_section(plant, days, diagnosis),
-    advice_section(plant, days, diagnosis.suspects()),
+    advice_section(plant, days, diagnosis),
     low_meters_section(plant, days, diagnosis),
     checks_section(plant),
     unchecked_section(plant, coverage.unchecked_meters(plant, days)),
@@ -79,8 +79,13 @@ fn suspects_section(plant: Plant, days: [Day], diagnosis: Diagnosis) -> Text {
   section("Suspects", rows)
 }
 
-fn advice_section(plant: Plant, days: [Day], suspects: [Size]) -> Text {
+fn advice_section(plant: Plant, days: [Day], diagnosis: Diagnosis) -> Text {
+  run = diagnosis.spell else return ""
+  suspects = diagnosis.suspects()
   if suspects.size < 2 { return "" }
+
+  has_gap = days[run.first..=run.last].any(day => not day.gaps(plant).is_empty())
+  cause = if has_gap { "the tolerances or a gap" } else { "the tolerances" }
   var decisive = List<List<Text>>(), doubtful = List<List<Text>>()
   for item in advice.advise(plant, suspects) {
     place = "on {label(plant.links[item.link])}"
@@ -88,7 +93,7 @@ fn advice_section(plant: Plant, days: [Day], suspects: [Size]) -> Text {
     if item.is_decisive(plant, days) {
       decisive.push([place, "would tell {sides}"])
     } else {
-      doubtful.push([place, "might not tell {sides}, as the tolerances could hide the fault"])
+      doubtful.push([place, "might not tell {sides}, as {cause} could hide the fault"])
     }
   }
 
@@ -249,10 +254,11 @@ fn flows_section(heading: Str, plant: Plant, days: [Day], outcomes: [Outcome]) -
   names = plant.links.map(link => if link.is_metered() { label(link) } else { label(link) + "*" })
   var rows: List<List<Text>> = [row(["day"]) + names]
 
-  // Which flows are known depends on the day's gaps, and many days have the same ones.
+  // Which flows are known depends on the day's gaps, and many days have the same ones. Gaps can
+  // only hide flows that a full row would give, and never reveal one.
   in_full_row = determined_flows(plant)
   var by_gaps = Map.of_pairs([(List<Size>(), in_full_row)])
-  var has_inferred = not plant.unmetered().is_empty(), has_unknown = in_full_row.has(false)
+  var has_inferred = not plant.unmetered().is_empty(), has_hidden = false
   for at, day in days {
     :balanced(flows) = outcomes[at] else {
       rows.push(row([day.name]) + List.filled(plant.links.size, "-"))
@@ -268,7 +274,7 @@ fn flows_section(heading: Str, plant: Plant, days: [Day], outcomes: [Outcome]) -
       "?"
     })
 
-    if is_determined.has(false) { has_unknown = true }
+    if is_determined != in_full_row { has_hidden = true }
     for gap in gaps.filter(meter => is_determined[meter]) {
       cells[gap].insert(0, "*")
       has_inferred = true
@@ -282,7 +288,9 @@ fn flows_section(heading: Str, plant: Plant, days: [Day], outcomes: [Outcome]) -
 
   var text = section(heading, rows, alignments)
   if has_inferred { text.add("  * inferred from the meters\n") }
-  if has_unknown {
+  if has_hidden {
+    text.add("  ? unknown, as the readings that were taken don't determine it\n")
+  } else if in_full_row.has(false) {
     text.add("  ? unknown, as it's on a loop that has no meter\n")
   }
 
