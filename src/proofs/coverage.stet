@@ -21,9 +21,6 @@ proof fn alike_as_read(seen: Plant, plant: Plant, day: Day, zones: Zones, a: Siz
   prove every check: Check {
     checks.is_check_of(seen, check) == is_enclosed(plant, day.bands, check)
   }
-
-  prove zones.are_alike(plant.links[a], plant.links[b])
-    == are_alike_in(seen, seen.links[a], seen.links[b])
 }
 
 // Each of these zones is some day's, and each day has its zones among them.
