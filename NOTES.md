@@ -58,8 +58,8 @@ None.
   that are in none can all pass at once.
 - Checks are summed in one row only if pipes among the row's own places join them all, and leaving
   out any one of them would make the row fail by less, or pass. A row fails by the size of its
-  "in - out" less what's allowed. A day's sums follow its other rows, in their first places' order of
-  declaration.
+  "in - out" less what's allowed. A day's sums follow its other rows, in their first places' order
+  of declaration.
 - A suspect's reading has to be within its tolerance of the ratio times its true flow, on every day
   that it's said to explain, including those that balance. The range of ratios is printed rounded
   outward.

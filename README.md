@@ -176,7 +176,7 @@ flows.
   none of a full row's checks.
 - An inferred flow is the only one that the metered flows allow. Those have tolerances, so it's no
   more exact than they are. Leaving out the meters that weren't read, and a suspect in its own table,
-  when deciding which flows are a `?` is only tested.
+  when deciding which flows are a `?` is only tested, and so is the reason that's given for one.
 - A new meter on an advised pipe puts those suspects in different checks, on a day with no gaps. The
   tolerances or a gap may still hide the fault, and the report's word on that is only tested.
 - The least and the most that a check's "in - out" could be are added up exactly from its meters'
@@ -210,8 +210,8 @@ means:
 - Reading the plant's file, splitting the CSV into rows and cells, skipping blank rows, refusing a
   repeated header, and reading a number from a cell.
 - That every flow which could be known is shown, on the days that get flows.
-- Which checks are listed as a day's mismatches, with or without gaps, which of them are summed in one
-  row, and that gaps are listed and marked.
+- Which checks are listed as a day's mismatches, with or without gaps, which of them are summed in
+  one row, and that gaps are listed and marked.
 - That a file with no gaps gets the report that it did before gaps were accepted, unless it has a
   repeated header, and apart from the sums under "Mismatches".
 - That every pipe which would put alike suspects in different checks is listed, and that a second
