@@ -78,7 +78,7 @@ days, and the report ends with "Flows on the other days", which trusts every met
 - A `#` begins a comment at the start of a line or after a space.
 - A pipe with no `meter` is unmetered, and a tank with no `gauge` has its change inferred. Only
   a pipe has a meter and only a tank has a gauge, so a `junction` or `outside` line can't have
-  either word.
+  either word. A gauge counts as a meter, and can be accused like any other.
 - A tolerance is a percentage of the reading, a volume, or their sum. It's a hard limit, so allow for
   everything that a healthy meter may be out by. A leak that isn't described looks like a fault.
 
@@ -143,6 +143,13 @@ Gaps can also make meters alike. If `mid` is blank on each day of the spell, not
 - A meter that drifts, or goes wrong twice, may fit nothing. So may one whose signs are reversed on
   only some days, as a ratio is never negative.
 - A meter that explains every day may really have been further out for fewer days.
+- A small mismatch in an unrelated train can clear a plainly faulty meter. So can a trickle on a shut
+  line, if the tolerance is only a percentage.
+- "Flows on the other days" may fill a gap from the accused meter, on a day that its fault could have
+  reached.
+- A flow that runs backwards, such as an overflow of -4000, is shown but isn't pointed out, and isn't
+  a mismatch.
+- A `Total` row is taken for a day.
 - A gap can hide a fault, as that day has fewer checks.
 - A new meter only helps while the fault lasts.
 - A pipe is only advised for suspects that a full row's checks can't tell apart. None is advised for
