@@ -1,6 +1,7 @@
 import random
 import ./model
 import ./plant_file
+import ./plants
 import ./readings
 
 fn settle_text(description: Str, totals: Str) -> Outcome {
@@ -8,23 +9,15 @@ fn settle_text(description: Str, totals: Str) -> Outcome {
   settle(plant, readings.parse(plant, totals)[0].bands)
 }
 
-const pair = "outside o\njunction j\npipe a o -> j meter 1\npipe b j -> o meter 3"
-
 test "a mismatch is shared in proportion to the tolerances, right up to their sum" {
-  expect settle_text(pair, "day,a,b\n1,100,102") == :balanced([100_500, 100_500])
-  expect settle_text(pair, "day,a,b\n1,100,104") == :balanced([101_000, 101_000])
-  expect settle_text(pair, "day,a,b\n1,100,104.001") is :mismatched(_)
+  uneven = plants.one_junction("1", "3")
+  expect settle_text(uneven, "day,a,b\n1,100,102") == :balanced([100_500, 100_500])
+  expect settle_text(uneven, "day,a,b\n1,100,104") == :balanced([101_000, 101_000])
+  expect settle_text(uneven, "day,a,b\n1,100,104.001") is :mismatched(_)
 }
 
 test "two checks that pass apart can fail together" {
-  chain = """
-    outside o
-    junction j k
-    pipe a o -> j meter 1
-    pipe b j -> k meter 10
-    pipe c k -> o meter 1
-    """
-  expect settle_text(chain, "day,a,b,c\n1,105,100,95")
+  expect settle_text(plants.rough_middle, "day,in,mid,out\n1,105,100,95")
     == :mismatched(Check { is_inside: [false, true, true] })
 }
 

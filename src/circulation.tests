@@ -1,13 +1,8 @@
 import ./plant_file
-
-fn line() -> Plant {
-  plant_file.parse(
-    "outside o\njunction j k\npipe a o -> j meter 0\npipe b j -> k\npipe c k -> o meter 0"
-  )
-}
+import ./plants
 
 test "a surplus moves through unmetered pipes, and through meters that have room" {
-  plant = line()
+  plant = plant_file.parse(plants.mains_with("0", "", "0"))
   bands: List<Band?> = [Band { low: 10, high: 10 }, none, Band { low: 5, high: 11 }]
   var circulation = Circulation.new(plant, bands)
   expect circulation.surplus == [-2, 10, -8]
@@ -16,7 +11,7 @@ test "a surplus moves through unmetered pipes, and through meters that have room
 }
 
 test "what can't leave is trapped" {
-  plant = line()
+  plant = plant_file.parse(plants.mains_with("0", "", "0"))
   bands: List<Band?> = [Band { low: 10, high: 10 }, none, Band { low: 5, high: 7 }]
   var circulation = Circulation.new(plant, bands)
   expect circulation.drain(bands) == Check { is_inside: [false, true, true] }

@@ -1,6 +1,7 @@
 import random
 import ./model { Case }
 import ./plant_file
+import ./plants { mains }
 
 fn accused_in(description: Str, totals: Str) -> Text {
   plant = plant_file.parse(description)
@@ -8,23 +9,15 @@ fn accused_in(description: Str, totals: Str) -> Text {
   plant.meters().filter(at => diagnosis.is_accused[at]).map(at => plant.links[at].name).join(" ")
 }
 
-const chain = """
-  outside o
-  junction j k
-  pipe a o -> j meter 1%
-  pipe b j -> k meter 1%
-  pipe c k -> o meter 1%
-  """
-
 test "a meter between two checks is accused alone" {
-  expect accused_in(chain, "day,a,b,c\n1,100,110,100\n2,200,221,201") == "b"
-  expect accused_in(chain, "day,a,b,c\n1,-100,-110,-100") == "b"
+  expect accused_in(mains, "day,in,mid,out\n1,100,110,100\n2,200,221,201") == "mid"
+  expect accused_in(mains, "day,in,mid,out\n1,-100,-110,-100") == "mid"
 }
 
 test "nobody is accused of a low reading, a changing ratio or a second meter's fault" {
-  expect accused_in(chain, "day,a,b,c\n1,100,90,100") == ""
-  expect accused_in(chain, "day,a,b,c\n1,100,110,100\n2,100,130,100") == ""
-  expect accused_in(chain, "day,a,b,c\n1,100,110,100\n2,100,100,110") == ""
+  expect accused_in(mains, "day,in,mid,out\n1,100,90,100") == ""
+  expect accused_in(mains, "day,in,mid,out\n1,100,110,100\n2,100,130,100") == ""
+  expect accused_in(mains, "day,in,mid,out\n1,100,110,100\n2,100,100,110") == ""
 }
 
 test "a meter that reads high for the spell is accused, even if another explains every day" {
@@ -36,8 +29,8 @@ test "a meter that reads high for the spell is accused, even if another explains
 }
 
 test "meters side by side are accused together, though the ratio fits only one" {
-  split = "{chain}\npipe b2 j -> k meter 1%"
-  expect accused_in(split, "day,a,b,b2,c\n1,100,108,10,100\n2,100,12,90,100") == "b b2"
+  split = "{mains}\npipe mid2 a -> b meter 1%"
+  expect accused_in(split, "day,in,mid,mid2,out\n1,100,108,10,100\n2,100,12,90,100") == "mid mid2"
 }
 
 test "a tank's gauge can be accused" {

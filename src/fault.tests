@@ -1,10 +1,11 @@
 import random
 import ./model { Case }
 import ./plant_file
+import ./plants
 import ./ratios { Ratio }
 
 fn fit_of_first(totals: Str) -> Ratios? {
-  plant = plant_file.parse("outside o\njunction j\npipe a o -> j meter 1\npipe b j -> o meter 1")
+  plant = plant_file.parse(plants.one_junction("1", "1"))
   fitting_ratios(plant, readings.parse(plant, "day,a,b\n{totals}"), 0)
 }
 
@@ -16,20 +17,18 @@ test "one ratio has to fit every day, even those that balance" {
   expect fit_of_first("1,110,100\n2,0,0") is not none
 }
 
-const chain = "outside o\njunction j k\npipe a o -> j meter 1\npipe b j -> k meter 1"
-  + "\npipe c k -> o meter 1"
-
 test "a meter's blank day is explained at any ratio, just when it balances" {
-  plant = plant_file.parse(chain)
-  days = readings.parse(plant, "day,a,b,c\n1,100,0,102\n2,100,0,103").map(day => day.without(1))
+  plant = plant_file.parse(plants.mains_with("1", "1", "1"))
+  days =
+    readings.parse(plant, "day,in,mid,out\n1,100,0,102\n2,100,0,103").map(day => day.without(1))
   expect fitting_ratios(plant, days[..1], 1) == Ratios.all()
   expect fitting_ratios(plant, days, 1) is none
 }
 
 test "a meter that gaps leave unchecked may have any ratio, but isn't dead if it reads a flow" {
-  plant = plant_file.parse(chain)
-  days =
-    readings.parse(plant, "day,a,b,c\n1,0,1,0\n2,0,100,0").map(day => day.without(0).without(2))
+  plant = plant_file.parse(plants.mains_with("1", "1", "1"))
+  days = readings.parse(plant, "day,in,mid,out\n1,0,1,0\n2,0,100,0")
+    .map(day => day.without(0).without(2))
   expect fitting_ratios(plant, days[..1], 1) == Ratios.all()
   expect fitting_ratios(plant, days, 1) == Ratios.all().above_zero()
 }

@@ -4,6 +4,7 @@ import random
 import server/scenarios { CommandResult, run_command, start_command, write_file }
 import ./model { Case }
 import ./plant { Link, Plant }
+import ./plants { exact_tank, mains, mains_with, rough_middle, unmetered_middle }
 
 const works: [u8] = embed "../examples/works.plant"
 
@@ -80,29 +81,22 @@ test "a mismatch within the tolerances is balanced, and accuses nobody" with sce
   })
 }
 
-const chain = """
-  outside river town
-  junction j k
-  pipe a river -> j meter 1
-  pipe b j -> k meter 10
-  pipe c k -> town meter 1
-  """
-
 test "shows each check that fails, or their sum if only that does" with scenarios {
   with_tool(() => {
-    result = run_on(chain, "day,a,b,c\n1,9,9,9\n2,100,120,100\n3,105,100,95\n4,95,100,105")
+    result =
+      run_on(rough_middle, "day,in,mid,out\n1,9,9,9\n2,100,120,100\n3,105,100,95\n4,95,100,105")
     expect result.exit_code == 1
     expect result.stdout.starts_with("The mismatch is beyond the tolerances on 3 of 4 days.\n")
     expect result.stdout.ends_with("""
       Mismatches
         day  check  in - out  allowed
-        2    j       -20.000   11.000
-        2    k        20.000   11.000
-        3    j, k     10.000    2.000
-        4    j, k    -10.000    2.000
+        2    a       -20.000   11.000
+        2    b        20.000   11.000
+        3    a, b     10.000    2.000
+        4    a, b    -10.000    2.000
 
       Flows
-        day      a      b      c
+        day     in    mid    out
         1    9.000  9.000  9.000
         2        -      -      -
         3        -      -      -
@@ -115,58 +109,51 @@ test "shows each check that fails, or their sum if only that does" with scenario
 
 test "a sum that fails is shown even if another check fails that day" with scenarios {
   with_tool(() => {
-    twin = "{chain}\njunction m\npipe x river -> m meter 1\npipe y m -> town meter 1"
-    expect run_on(twin, "day,a,b,c,x,y\n1,105,100,95,50,50\n2,105,100,95,60,50").stdout.contains("""
+    twin = "{rough_middle}\njunction m\npipe x river -> m meter 1\npipe y m -> town meter 1"
+    totals = "day,in,mid,out,x,y\n1,105,100,95,50,50\n2,105,100,95,60,50"
+    expect run_on(twin, totals).stdout.contains("""
       Mismatches
         day  check  in - out  allowed
-        1    j, k     10.000    2.000
+        1    a, b     10.000    2.000
         2    m        10.000    2.000
-        2    j, k     10.000    2.000
+        2    a, b     10.000    2.000
 
       """)
   })
 }
 
-const pair = """
-  outside river town
-  junction j k
-  pipe a river -> j meter 1
-  pipe b j -> k
-  pipe c k -> town meter 1
-  """
-
 test "meters in line are accused together, with the flows for each case" with scenarios {
   with_tool(() => {
-    expect run_on(pair, "day,a,c\nMon,110,100\nTue,11,10") == CommandResult {
+    expect run_on(unmetered_middle, "day,in,out\nMon,110,100\nTue,11,10") == CommandResult {
       exit_code: 1,
       stdout: """
         The mismatch is beyond the tolerances on 1 of 2 days.
 
         Suspects
-          a  explains every day if it reads 7.92% to 12.13% high
-             the checks can't tell it from c
-          c  explains every day if it reads 7.33% to 10.82% low
-             the checks can't tell it from a
+          in   explains every day if it reads 7.92% to 12.13% high
+               the checks can't tell it from out
+          out  explains every day if it reads 7.33% to 10.82% low
+               the checks can't tell it from in
 
         Another meter
-          on b                    would tell a from c
+          on mid                  would tell in from out
           in line with a suspect  would tell that one from all the others
 
         Checks (in = out)
-          j, k:  a = c
+          a, b:  in = out
 
         Mismatches
           day  check  in - out  allowed
-          Mon  j, k     10.000    2.000
+          Mon  a, b     10.000    2.000
 
-        Flows if a is at fault
-          day       a*       b*        c
+        Flows if in is at fault
+          day      in*     mid*      out
           Mon  100.000  100.000  100.000
           Tue   10.000   10.000   10.000
           * inferred from the meters
 
-        Flows if c is at fault
-          day        a       b*       c*
+        Flows if out is at fault
+          day       in     mid*     out*
           Mon  110.000  110.000  110.000
           Tue   11.000   11.000   11.000
           * inferred from the meters
@@ -236,9 +223,8 @@ test "a small suspect's flow keeps to its ratio, whatever the large meters are o
 
 test "once the advised meter is fitted, only the faulty one is accused" with scenarios {
   with_tool(() => {
-    improved = pair.replace("j -> k", "j -> k meter 1")
-    expect run_on(improved, "day,a,b,c\nMon,110,100,100").stdout
-      .contains("Suspects\n  a  explains every day if it reads 7.92% to 12.13% high\n\nChecks")
+    expect run_on(mains_with("1", "1", "1"), "day,in,mid,out\nMon,110,100,100").stdout
+      .contains("Suspects\n  in  explains every day if it reads 7.92% to 12.13% high\n\nChecks")
   })
 }
 
@@ -271,35 +257,27 @@ test "a meter isn't promised to help where the tolerances would hide the fault" 
 
 test "a suspect that no ratio fits is still listed, and a ratio may have no end" with scenarios {
   with_tool(() => {
-    expect run_on(pair, "day,a,c\nMon,50,0\nTue,0,0").stdout
-      .contains("a  explains every day if it reads at least 4800.00% high\n")
-    split = "{pair}\npipe d k -> town meter 1"
-    expect run_on(split, "day,a,c,d\nMon,110,100,0\nTue,110,0,100").stdout
-      .contains("c  no constant ratio fits it\n     the checks can't tell it from a, d\n")
+    expect run_on(unmetered_middle, "day,in,out\nMon,50,0\nTue,0,0").stdout
+      .contains("in   explains every day if it reads at least 4800.00% high\n")
+    split = "{unmetered_middle}\npipe spur b -> town meter 1"
+    expect run_on(split, "day,in,out,spur\nMon,110,100,0\nTue,110,0,100").stdout
+      .contains("out   no constant ratio fits it\n        the checks can't tell it from in, spur\n")
   })
 }
 
 test "a meter that could only be reading low is named, but not accused" with scenarios {
   with_tool(() => {
-    expect run_on(chain, "day,a,b,c\nMon,100,50,100").stdout.starts_with("""
+    expect run_on(rough_middle, "day,in,mid,out\nMon,100,50,100").stdout.starts_with("""
       The mismatch is beyond the tolerances on 1 of 1 day.
       No one meter reading high by a constant ratio explains it. Nobody is accused.
 
       Not accused, but could be reading low
-        b  explains every day if it reads 39.39% to 60.40% low
+        mid  explains every day if it reads 39.39% to 60.40% low
 
       Checks
       """)
   })
 }
-
-const mains = """
-  outside river town
-  junction a b
-  pipe in river -> a meter 1%
-  pipe mid a -> b meter 1%
-  pipe out b -> town meter 1%
-  """
 
 test "a sum leaves out trains that have no part in it, and two that fail get a row each"
     with scenarios {
@@ -453,54 +431,49 @@ test "if nobody is accused, each meter that could be reading low gets a table" w
 
 test "a tank whose falls were entered as rises is named, and its outlet is still accused"
     with scenarios {
-  tank = """
-    outside river town
-    tank t gauge 0
-    pipe in river -> t meter 0
-    pipe out t -> town meter 0
-    """
   with_tool(() => {
-    expect run_on(tank, "day,in,t,out\nMon,1000,100,1100\nTue,2000,200,2200\n") == CommandResult {
-      exit_code: 1,
-      stdout: """
-        The mismatch is beyond the tolerances on 2 of 2 days.
+    expect run_on(exact_tank, "day,in,t,out\nMon,1000,100,1100\nTue,2000,200,2200\n")
+      == CommandResult {
+        exit_code: 1,
+        stdout: """
+          The mismatch is beyond the tolerances on 2 of 2 days.
 
-        Could have the wrong sign
-          change(t)  every day balances with its signs reversed
+          Could have the wrong sign
+            change(t)  every day balances with its signs reversed
 
-        Suspects
-          change(t)  no constant ratio fits it
-                     the checks can't tell it from in, out
-          in         explains every day if it reads 16.66% to 16.67% low
-                     the checks can't tell it from change(t), out
-          out        explains every day if it reads 22.22% to 22.23% high
-                     the checks can't tell it from change(t), in
+          Suspects
+            change(t)  no constant ratio fits it
+                       the checks can't tell it from in, out
+            in         explains every day if it reads 16.66% to 16.67% low
+                       the checks can't tell it from change(t), out
+            out        explains every day if it reads 22.22% to 22.23% high
+                       the checks can't tell it from change(t), in
 
-        Another meter
-          in line with a suspect  would tell that one from all the others
+          Another meter
+            in line with a suspect  would tell that one from all the others
 
-        Checks (in = out)
-          t:  in = change(t) + out
+          Checks (in = out)
+            t:  in = change(t) + out
 
-        Mismatches
-          day  check  in - out  allowed
-          Mon  t      -200.000    0.000
-          Tue  t      -400.000    0.000
+          Mismatches
+            day  check  in - out  allowed
+            Mon  t      -200.000    0.000
+            Tue  t      -400.000    0.000
 
-        Flows if in is at fault
-          day  change(t)       in*       out
-          Mon    100.000  1200.000  1100.000
-          Tue    200.000  2400.000  2200.000
-          * inferred from the meters
+          Flows if in is at fault
+            day  change(t)       in*       out
+            Mon    100.000  1200.000  1100.000
+            Tue    200.000  2400.000  2200.000
+            * inferred from the meters
 
-        Flows if out is at fault
-          day  change(t)        in      out*
-          Mon    100.000  1000.000   900.000
-          Tue    200.000  2000.000  1800.000
-          * inferred from the meters
+          Flows if out is at fault
+            day  change(t)        in      out*
+            Mon    100.000  1000.000   900.000
+            Tue    200.000  2000.000  1800.000
+            * inferred from the meters
 
-        """,
-    }
+          """,
+      }
   })
 }
 
@@ -588,13 +561,6 @@ test "a meter that starts to read high is accused for the spell" with scenarios 
 }
 
 test "a fault can hide on days with little or no flow" with scenarios {
-  plant = """
-    outside river town
-    junction a b
-    pipe in river -> a meter 5
-    pipe mid a -> b meter 5
-    pipe out b -> town meter 5
-    """
   totals = """
     day,in,mid,out
     d1,1000,1000,1000
@@ -608,7 +574,7 @@ test "a fault can hide on days with little or no flow" with scenarios {
     d9,0,0,0
     """
   with_tool(() => {
-    expect run_on(plant, totals) == CommandResult {
+    expect run_on(mains_with("5", "5", "5"), totals) == CommandResult {
       exit_code: 1,
       stdout: """
         The mismatch is beyond the tolerances on 2 of 9 days.
@@ -779,12 +745,6 @@ test "a meter that dies for a spell is named, and its days get their flows" with
 }
 
 test "a gauge can be accused for a spell, with likes that no ratio fits" with scenarios {
-  plant = """
-    outside river town
-    tank t gauge 0
-    pipe in river -> t meter 0
-    pipe out t -> town meter 0
-    """
   totals = """
     day,in,t,out
     Mon,1000,150,900
@@ -793,7 +753,7 @@ test "a gauge can be accused for a spell, with likes that no ratio fits" with sc
     Thu,1000,100,900
     """
   with_tool(() => {
-    expect run_on(plant, totals) == CommandResult {
+    expect run_on(exact_tank, totals) == CommandResult {
       exit_code: 1,
       stdout: """
         The mismatch is beyond the tolerances on 2 of 4 days.
@@ -937,13 +897,6 @@ test "a meter that goes wrong twice fits nothing" with scenarios {
 }
 
 test "a meter that explains every day isn't named for the spell" with scenarios {
-  plant = """
-    outside river town
-    junction a b
-    pipe in river -> a meter 0
-    pipe mid a -> b meter 0
-    pipe out b -> town meter 0
-    """
   totals = """
     day,in,mid,out
     Mon,0,0,0
@@ -951,7 +904,7 @@ test "a meter that explains every day isn't named for the spell" with scenarios 
     Wed,2000,2200,2000
     """
   with_tool(() => {
-    expect run_on(plant, totals) == CommandResult {
+    expect run_on(mains_with("0", "0", "0"), totals) == CommandResult {
       exit_code: 1,
       stdout: """
         The mismatch is beyond the tolerances on 2 of 3 days.
@@ -1623,8 +1576,8 @@ test "a drawn plant's files give its report, whatever the columns' order" (seed:
 
 test "bad readings are refused" with scenarios {
   with_tool(() => {
-    expect run_on(chain, "day,a,c\n1,9,9")
-      == refusal("readings: line 1: expected a column for 'b' after the day's column")
+    expect run_on(rough_middle, "day,in,out\n1,9,9")
+      == refusal("readings: line 1: expected a column for 'mid' after the day's column")
     expect run_command("works x") == refusal("x: no such file or folder")
   })
 }

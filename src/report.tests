@@ -3,6 +3,7 @@ import random
 import ./diagnosis { diagnose }
 import ./model { Case, Finding, PassingFault }
 import ./plant_file
+import ./plants
 import ./ratios { Ratio }
 import ./volume { Band, Tolerance }
 
@@ -87,7 +88,7 @@ test "the largest readings and tolerances don't overflow" {
 }
 
 test "nor does the least ratio, on a day when gaps put no limit on the flow" {
-  plant = plant_file.parse("outside o\njunction j\npipe a o -> j meter 0\npipe b j -> o meter 0")
+  plant = plant_file.parse(plants.one_junction("0", "0"))
   days = readings.parse(plant, "day,a,b\nMon,1000000000000,0.001\nTue,,1000000000000")
   most = 1_000_000_000_000_000
   expect printed_flows(plant, days) == [[1, 1], [most, most], [most, most], [none, none]]

@@ -1,9 +1,10 @@
 import ./model
 import ./plant_file
+import ./plants
 import ./ratios { Ratio }
 
 fn fit_of_first(totals: Str) -> Fit? {
-  plant = plant_file.parse("outside o\njunction j\npipe a o -> j meter 1\npipe b j -> o meter 0")
+  plant = plant_file.parse(plants.one_junction("1", "0"))
   days = readings.parse(plant, "day,a,b\n{totals}")
   fit(plant, days, try spell_in(plant, days), 0)
 }
