@@ -1,4 +1,5 @@
-// These tests run the real main on a simulated machine.
+// Runs the real main on a simulated machine. The examples of whole reports and of refusals are in
+// end_to_end/, with a file for each topic.
 import decimal
 import random
 import server/scenarios { CommandResult, run_command, start_command, write_file }
@@ -8,45 +9,23 @@ import ./plants { exact_tank, mains, mains_with, rough_middle, unmetered_middle 
 
 const works: [u8] = embed "../examples/works.plant"
 
-fn with_tool(scene: fn()) {
+// Runs the scene on a machine that has the example plant in a file named "works".
+pub fn with_tool(scene: fn()) {
   scenarios.run(main, autostart: false, () => {
     write_file("works", works)
     scene()
   })
 }
 
-fn refusal(message: Str) -> CommandResult {
-  CommandResult { exit_code: 2, stderr: "which-meter: {message}\n" }
-}
-
-test "lists the checks, and the meters that are in none" with scenarios {
-  with_tool(() => {
-    expect run_command("works") == CommandResult {
-      stdout: """
-        Checks (in = out)
-          inlet, clarifier, filters:  raw = sludge + filtered
-          clearwell:                  filtered = change(clearwell) + supply + sample
-
-        Unchecked meters (in no check, so a fault in one would go unseen)
-          rinse
-
-        """,
-    }
-  })
-}
-
-test "says so if there are no checks" with scenarios {
-  with_tool(() => {
-    write_file("open", "outside o\njunction j\npipe a o -> j meter 1\npipe b j -> o")
-    expect run_command("open").stdout.starts_with("Checks (in = out)\n  none\n\nUnchecked")
-  })
-}
-
 // Runs the command on these two files.
-fn run_on(description: Str, totals: Str) -> CommandResult {
+pub fn run_on(description: Str, totals: Str) -> CommandResult {
   write_file("plant", description)
   write_file("readings", totals)
   run_command("plant readings")
+}
+
+pub fn refusal(message: Str) -> CommandResult {
+  CommandResult { exit_code: 2, stderr: "which-meter: {message}\n" }
 }
 
 const bypassed = """
@@ -78,47 +57,6 @@ test "a mismatch within the tolerances is balanced, and accuses nobody" with sce
 
         """,
     }
-  })
-}
-
-test "shows each check that fails, or their sum if only that does" with scenarios {
-  with_tool(() => {
-    result =
-      run_on(rough_middle, "day,in,mid,out\n1,9,9,9\n2,100,120,100\n3,105,100,95\n4,95,100,105")
-    expect result.exit_code == 1
-    expect result.stdout.starts_with("The mismatch is beyond the tolerances on 3 of 4 days.\n")
-    expect result.stdout.ends_with("""
-      Mismatches
-        day  check  in - out  allowed
-        2    a       -20.000   11.000
-        2    b        20.000   11.000
-        3    a, b     10.000    2.000
-        4    a, b    -10.000    2.000
-
-      Flows
-        day     in    mid    out
-        1    9.000  9.000  9.000
-        2        -      -      -
-        3        -      -      -
-        4        -      -      -
-        - no flows fit that day's readings
-
-      """)
-  })
-}
-
-test "a sum that fails is shown even if another check fails that day" with scenarios {
-  with_tool(() => {
-    twin = "{rough_middle}\njunction m\npipe x river -> m meter 1\npipe y m -> town meter 1"
-    totals = "day,in,mid,out,x,y\n1,105,100,95,50,50\n2,105,100,95,60,50"
-    expect run_on(twin, totals).stdout.contains("""
-      Mismatches
-        day  check  in - out  allowed
-        1    a, b     10.000    2.000
-        2    m        10.000    2.000
-        2    a, b     10.000    2.000
-
-      """)
   })
 }
 
@@ -275,79 +213,6 @@ test "a meter that could only be reading low is named, but not accused" with sce
         mid  explains every day if it reads 39.39% to 60.40% low
 
       Checks
-      """)
-  })
-}
-
-test "a sum leaves out trains that have no part in it, and two that fail get a row each"
-    with scenarios {
-  trains = """
-    {mains}
-    junction standby c d
-    pipe s_in river -> standby meter 1%
-    pipe s_out standby -> town meter 1%
-    pipe in2 river -> c meter 1%
-    pipe mid2 c -> d meter 1%
-    pipe out2 d -> town meter 1%
-    """
-  totals = """
-    day,in,mid,out,s_in,s_out,in2,mid2,out2
-    Mon,1000,1015,1030,0,0,100,100,100
-    Tue,1000,1015,1030,9900,10100,100,100,100
-    Wed,1000,1015,1030,100,103,100,101.5,103
-    """
-  with_tool(() => {
-    expect run_on(trains, totals) == CommandResult {
-      exit_code: 1,
-      stdout: """
-        The mismatch is beyond the tolerances on 3 of 3 days.
-        No one meter reading high by a constant ratio explains it. Nobody is accused.
-
-        Checks (in = out)
-          a:        in = mid
-          b:        mid = out
-          standby:  s_in = s_out
-          c:        in2 = mid2
-          d:        mid2 = out2
-
-        Mismatches
-          day  check    in - out  allowed
-          Mon  a, b      -30.000   20.300
-          Tue  a, b      -30.000   20.300
-          Wed  standby    -3.000    2.030
-          Wed  a, b      -30.000   20.300
-          Wed  c, d       -3.000    2.030
-
-        Flows
-          day  in  mid  out  s_in  s_out  in2  mid2  out2
-          Mon   -    -    -     -      -    -     -     -
-          Tue   -    -    -     -      -    -     -     -
-          Wed   -    -    -     -      -    -     -     -
-          - no flows fit that day's readings
-
-        """,
-    }
-  })
-}
-
-test "a sum leaves out the checks in its own train that add nothing to it" with scenarios {
-  line = """
-    outside river town
-    junction a b c d e
-    pipe p river -> a meter 1%
-    pipe q a -> b meter 1%
-    pipe r b -> c meter 1%
-    pipe s c -> d meter 1%
-    pipe t d -> e meter 1%
-    pipe u e -> town meter 1%
-    """
-  with_tool(() => {
-    expect run_on(line, "day,p,q,r,s,t,u\nMon,1000,1000,1000,1015,1030,1030").stdout.contains("""
-      Mismatches
-        day  check  in - out  allowed
-        Mon  c, d    -30.000   20.300
-
-      Flows
       """)
   })
 }
@@ -1183,17 +1048,6 @@ test "a meter with a gap can still have the wrong sign" with scenarios {
   })
 }
 
-test "beside a gap, text and a short row are still refused" with scenarios {
-  with_tool(() => {
-    expect run_on(mains, "day,in,mid,out\nMon,1000,,1000\nTue,1200,n/a,1200\n") == refusal(
-      "readings: line 3: 'mid' reads 'n/a': expected a number of up to a trillion, "
-        + "with at most 3 decimal places"
-    )
-    expect run_on(mains, "day,in,mid,out\nMon,1000,1000,\nTue,1200,1200\n")
-      == refusal("readings: line 3: expected 4 cells, not 3")
-  })
-}
-
 test "a round that was missed altogether balances, and has no known flows" with scenarios {
   with_tool(() => {
     expect run_on(mains, "day,in,mid,out\nMon,900,900,900\nTue,,,") == CommandResult {
@@ -1237,75 +1091,6 @@ test "a meter wasn't dead on a day when it read a flow, even if nothing checked 
     expect run_on(mains, "day,in,mid,out\nMon,1000,0,1000\nTue,,0,\nWed,,1200,").stdout.contains(
       "  mid  explains Mon if it reads 100.00% low\n       it could have lasted until Tue\n"
     )
-  })
-}
-
-test "a meter that gaps leave out of every day's checks is unchecked" with scenarios {
-  totals = "day,in,mid,out\nMon,99999,,\nTue,,500,500\nWed,,,"
-  with_tool(() => {
-    expect run_on(mains, totals) == CommandResult {
-      stdout: """
-        Every day balances within the tolerances. Nobody is accused.
-
-        Checks (in = out)
-          a:  in = mid
-          b:  mid = out
-
-        Unchecked meters (in no check, so a fault in one would go unseen)
-          in  gaps leave it out of every day's checks
-
-        Missing readings
-          Mon  mid, out
-          Tue  in
-          Wed  in, mid, out
-
-        Flows
-          day         in         mid         out
-          Mon  99999.000  *99999.000  *99999.000
-          Tue   *500.000     500.000     500.000
-          Wed          ?           ?           ?
-          * inferred from the meters
-          ? unknown, as the readings that were taken don't determine it
-
-        """,
-    }
-  })
-}
-
-test "an unread gauge is unchecked, and so are the outlets that it hides" with scenarios {
-  totals = """
-    day,raw,sludge,filtered,clearwell,supply,sample,rinse
-    Mon,5008,148,4860,,9450,6,3
-    Tue,5296,161,5135,,10460,6,4
-    """
-  with_tool(() => {
-    write_file("readings", totals)
-    expect run_command("works readings") == CommandResult {
-      stdout: """
-        Every day balances within the tolerances. Nobody is accused.
-
-        Checks (in = out)
-          inlet, clarifier, filters:  raw = sludge + filtered
-          clearwell:                  filtered = change(clearwell) + supply + sample
-
-        Unchecked meters (in no check, so a fault in one would go unseen)
-          change(clearwell)  gaps leave it out of every day's checks
-          supply             gaps leave it out of every day's checks
-          sample             gaps leave it out of every day's checks
-          rinse
-
-        Missing readings
-          Mon  change(clearwell)
-          Tue  change(clearwell)
-
-        Flows
-          day  change(clearwell)       raw    dosed*   sludge  settled*  filtered     supply  sample  rinse  lab_waste*
-          Mon         *-4596.000  5008.000  5008.000  148.000  4860.000  4860.000   9450.000   6.000  3.000       9.000
-          Tue         *-5331.000  5296.000  5296.000  161.000  5135.000  5135.000  10460.000   6.000  4.000      10.000
-          * inferred from the meters
-
-        """,
-    }
   })
 }
 
@@ -1571,79 +1356,6 @@ test "a drawn plant's files give its report, whatever the columns' order" (seed:
           stdout: report.of_days(case.plant, case.days, diagnose(case.plant, case.days)),
         }
       }
-  })
-}
-
-test "bad readings are refused" with scenarios {
-  with_tool(() => {
-    expect run_on(rough_middle, "day,in,out\n1,9,9")
-      == refusal("readings: line 1: expected a column for 'mid' after the day's column")
-    expect run_command("works x") == refusal("x: no such file or folder")
-  })
-}
-
-test "a repeated header is refused, even if the meters' names are numbers" with scenarios {
-  numbered = """
-    outside river town
-    junction a b
-    pipe 101 river -> a meter 1%
-    pipe 102 a -> b meter 1%
-    pipe 201 b -> town meter 1%
-    """
-  header = each("day,101,102,201", "date, 201,101,102")
-  totals = "day,101,102,201\nMon,1000,1000,1000\n{header}\nTue,1000,1000,1000\n"
-  with_tool(() => {
-    expect run_on(numbered, totals) == refusal("readings: line 3: this row is a repeated header")
-  })
-}
-
-test "a bad plant is refused" with scenarios {
-  with_tool(() => {
-    write_file("bad", "\npipe p")
-    expect run_command("bad") == refusal("bad: line 2: expected 'pipe NAME FROM -> TO'")
-    expect run_command("x") == refusal("x: no such file or folder")
-    expect run_command("").exit_code == 2
-  })
-}
-
-test "a gauge on a junction is refused, and so is a meter on the outside" with scenarios {
-  pipes = "pipe in river -> j meter 1%\npipe out j -> town meter 1%\n"
-  totals = "day,in,out\nMon,1000,1000\n"
-  reason = "only a tank has a gauge and only a pipe has a meter"
-  with_tool(() => {
-    expect run_on("outside river town\njunction j gauge 5\n{pipes}", totals)
-      == refusal("plant: line 2: 'gauge' can't be on this line: {reason}")
-    expect run_on("outside town river meter 1%\njunction j\n{pipes}", totals)
-      == refusal("plant: line 1: 'meter' can't be on this line: {reason}")
-  })
-}
-
-test "a pipe can't be named like a tank's change" with scenarios {
-  plant = """
-    outside river town
-    tank t gauge 5
-    pipe change(t) river -> t meter 1%
-    pipe out t -> town meter 1%
-    """
-  with_tool(() => {
-    expect run_on(plant, "day,change(t),t,out\nMon,1100,100,1000\n") == refusal(
-      "plant: line 3: a pipe's name can't begin with 'change(', which marks a tank in the report"
-    )
-  })
-}
-
-test "a pipe can't be named like an inferred flow" with scenarios {
-  plant = """
-    outside river town
-    junction j k
-    pipe a j -> k
-    pipe a* river -> j meter 1%
-    pipe out k -> town meter 1%
-    """
-  with_tool(() => {
-    expect run_on(plant, "day,a*,out\nMon,1000,1000\n") == refusal(
-      "plant: line 4: a pipe's name can't end with '*', which marks an inferred flow in the report"
-    )
   })
 }
 
