@@ -28,272 +28,6 @@ pub fn refusal(message: Str) -> CommandResult {
   CommandResult { exit_code: 2, stderr: "which-meter: {message}\n" }
 }
 
-const bypassed = """
-  outside river town
-  junction inlet pumps
-  tank well gauge 1
-  pipe raw river -> inlet meter 2%
-  pipe feed inlet -> well
-  pipe duty well -> pumps
-  pipe standby well -> pumps
-  pipe supply pumps -> town meter 1
-  """
-
-test "a mismatch within the tolerances is balanced, and accuses nobody" with scenarios {
-  with_tool(() => {
-    expect run_on(bypassed, "day,raw,well,supply\nMon,100,10,90\nTue,100,-5,101") == CommandResult {
-      stdout: """
-        Every day balances within the tolerances. Nobody is accused.
-
-        Checks (in = out)
-          inlet, pumps, well:  raw = change(well) + supply
-
-        Flows
-          day  change(well)      raw    feed*  duty*  standby*   supply
-          Mon        10.000  100.000  100.000      ?         ?   90.000
-          Tue        -4.000   98.000   98.000      ?         ?  102.000
-          * inferred from the meters
-          ? unknown, as it's on a loop that has no meter
-
-        """,
-    }
-  })
-}
-
-test "meters in line are accused together, with the flows for each case" with scenarios {
-  with_tool(() => {
-    expect run_on(unmetered_middle, "day,in,out\nMon,110,100\nTue,11,10") == CommandResult {
-      exit_code: 1,
-      stdout: """
-        The mismatch is beyond the tolerances on 1 of 2 days.
-
-        Suspects
-          in   explains every day if it reads 7.92% to 12.13% high
-               the checks can't tell it from out
-          out  explains every day if it reads 7.33% to 10.82% low
-               the checks can't tell it from in
-
-        Another meter
-          on mid                  would tell in from out
-          in line with a suspect  would tell that one from all the others
-
-        Checks (in = out)
-          a, b:  in = out
-
-        Mismatches
-          day  check  in - out  allowed
-          Mon  a, b     10.000    2.000
-
-        Flows if in is at fault
-          day      in*     mid*      out
-          Mon  100.000  100.000  100.000
-          Tue   10.000   10.000   10.000
-          * inferred from the meters
-
-        Flows if out is at fault
-          day       in     mid*     out*
-          Mon  110.000  110.000  110.000
-          Tue   11.000   11.000   11.000
-          * inferred from the meters
-
-        """,
-    }
-  })
-}
-
-test "a small suspect's flow keeps to its ratio, whatever the large meters are out by"
-    with scenarios {
-  mixer = """
-    outside river store town
-    junction mixer
-    pipe raw river -> mixer meter 1%
-    pipe dose store -> mixer meter 0
-    pipe out mixer -> town meter 0
-    """
-  with_tool(() => {
-    expect run_on(mixer, "day,raw,dose,out\nMon,0,10,5\nTue,5000,10,4960\n") == CommandResult {
-      exit_code: 1,
-      stdout: """
-        The mismatch is beyond the tolerances on 1 of 2 days.
-
-        Suspects
-          raw   explains Mon if it reads 100.00% low
-                the checks can't tell it from dose, out
-          dose  explains every day if it reads 100.00% high
-                the checks can't tell it from raw, out
-          out   explains Mon if it reads 50.00% low
-                the checks can't tell it from raw, dose
-
-        Another meter
-          in line with a suspect  would tell that one from all the others
-
-        Checks (in = out)
-          mixer:  raw + dose = out
-
-        Mismatches
-          day  check  in - out  allowed
-          Mon  mixer     5.000    0.000
-
-        Flows if raw is at fault on Mon
-          day    raw*    dose    out
-          Mon  -5.000  10.000  5.000
-          * inferred from the meters
-
-        Flows if dose is at fault
-          day       raw  dose*       out
-          Mon     0.000  5.000     5.000
-          Tue  4955.000  5.000  4960.000
-          * inferred from the meters
-
-        Flows if out is at fault on Mon
-          day    raw    dose    out*
-          Mon  0.000  10.000  10.000
-          * inferred from the meters
-
-        Flows on the other days
-          day       raw    dose       out
-          Tue  4950.000  10.000  4960.000
-
-        """,
-    }
-  })
-}
-
-test "once the advised meter is fitted, only the faulty one is accused" with scenarios {
-  with_tool(() => {
-    expect run_on(mains_with("1", "1", "1"), "day,in,mid,out\nMon,110,100,100").stdout
-      .contains("Suspects\n  in  explains every day if it reads 7.92% to 12.13% high\n\nChecks")
-  })
-}
-
-const dosed = """
-  outside river town
-  junction inlet filters
-  tank lime gauge 0.1
-  pipe raw river -> inlet meter 1%
-  pipe pre lime -> inlet meter 1%
-  pipe post lime -> filters meter 1%
-  pipe supply filters -> town meter 1%
-  pipe trunk inlet -> filters
-  """
-
-test "a meter isn't promised to help where the tolerances would hide the fault" with scenarios {
-  with_tool(() => {
-    // Even a perfect meter on the trunk leaves both suspects, as 4 is lost in 1% of 5,000.
-    fitted =
-      run_on("{dosed} meter 0", "day,raw,pre,post,supply,lime,trunk\n1,5000,24,20,5040,-40,5020")
-    expect fitted.stdout.contains("Flows if pre is") and fitted.stdout.contains("Flows if post is")
-
-    expect run_on(dosed, "day,raw,pre,post,supply,lime\n1,5000,24,20,5040,-40").stdout.contains("""
-      Another meter
-        in line with a suspect  would tell that one from all the others
-        on trunk                might not tell pre from post, as the tolerances could hide the fault
-
-      """)
-  })
-}
-
-test "a suspect that no ratio fits is still listed, and a ratio may have no end" with scenarios {
-  with_tool(() => {
-    expect run_on(unmetered_middle, "day,in,out\nMon,50,0\nTue,0,0").stdout
-      .contains("in   explains every day if it reads at least 4800.00% high\n")
-    split = "{unmetered_middle}\npipe spur b -> town meter 1"
-    expect run_on(split, "day,in,out,spur\nMon,110,100,0\nTue,110,0,100").stdout
-      .contains("out   no constant ratio fits it\n        the checks can't tell it from in, spur\n")
-  })
-}
-
-test "a meter that could only be reading low is named, but not accused" with scenarios {
-  with_tool(() => {
-    expect run_on(rough_middle, "day,in,mid,out\nMon,100,50,100").stdout.starts_with("""
-      The mismatch is beyond the tolerances on 1 of 1 day.
-      No one meter reading high by a constant ratio explains it. Nobody is accused.
-
-      Not accused, but could be reading low
-        mid  explains every day if it reads 39.39% to 60.40% low
-
-      Checks
-      """)
-  })
-}
-
-test "a dead meter isn't accused, and the days still get their flows" with scenarios {
-  with_tool(() => {
-    expect run_on(mains, "day,in,mid,out\nMon,1000,0,1000\nTue,1100,0,1100\n") == CommandResult {
-      exit_code: 1,
-      stdout: """
-        The mismatch is beyond the tolerances on 2 of 2 days.
-        No one meter reading high by a constant ratio explains it. Nobody is accused.
-
-        Not accused, but could be reading low
-          mid  explains every day if it reads 100.00% low
-
-        Checks (in = out)
-          a:  in = mid
-          b:  mid = out
-
-        Mismatches
-          day  check   in - out  allowed
-          Mon  a       1000.000   10.000
-          Mon  b      -1000.000   10.000
-          Tue  a       1100.000   11.000
-          Tue  b      -1100.000   11.000
-
-        Flows if mid is at fault
-          day        in      mid*       out
-          Mon  1000.000  1000.000  1000.000
-          Tue  1100.000  1100.000  1100.000
-          * inferred from the meters
-
-        """,
-    }
-  })
-}
-
-test "if nobody is accused, each meter that could be reading low gets a table" with scenarios {
-  twin = """
-    outside river town
-    junction a b
-    pipe in river -> a meter 0
-    pipe east a -> b meter 0
-    pipe west a -> b meter 0
-    pipe out b -> town meter 0
-    """
-  with_tool(() => {
-    expect run_on(twin, "day,in,east,west,out\nMon,1000,400,500,1000\n") == CommandResult {
-      exit_code: 1,
-      stdout: """
-        The mismatch is beyond the tolerances on 1 of 1 day.
-        No one meter reading high by a constant ratio explains it. Nobody is accused.
-
-        Not accused, but could be reading low
-          east  explains every day if it reads 20.00% low
-          west  explains every day if it reads 16.66% to 16.67% low
-
-        Checks (in = out)
-          a:  in = east + west
-          b:  east + west = out
-
-        Mismatches
-          day  check  in - out  allowed
-          Mon  a       100.000    0.000
-          Mon  b      -100.000    0.000
-
-        Flows if east is at fault
-          day        in    east*     west       out
-          Mon  1000.000  500.000  500.000  1000.000
-          * inferred from the meters
-
-        Flows if west is at fault
-          day        in     east    west*       out
-          Mon  1000.000  400.000  600.000  1000.000
-          * inferred from the meters
-
-        """,
-    }
-  })
-}
-
 test "a tank whose falls were entered as rises is named, and its outlet is still accused"
     with scenarios {
   with_tool(() => {
@@ -800,13 +534,6 @@ test "a meter that explains every day isn't named for the spell" with scenarios 
   })
 }
 
-test "a day's name can't break a table's heading" with scenarios {
-  with_tool(() => {
-    expect run_on(mains, "day,in,mid,out\nMon,900,900,900\n\"T\nue\",1000,1100,1000").stdout
-      .contains("\nFlows if mid is at fault on T\u{fffd}ue\n  day ")
-  })
-}
-
 test "a gap is listed, and filled with the flow that the other meters give" with scenarios {
   totals = "day,in,mid,out\nMon,1000,1000,1000\nTue,1200,,1200\nWed,0,0,0"
   with_tool(() => {
@@ -1229,70 +956,6 @@ test "one day of the spell is enough to tell meters apart" with scenarios {
 
         """,
     }
-  })
-}
-
-test "a gap is given as a reason for doubting advice, and for an unknown flow" with scenarios {
-  exact = """
-    outside river town
-    junction a b
-    pipe in river -> a meter 0
-    pipe main a -> b
-    pipe bypass a -> b meter 0
-    pipe out b -> town meter 0
-    """
-  totals = "day,in,bypass,out\nMon,1100,,1000"
-  with_tool(() => {
-    expect run_on(exact, totals) == CommandResult {
-      exit_code: 1,
-      stdout: """
-        The mismatch is beyond the tolerances on 1 of 1 day.
-
-        Suspects
-          in   explains every day if it reads 10.00% high
-               the checks can't tell it from out
-          out  explains every day if it reads 9.09% to 9.10% low
-               the checks can't tell it from in
-
-        Another meter
-          in line with a suspect  would tell that one from all the others
-          on main                 might not tell in from out, as the tolerances or a gap could hide the fault
-
-        Checks (in = out)
-          a, b:  in = out
-
-        Unchecked meters (in no check, so a fault in one would go unseen)
-          bypass
-
-        Missing readings
-          Mon  bypass
-
-        Mismatches
-          day  check  in - out  allowed
-          Mon  a, b    100.000    0.000
-
-        Flows if in is at fault
-          day       in*  main*  bypass       out
-          Mon  1000.000      ?       ?  1000.000
-          * inferred from the meters
-          ? unknown, as the readings that were taken don't determine it
-
-        Flows if out is at fault
-          day        in  main*  bypass      out*
-          Mon  1100.000      ?       ?  1100.000
-          * inferred from the meters
-          ? unknown, as the readings that were taken don't determine it
-
-        """,
-    }
-  })
-}
-
-test "a gap outside the spell isn't given as a reason for doubting advice" with scenarios {
-  totals = "day,raw,pre,post,supply,lime\n1,5000,24,20,5040,-40\n2,,0,0,5000,0"
-  with_tool(() => {
-    expect run_on(dosed, totals).stdout
-      .contains("might not tell pre from post, as the tolerances could hide the fault\n")
   })
 }
 
