@@ -100,3 +100,47 @@ test "a gap outside the spell isn't given as a reason for doubting advice" with 
       .contains("might not tell pre from post, as the tolerances could hide the fault\n")
   })
 }
+
+test "advice comes between the suspects and the meters that could be reading low" with scenarios {
+  totals = "day,raw,pre,post,supply,lime\nMon,5000,24,20,5040,-40\n"
+  with_tool(() => {
+    expect run_on(dosed, totals) == CommandResult {
+      exit_code: 1,
+      stdout: """
+        The mismatch is beyond the tolerances on 1 of 1 day.
+
+        Suspects
+          pre   explains every day if it reads 17.04% to 23.05% high
+                the checks can't tell it from post
+          post  explains every day if it reads 21.17% to 29.00% high
+                the checks can't tell it from pre
+
+        Another meter
+          in line with a suspect  would tell that one from all the others
+          on trunk                might not tell pre from post, as the tolerances could hide the fault
+
+        Not accused, but could be reading low
+          change(lime)  explains every day if it reads 7.94% to 10.22% low
+
+        Checks (in = out)
+          inlet, filters:  raw + pre + post = supply
+          lime:            0 = change(lime) + pre + post
+
+        Mismatches
+          day  check  in - out  allowed
+          Mon  lime     -4.000    0.540
+
+        Flows if pre is at fault
+          day  change(lime)       raw    pre*    post    supply    trunk*
+          Mon       -40.000  5000.000  20.000  20.000  5040.000  5020.000
+          * inferred from the meters
+
+        Flows if post is at fault
+          day  change(lime)       raw     pre   post*    supply    trunk*
+          Mon       -40.000  5000.000  24.000  16.000  5040.000  5024.000
+          * inferred from the meters
+
+        """,
+    }
+  })
+}

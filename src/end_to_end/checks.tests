@@ -94,3 +94,34 @@ test "an unread gauge is unchecked, and so are the outlets that it hides" with s
     }
   })
 }
+
+test "a dead end is a check, and a tank with no gauge is in none" with scenarios {
+  plant = """
+    outside river town drain
+    junction inlet filters spur
+    tank well gauge 5
+    tank sump
+    pipe raw river -> inlet meter 1%
+    pipe dosed inlet -> filters
+    pipe wash filters -> sump meter 2%
+    pipe filtered filters -> well meter 1%
+    pipe supply well -> town meter 1%
+    pipe stub well -> spur meter 1
+    pipe waste sump -> drain meter 2%
+    """
+  with_tool(() => {
+    write_file("plant", plant)
+    expect run_command("plant") == CommandResult {
+      stdout: """
+        Checks (in = out)
+          inlet, filters:  raw = wash + filtered
+          spur:            stub = 0
+          well:            filtered = change(well) + supply + stub
+
+        Unchecked meters (in no check, so a fault in one would go unseen)
+          waste
+
+        """,
+    }
+  })
+}

@@ -143,3 +143,60 @@ test "a day's name can't break a table's heading" with scenarios {
       .contains("\nFlows if mid is at fault on T\u{fffd}ue\n  day ")
   })
 }
+
+test "a flow that runs backwards isn't pointed out, and a Total row is a day" with scenarios {
+  plant = """
+    outside river town drain
+    junction j
+    pipe in river -> j meter 1%
+    pipe out j -> town meter 1%
+    pipe overflow j -> drain
+    """
+  totals = "day,in,out\nMon,1000,5000\nTue,1000,900\nTotal,2000,5900\n"
+  with_tool(() => {
+    expect run_on(plant, totals) == CommandResult {
+      stdout: """
+        Every day balances within the tolerances. Nobody is accused.
+
+        Checks (in = out)
+          none
+
+        Unchecked meters (in no check, so a fault in one would go unseen)
+          in
+          out
+
+        Flows
+          day          in       out  overflow*
+          Mon    1000.000  5000.000  -4000.000
+          Tue    1000.000   900.000    100.000
+          Total  2000.000  5900.000  -3900.000
+          * inferred from the meters
+
+        """,
+    }
+  })
+}
+
+test "files from Windows are read, and a mismatch may take up all of the tolerances"
+    with scenarios {
+  plant = "\u{feff}# One junction\r\noutside river town\r\njunction j\r\n"
+    + "pipe in river -> j meter 1% + 2  # the intake\r\npipe out j -> town meter 3\r\n"
+  totals = "\u{feff}date,out,in\r\nMon,106,100\r\nTue,-193,-200\r\n\"Wed\",5.051,0.05\r\n,,\r\n"
+  with_tool(() => {
+    expect run_on(plant, totals) == CommandResult {
+      stdout: """
+        Every day balances within the tolerances. Nobody is accused.
+
+        Checks (in = out)
+          j:  in = out
+
+        Flows
+          day        in       out
+          Mon   103.000   103.000
+          Tue  -196.000  -196.000
+          Wed     2.051     2.051
+
+        """,
+    }
+  })
+}

@@ -241,3 +241,44 @@ test "one day of the spell is enough to tell meters apart" with scenarios {
     }
   })
 }
+
+test "a gap is filled from the accused meter, on a day that its fault could have reached"
+    with scenarios {
+  totals = "day,in,mid,out\nMon,1000,1000,1000\nTue,1000,1500,1000\nWed,,1500,\n"
+  with_tool(() => {
+    expect run_on(mains, totals) == CommandResult {
+      exit_code: 1,
+      stdout: """
+        The mismatch is beyond the tolerances on 1 of 3 days.
+
+        Suspects
+          mid  explains Tue if it reads 47.02% to 53.04% high
+               it could have lasted until Wed
+
+        Checks (in = out)
+          a:  in = mid
+          b:  mid = out
+
+        Missing readings
+          Wed  in, out
+
+        Mismatches
+          day  check  in - out  allowed
+          Tue  a      -500.000   25.000
+          Tue  b       500.000   25.000
+
+        Flows if mid is at fault on Tue
+          day        in      mid*       out
+          Tue  1000.000  1000.000  1000.000
+          * inferred from the meters
+
+        Flows on the other days
+          day         in       mid        out
+          Mon   1000.000  1000.000   1000.000
+          Wed  *1500.000  1500.000  *1500.000
+          * inferred from the meters
+
+        """,
+    }
+  })
+}

@@ -86,3 +86,10 @@ test "a repeated header is refused, even if the meters' names are numbers" with 
     expect run_on(numbered, totals) == refusal("readings: line 3: this row is a repeated header")
   })
 }
+
+test "a repeated day is refused, even with spaces around its name" with scenarios {
+  totals = "day,in,mid,out\nMon,1000,1000,1000\n\nTue,900,900,900\n Mon ,1000,1000,1000\n"
+  with_tool(() => {
+    expect run_on(mains, totals) == refusal("readings: line 5: there's already a row for 'Mon'")
+  })
+}

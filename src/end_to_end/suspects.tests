@@ -100,3 +100,79 @@ test "a dead meter isn't accused, and the days still get their flows" with scena
     }
   })
 }
+
+test "a flow that could be 0 puts no end to one suspect's range, and the other could be dead"
+    with scenarios {
+  totals = "day,in,out\nMon,50,0.5\n"
+  with_tool(() => {
+    expect run_on(unmetered_middle, totals) == CommandResult {
+      exit_code: 1,
+      stdout: """
+        The mismatch is beyond the tolerances on 1 of 1 day.
+
+        Suspects
+          in   explains every day if it reads at least 3166.66% high
+               the checks can't tell it from out
+          out  explains every day if it reads 96.93% to 100.00% low
+               the checks can't tell it from in
+
+        Another meter
+          on mid                  would tell in from out
+          in line with a suspect  would tell that one from all the others
+
+        Checks (in = out)
+          a, b:  in = out
+
+        Mismatches
+          day  check  in - out  allowed
+          Mon  a, b     49.500    2.000
+
+        Flows if in is at fault
+          day    in*   mid*    out
+          Mon  0.500  0.500  0.500
+          * inferred from the meters
+
+        Flows if out is at fault
+          day      in    mid*    out*
+          Mon  50.000  50.000  50.000
+          * inferred from the meters
+
+        """,
+    }
+  })
+}
+
+test "a trickle on a shut line clears a faulty meter, if the tolerance is only a percentage"
+    with scenarios {
+  totals = "day,in,mid,out\nMon,1000,1100,1000\nTue,0,1,0\nWed,1000,1100,1000\n"
+  with_tool(() => {
+    expect run_on(mains, totals) == CommandResult {
+      exit_code: 1,
+      stdout: """
+        The mismatch is beyond the tolerances on 3 of 3 days.
+        No one meter reading high by a constant ratio explains it. Nobody is accused.
+
+        Checks (in = out)
+          a:  in = mid
+          b:  mid = out
+
+        Mismatches
+          day  check  in - out  allowed
+          Mon  a      -100.000   21.000
+          Mon  b       100.000   21.000
+          Tue  a        -1.000    0.010
+          Tue  b         1.000    0.010
+          Wed  a      -100.000   21.000
+          Wed  b       100.000   21.000
+
+        Flows
+          day  in  mid  out
+          Mon   -    -    -
+          Tue   -    -    -
+          Wed   -    -    -
+          - no flows fit that day's readings
+
+        """,
+    }
+  })
+}
