@@ -1,4 +1,5 @@
 import random
+import ./draw
 import ./model
 import ./plant_file
 import ./readings
@@ -41,7 +42,7 @@ test "advice is decisive on a day with a gap, unless water could bypass the new 
 
 test "a pipe is advised for two meters exactly when metering it tells them apart" (seed: u32) {
   var rng = random.new(seed)
-  plant = model.busy_plant(edit rng)
+  plant = draw.busy_plant(edit rng)
   suspects = plant.meters().filter(meter => model.is_checked(plant, meter))
   advice = advise(plant, suspects)
   for link in plant.unmetered() {
@@ -61,7 +62,7 @@ test "a pipe is advised for two meters exactly when metering it tells them apart
 
 test "a second meter in line with a suspect tells it from all the others" (seed: u32) {
   var rng = random.new(seed)
-  plant = model.busy_plant(edit rng)
+  plant = draw.busy_plant(edit rng)
   for suspect in plant.meters().filter(meter => model.is_checked(plant, meter)) {
     joint = plant.places.size
     var links = copy plant.links

@@ -1,4 +1,5 @@
 import random
+import ./draw
 import ./model
 import ./plant_file
 import ./plants
@@ -23,8 +24,8 @@ test "two checks that pass apart can fail together" {
 
 test "honest readings balance, and an unchecked meter keeps its reading" (seed: u32) {
   var rng = random.new(seed)
-  plant = model.busy_plant(edit rng)
-  bands = model.bands_for(plant, model.true_flows(plant, edit rng), edit rng)
+  plant = draw.busy_plant(edit rng)
+  bands = draw.bands_for(plant, draw.true_flows(plant, edit rng), edit rng)
   :balanced(flows) = settle(plant, bands) else panic("honest readings were a mismatch")
   expect model.is_balanced(plant, flows)
   for at, band in bands {
@@ -36,9 +37,9 @@ test "honest readings balance, and an unchecked meter keeps its reading" (seed: 
 
 test "a day balances exactly when the model says that it can" (seed: u32) {
   var rng = random.new(seed)
-  plant = model.busy_plant(edit rng)
-  var flows = model.true_flows(plant, edit rng)
+  plant = draw.busy_plant(edit rng)
+  var flows = draw.true_flows(plant, edit rng)
   for edit flow in flows { flow += rng.below(7) - 3 }
-  bands = model.bands_for(plant, flows, edit rng)
+  bands = draw.bands_for(plant, flows, edit rng)
   expect (settle(plant, bands) is :balanced(_)) == model.can_balance(plant, bands)
 }

@@ -1,12 +1,13 @@
-import ./model { Sketch }
+import ./draw { Sketch }
+import ./model
 
 test "the same meters are unchecked as in the model" (sketches: List<Sketch>) {
-  plant = model.plant_of(sketches)
+  plant = draw.plant_of(sketches)
   expect unchecked_meters(plant) == plant.meters().filter(at => not model.is_checked(plant, at))
 }
 
 test "the same meters are alike as in the model" (sketches: List<Sketch>) {
-  plant = model.plant_of(sketches)
+  plant = draw.plant_of(sketches)
   zones = Zones.of(plant)
   for a in plant.meters() {
     for b in plant.meters() {
@@ -18,7 +19,7 @@ test "the same meters are alike as in the model" (sketches: List<Sketch>) {
 test "the checks that are listed hold every checked meter, and nothing else" (
   sketches: List<Sketch>,
 ) {
-  plant = model.plant_of(sketches)
+  plant = draw.plant_of(sketches)
   listed = Zones.of(plant).checks()
   for at, link in plant.links {
     expect listed.any(check => check.crossing(link) != :neither) == model.is_checked(plant, at)
@@ -28,7 +29,7 @@ test "the checks that are listed hold every checked meter, and nothing else" (
 test "a flow is determined exactly when some balance has it as its only unknown" (
   sketches: List<Sketch>,
 ) {
-  plant = model.plant_of(sketches)
+  plant = draw.plant_of(sketches)
   for link in plant.unmetered() {
     expect is_determined(plant, link) == model.is_determined(plant, link)
   }

@@ -1,4 +1,5 @@
 import random
+import ./draw
 import ./model { Case }
 import ./plant_file
 import ./plants { mains }
@@ -45,10 +46,10 @@ test "a meter that reads high is accused with its likes, unless the days balance
   percent: Percent,
 ) {
   var rng = random.new(seed)
-  plant = model.busy_plant(edit rng)
+  plant = draw.busy_plant(edit rng)
   faulty = rng.below(plant.links.size)
-  whole = Case { plant, days: model.days_with_fault(plant, faulty, percent, edit rng) }
-  days = model.whole_or_gapped(whole, seed).days
+  whole = Case { plant, days: draw.days_with_fault(plant, faulty, percent, edit rng) }
+  days = draw.whole_or_gapped(whole, seed).days
   diagnosis = diagnose(plant, days)
   has_mismatch = not days.all(day => model.can_balance(plant, day.bands))
   expect diagnosis.has_mismatch() == has_mismatch
@@ -68,9 +69,9 @@ test "a meter that reads high is accused with its likes, unless the days balance
 }
 
 test "blanking readings never turns a day that balanced into a mismatch" (seed: u32) {
-  case = model.each_whole_case(seed)
+  case = draw.each_whole_case(seed)
   before = diagnose(case.plant, case.days).outcomes
-  for at, outcome in diagnose(case.plant, model.with_gaps(case, seed).days).outcomes {
+  for at, outcome in diagnose(case.plant, draw.with_gaps(case, seed).days).outcomes {
     if before[at] is :balanced(_) { expect outcome is :balanced(_) }
   }
 }

@@ -1,4 +1,5 @@
 import random
+import ./draw
 import ./model { Case }
 import ./plant_file
 import ./plants
@@ -59,10 +60,10 @@ test "the ratios are exactly those that explain the days in the model" (
   percent: Percent,
 ) {
   var rng = random.new(seed)
-  plant = model.busy_plant(edit rng)
+  plant = draw.busy_plant(edit rng)
   faulty = rng.below(plant.links.size)
-  whole = Case { plant, days: model.days_with_fault(plant, faulty, percent, edit rng) }
-  days = model.whole_or_gapped(whole, seed).days
+  whole = Case { plant, days: draw.days_with_fault(plant, faulty, percent, edit rng) }
+  days = draw.whole_or_gapped(whole, seed).days
   for meter in plant.meters().filter(link => model.is_checked(plant, link)) {
     fit = fitting_ratios(plant, days, meter)
     if meter == faulty { expect fit is not none }

@@ -3,6 +3,7 @@
 import decimal
 import random
 import server/scenarios { CommandResult, run_command, start_command, write_file }
+import ./draw
 import ./model { Case }
 import ./plant { Link, Plant }
 
@@ -70,7 +71,7 @@ fn totals_of(case: Case, columns: [Size]) -> Text {
 
 test "a drawn plant's files give its report, whatever the columns' order" (seed: u32)
     with scenarios {
-  case = model.each_case(seed)
+  case = draw.each_case(seed)
   var columns = case.plant.meters(), rng = random.new(seed)
   rng.shuffle(edit columns)
   with_tool(() => {

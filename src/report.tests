@@ -1,7 +1,8 @@
 // These tests read the report back, since that's all that an operator sees.
 import random
 import ./diagnosis { diagnose }
-import ./model { Case, Finding, PassingFault }
+import ./draw { PassingFault }
+import ./model { Case, Finding }
 import ./plant_file
 import ./plants
 import ./ratios { Ratio }
@@ -27,10 +28,10 @@ type Percent = Int where 90 <= it <= 130
 
 test "the printed flows balance exactly at every junction" (seed: u32, percent: Percent) {
   var rng = random.new(seed)
-  plant = model.busy_plant(edit rng)
+  plant = draw.busy_plant(edit rng)
   faulty = rng.below(plant.links.size)
-  whole = model.days_with_fault(plant, faulty, percent, edit rng)
-  days = model.whole_or_gapped(Case { plant, days: whole }, seed).days
+  whole = draw.days_with_fault(plant, faulty, percent, edit rng)
+  days = draw.whole_or_gapped(Case { plant, days: whole }, seed).days
   rows = printed_flows(plant, days)
   expect rows.size >= days.size
   for flows in rows {
@@ -61,11 +62,11 @@ test "the printed flows balance exactly at every junction" (seed: u32, percent: 
 
 test "with perfect meters, every flow that's printed is the true one" (seed: u32) {
   var rng = random.new(seed)
-  var plant = model.busy_plant(edit rng)
+  var plant = draw.busy_plant(edit rng)
   for meter in plant.meters() { plant = plant.with_meter(meter, Tolerance {}) }
-  truth = model.true_flows(plant, edit rng)
-  whole = Day { name: "Mon", bands: model.bands_for(plant, truth, edit rng) }
-  day = model.whole_or_gapped(Case { plant, days: [whole] }, seed).days[0]
+  truth = draw.true_flows(plant, edit rng)
+  whole = Day { name: "Mon", bands: draw.bands_for(plant, truth, edit rng) }
+  day = draw.whole_or_gapped(Case { plant, days: [whole] }, seed).days[0]
   for link, flow in printed_flows(plant, [day])[0] {
     expect flow
       == if model.is_determined(model.as_read(plant, day.bands), link) { truth[link] } else { none }
@@ -204,7 +205,7 @@ fn excess(error: Int, ratio: Ratio) -> i128 {
 }
 
 test "each suspect is printed with its range and its likes, and nobody else is" (seed: u32) {
-  case = model.each_case(seed)
+  case = draw.each_case(seed)
   plant = case.plant
   diagnosis = diagnose(plant, case.days)
   var rows = printed_rows(case, "Suspects")
@@ -222,7 +223,7 @@ test "each suspect is printed with its range and its likes, and nobody else is" 
 }
 
 test "each other meter that a ratio fits is printed as reading low" (seed: u32) {
-  case = model.each_case(seed)
+  case = draw.each_case(seed)
   diagnosis = diagnose(case.plant, case.days)
   meters = case.plant.meters()
     .filter(at => diagnosis.fits[at] is not none and not diagnosis.is_accused[at])
@@ -244,8 +245,8 @@ fn day_after(case: Case, lines: [List<Text>], words: Str) -> Size? {
 test "a meter that's off for one run of days is named, with a range and days that hold its fault" (
   seed: u32,
 ) {
-  PassingFault { case: whole, meter, percent, first, last } = model.passing_fault(seed)
-  case = model.whole_or_gapped(whole, seed)
+  PassingFault { case: whole, meter, percent, first, last } = draw.passing_fault(seed)
+  case = draw.whole_or_gapped(whole, seed)
   spell = model.spell(case) else return
   name = name_of(case.plant, meter)
   suspects = printed_rows(case, "Suspects")
@@ -266,7 +267,7 @@ test "a meter that's off for one run of days is named, with a range and days tha
 }
 
 test "the headline counts the mismatches, and says if nobody is accused" (seed: u32) {
-  Case { plant, days } = model.each_case(seed)
+  Case { plant, days } = draw.each_case(seed)
   diagnosis = diagnose(plant, days)
   text = of_days(plant, days, diagnosis)
   count = days.count(day => not model.can_balance(plant, day.bands))
@@ -285,15 +286,15 @@ test "a sign is doubted exactly when reversing that meter turns a mismatch into 
   seed: u32,
 ) {
   var rng = random.new(seed)
-  Case { plant, days: drawn } = model.drawn_case(seed)
+  Case { plant, days: drawn } = draw.drawn_case(seed)
   reversed = rng.choice(plant.meters()) else return
-  honest = model.days_with_fault(plant, reversed, 100, edit rng)
+  honest = draw.days_with_fault(plant, reversed, 100, edit rng)
   backwards = model.with_signs_reversed(plant, honest, reversed)
 
   // The signs are all right, all wrong, wrong on some days only, or wrong beside another fault.
   whole =
     each(drawn, backwards, backwards + honest, model.with_signs_reversed(plant, drawn, reversed))
-  days = model.whole_or_gapped(Case { plant, days: whole }, seed).days
+  days = draw.whole_or_gapped(Case { plant, days: whole }, seed).days
   has_mismatch = not days.all(day => model.can_balance(plant, day.bands))
   doubted = plant.meters().filter(
     meter => has_mismatch
@@ -318,7 +319,7 @@ fn doubt(case: Case) -> Text {
 }
 
 test "a pipe is printed for two suspects exactly when metering it parts their checks" (seed: u32) {
-  case = model.each_case(seed)
+  case = draw.each_case(seed)
   plant = case.plant
   diagnosis = diagnose(plant, case.days)
   suspects = plant.meters().filter(meter => diagnosis.is_accused[meter])
@@ -374,7 +375,7 @@ fn seen_by(plant: Plant, days: [Day]) -> Case {
 
 test "a perfect meter that's said to tell suspects apart clears the innocent side" (seed: u32) {
   var rng = random.new(seed)
-  plant = model.busy_plant(edit rng)
+  plant = draw.busy_plant(edit rng)
   var all_metered = copy plant
   for link in plant.unmetered() { all_metered = all_metered.with_meter(link, Tolerance {}) }
 
@@ -382,9 +383,9 @@ test "a perfect meter that's said to tell suspects apart clears the innocent sid
   for faulty in plant.meters() {
     percent = 103 + rng.below(30)
     whole = if is_passing {
-      model.days_with_run(all_metered, faulty, percent, 1, 1 + rng.below(2), edit rng)
+      draw.days_with_run(all_metered, faulty, percent, 1, 1 + rng.below(2), edit rng)
     } else {
-      model.days_with_fault(all_metered, faulty, percent, edit rng)
+      draw.days_with_fault(all_metered, faulty, percent, edit rng)
     }
 
     // The new meter is read on every day.
@@ -412,7 +413,7 @@ test "a perfect meter that's said to tell suspects apart clears the innocent sid
 }
 
 test "a pipe within a failed check is decisive, if no meter bypasses it" (seed: u32) {
-  case = model.each_case(seed)
+  case = draw.each_case(seed)
   plant = case.plant
   if not plant.meters().all(meter => model.is_checked(plant, meter)) { return }
 
@@ -437,7 +438,7 @@ fn places_in(plant: Plant, list: Str) -> List<Size> {
 }
 
 test "the printed checks are the model's" (seed: u32) {
-  case = model.whole_or_gapped(model.drawn_case(seed), seed)
+  case = draw.whole_or_gapped(draw.drawn_case(seed), seed)
   plant = case.plant
   var expected = model.smallest_checks(plant).map(places => {
     sides = [1, -1].map(direction => {
@@ -455,7 +456,7 @@ test "the printed checks are the model's" (seed: u32) {
 test "a meter is unchecked exactly when no day's checks include it, and isn't then accused" (
   seed: u32,
 ) {
-  case = model.each_case(seed)
+  case = draw.each_case(seed)
   plant = case.plant
   suspects = printed_rows(case, "Suspects")
   var expected = List<List<Text>>()
@@ -470,7 +471,7 @@ test "a meter is unchecked exactly when no day's checks include it, and isn't th
 }
 
 test "each day that has gaps is listed with them, and no other is" (seed: u32) {
-  case = model.whole_or_gapped(model.drawn_case(seed), seed)
+  case = draw.whole_or_gapped(draw.drawn_case(seed), seed)
   var expected = List<List<Text>>()
   for day in case.days {
     unread = case.plant.meters().filter(meter => day.bands[meter] is none)
@@ -510,8 +511,8 @@ fn mismatch_row(plant: Plant, day: Day, places: [Size]) -> List<Text>? {
 test "each failed check is printed with its totals, and then any sums of others that fail" (
   seed: u32,
 ) {
-  whole = each(model.drawn_case(seed), model.noisy_case(seed), model.trains_case(seed))
-  case = model.whole_or_gapped(whole, seed)
+  whole = each(draw.drawn_case(seed), draw.noisy_case(seed), draw.trains_case(seed))
+  case = draw.whole_or_gapped(whole, seed)
   plant = case.plant
   rows = printed_rows(case, "Mismatches")
   var expected: List<List<Text>> = [["day", "check", "in - out", "allowed"]]
@@ -544,7 +545,7 @@ test "each failed check is printed with its totals, and then any sums of others 
 }
 
 test "no set of places fails without one of them being in that day's mismatches" (seed: u32) {
-  case = model.whole_or_gapped(each(model.noisy_case(seed), model.trains_case(seed)), seed)
+  case = draw.whole_or_gapped(each(draw.noisy_case(seed), draw.trains_case(seed)), seed)
   plant = case.plant
   rows = printed_rows(case, "Mismatches")
   for day in case.days {
@@ -613,7 +614,7 @@ fn expect_flows(rows: [List<Text>], case: Case, trusted: Plant) {
 test "each suspect that fits, or else each low meter, gets flows that keep the rest in tolerance" (
   seed: u32,
 ) {
-  case = model.each_case(seed)
+  case = draw.each_case(seed)
   plant = case.plant
   diagnosis = diagnose(plant, case.days)
   fitting = plant.meters().filter(at => diagnosis.fits[at] is not none)
@@ -654,13 +655,13 @@ test "one meter that's off by any constant ratio, down to 0, leaves no day witho
   seed: u32,
 ) {
   var rng = random.new(seed)
-  plant = model.busy_plant(edit rng)
+  plant = draw.busy_plant(edit rng)
   percent = each(0, 1 + rng.below(99), 101 + rng.below(200))
   faulty = rng.below(plant.links.size)
   days = if each(true, false) {
-    model.days_with_fault(plant, faulty, percent, edit rng)
+    draw.days_with_fault(plant, faulty, percent, edit rng)
   } else {
-    model.days_with_run(plant, faulty, percent, 1, 1 + rng.below(2), edit rng)
+    draw.days_with_run(plant, faulty, percent, 1, 1 + rng.below(2), edit rng)
   }
 
   rows = printed_flows(plant, days)
@@ -679,7 +680,7 @@ fn agrees(flow: Int, reading: Band, range: (Int, Int?)) -> Bool {
 }
 
 test "a meter's flow in its own table agrees with its reading and its printed range" (seed: u32) {
-  case = model.each_case(seed)
+  case = draw.each_case(seed)
   findings = printed_rows(case, "Suspects") + printed_rows(case, "Not accused")
   for meter in case.plant.meters() {
     name = name_of(case.plant, meter)
@@ -704,7 +705,7 @@ test "a meter's flow in its own table agrees with its reading and its printed ra
 test "a day with gaps has the mismatches and the flows that it would with no meters there" (
   seed: u32,
 ) {
-  Case { plant, days } = model.with_gaps(model.noisy_case(seed), seed)
+  Case { plant, days } = draw.with_gaps(draw.noisy_case(seed), seed)
   for day in days {
     unmetered = model.as_read(plant, day.bands)
     mismatches = printed_rows(Case { plant, days: [day] }, "Mismatches")

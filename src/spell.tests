@@ -1,3 +1,4 @@
+import ./draw
 import ./model
 import ./plant_file
 import ./plants
@@ -38,7 +39,7 @@ fn are_same(a: Ratio, b: Ratio) -> Bool {
 }
 
 test "the spell, and each meter's days and ratios, are the model's" (seed: u32) {
-  case = model.each_case(seed)
+  case = draw.each_case(seed)
   (plant, days) = (case.plant, case.days)
   expect spell_in(plant, days).map(found => (found.first, found.last)) == model.spell(case)
   spell = spell_in(plant, days) else return
