@@ -1,5 +1,5 @@
 import random
-import ./draw
+import ./draw { Fault }
 import ./model { Case }
 import ./plant_file
 import ./plants { mains }
@@ -48,7 +48,7 @@ test "a meter that reads high is accused with its likes, unless the days balance
   var rng = random.new(seed)
   plant = draw.busy_plant(edit rng)
   faulty = rng.below(plant.links.size)
-  whole = Case { plant, days: draw.days_with_fault(plant, faulty, percent, edit rng) }
+  whole = Case { plant, days: draw.days_with(plant, Fault { meter: faulty, percent }, edit rng) }
   days = draw.whole_or_gapped(whole, seed).days
   diagnosis = diagnose(plant, days)
   has_mismatch = not days.all(day => model.can_balance(plant, day.bands))
@@ -69,7 +69,7 @@ test "a meter that reads high is accused with its likes, unless the days balance
 }
 
 test "blanking readings never turns a day that balanced into a mismatch" (seed: u32) {
-  case = draw.each_whole_case(seed)
+  case = draw.either_fault(seed)
   before = diagnose(case.plant, case.days).outcomes
   for at, outcome in diagnose(case.plant, draw.with_gaps(case, seed).days).outcomes {
     if before[at] is :balanced(_) { expect outcome is :balanced(_) }

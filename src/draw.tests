@@ -3,6 +3,7 @@ import random
 import ./model { Case }
 import ./plant { Link, Plant }
 import ./readings { Day }
+import ./spell { Run }
 import ./volume { Band, Tolerance }
 
 const place_count = 5
@@ -91,20 +92,29 @@ pub fn bands_for(plant: Plant, flows: [Int], edit rng: random.Rng) -> List<Band?
   bands
 }
 
-// A few days on which one meter reads `percent` percent of its flow, and the rest are honest.
-pub fn days_with_fault(plant: Plant, meter: Int, percent: Int, edit rng: random.Rng) -> List<Day> {
+// The meter reads `percent` percent of its flow on the run's days, or on every day if there's no
+// run.
+pub data Fault { meter: Int, percent: Int, run: Run? = none }
+
+// A few days on which no other reading is out. If the fault has a run, some of them have no flow,
+// so that it can hide on them.
+pub fn days_with(plant: Plant, fault: Fault, edit rng: random.Rng) -> List<Day> {
+  Fault { meter, percent, run } = fault
   var days = List<Day>()
-  for number in 0..1 + rng.below(3) {
-    var flows = true_flows(plant, edit rng).map(flow => flow * 100)
-    flows[meter] = flows[meter] / 100 * percent
-    days.push(Day { name: "{number}", bands: bands_for(plant, flows, edit rng) })
+  for number in 0..=(run?.last else 0) + rng.below(3) {
+    scale = if run is not none and rng.below(4) == 0 { 0 } else { 100 }
+    var flows = true_flows(plant, edit rng).map(flow => flow * scale)
+    is_faulty = if run is some(faulty) { faulty.first <= number <= faulty.last } else { true }
+    if is_faulty { flows[meter] = flows[meter] / 100 * percent }
+    days.push(Day { name: "d{number}", bands: bands_for(plant, flows, edit rng) })
   }
 
   days
 }
 
-// A plant with a tank, and a few days that may have no fault, one, or a little of many.
-pub fn drawn_case(seed: u32) -> Case {
+// A plant with a tank, and a few days on all of which one meter is off by the same ratio, which may
+// be 1. Sometimes the last day instead has many readings that are a little out.
+pub fn lasting_fault(seed: u32) -> Case {
   var rng = random.new(seed)
   pipes = busy_plant(edit rng)
   tank = 1 + rng.below(place_count - 1)
@@ -114,7 +124,7 @@ pub fn drawn_case(seed: u32) -> Case {
 
   faulty = rng.below(plant.links.size)
   percent = [0, 50, 80, 100, 103, 110, 130, 200, 900][rng.below(9)]
-  var days = days_with_fault(plant, faulty, percent, edit rng)
+  var days = days_with(plant, Fault { meter: faulty, percent }, edit rng)
   if rng.below(3) == 0 {
     // Small flows that are each a little out give ratios with no end, and checks that only fail
     // together.
@@ -126,39 +136,18 @@ pub fn drawn_case(seed: u32) -> Case {
   Case { plant, days }
 }
 
-// One meter reads `percent` percent of its flow from the first day to the last, and no other
-// reading is out.
-pub data PassingFault { case: Case, meter: Int, percent: Int, first: Int, last: Int }
+pub data PassingFault { case: Case, meter: Int, percent: Int, run: Run }
 
+// The same kind of plant, with one meter that's off for one run of days, and no other reading out.
 pub fn passing_fault(seed: u32) -> PassingFault {
   var rng = random.new(seed)
-  plant = drawn_case(seed).plant
+  plant = lasting_fault(seed).plant
   meter = rng.choice(plant.meters()) else 0
   percent = [0, 50, 80, 97, 103, 110, 130, 900][rng.below(8)]
   first = rng.below(3)
-  last = first + rng.below(3)
-  days = days_with_run(plant, meter, percent, first, last, edit rng)
-  PassingFault { case: Case { plant, days }, meter, percent, first, last }
-}
-
-// Some of the days have little or no flow, so that the fault can hide on them.
-pub fn days_with_run(
-  plant: Plant,
-  meter: Int,
-  percent: Int,
-  first: Int,
-  last: Int,
-  edit rng: random.Rng,
-) -> List<Day> {
-  var days = List<Day>()
-  for number in 0..=last + rng.below(3) {
-    scale = [0, 100, 100, 100][rng.below(4)]
-    var flows = true_flows(plant, edit rng).map(flow => flow * scale)
-    if first <= number <= last { flows[meter] = flows[meter] / 100 * percent }
-    days.push(Day { name: "d{number}", bands: bands_for(plant, flows, edit rng) })
-  }
-
-  days
+  run = Run { first, last: first + rng.below(3) }
+  days = days_with(plant, Fault { meter, percent, run }, edit rng)
+  PassingFault { case: Case { plant, days }, meter, percent, run }
 }
 
 // The same case, with up to a third of its readings left out, and sometimes all of one meter's.
@@ -183,13 +172,14 @@ pub fn whole_or_gapped(case: Case, seed: u32) -> Case {
   if each(true, false) { case } else { with_gaps(case, seed) }
 }
 
-// A test that calls this runs with both kinds of case.
-pub fn each_whole_case(seed: u32) -> Case {
-  if each(true, false) { drawn_case(seed) } else { passing_fault(seed).case }
+// A test that calls this runs with a lasting fault, and again with a passing one. Neither case has
+// any gaps.
+pub fn either_fault(seed: u32) -> Case {
+  if each(true, false) { lasting_fault(seed) } else { passing_fault(seed).case }
 }
 
-// The same, and with each both whole and with gaps.
-pub fn each_case(seed: u32) -> Case { whole_or_gapped(each_whole_case(seed), seed) }
+// A test that calls this runs four times: with each of those as it is, and again with gaps.
+pub fn either_fault_whole_or_gapped(seed: u32) -> Case { whole_or_gapped(either_fault(seed), seed) }
 
 // A fully metered plant whose readings are all a little out, so that several checks and sums of
 // checks often fail on the same day.

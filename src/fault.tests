@@ -1,5 +1,5 @@
 import random
-import ./draw
+import ./draw { Fault }
 import ./model { Case }
 import ./plant_file
 import ./plants
@@ -62,7 +62,7 @@ test "the ratios are exactly those that explain the days in the model" (
   var rng = random.new(seed)
   plant = draw.busy_plant(edit rng)
   faulty = rng.below(plant.links.size)
-  whole = Case { plant, days: draw.days_with_fault(plant, faulty, percent, edit rng) }
+  whole = Case { plant, days: draw.days_with(plant, Fault { meter: faulty, percent }, edit rng) }
   days = draw.whole_or_gapped(whole, seed).days
   for meter in plant.meters().filter(link => model.is_checked(plant, link)) {
     fit = fitting_ratios(plant, days, meter)

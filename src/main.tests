@@ -71,7 +71,7 @@ fn totals_of(case: Case, columns: [Size]) -> Text {
 
 test "a drawn plant's files give its report, whatever the columns' order" (seed: u32)
     with scenarios {
-  case = draw.each_case(seed)
+  case = draw.either_fault_whole_or_gapped(seed)
   var columns = case.plant.meters(), rng = random.new(seed)
   rng.shuffle(edit columns)
   with_tool(() => {

@@ -1,7 +1,7 @@
 // These tests read the report back, since that's all that an operator sees.
 import random
 import ./diagnosis { diagnose }
-import ./draw { PassingFault }
+import ./draw { Fault, PassingFault }
 import ./model { Case, Finding }
 import ./plant_file
 import ./plants
@@ -30,7 +30,7 @@ test "the printed flows balance exactly at every junction" (seed: u32, percent: 
   var rng = random.new(seed)
   plant = draw.busy_plant(edit rng)
   faulty = rng.below(plant.links.size)
-  whole = draw.days_with_fault(plant, faulty, percent, edit rng)
+  whole = draw.days_with(plant, Fault { meter: faulty, percent }, edit rng)
   days = draw.whole_or_gapped(Case { plant, days: whole }, seed).days
   rows = printed_flows(plant, days)
   expect rows.size >= days.size
@@ -205,7 +205,7 @@ fn excess(error: Int, ratio: Ratio) -> i128 {
 }
 
 test "each suspect is printed with its range and its likes, and nobody else is" (seed: u32) {
-  case = draw.each_case(seed)
+  case = draw.either_fault_whole_or_gapped(seed)
   plant = case.plant
   diagnosis = diagnose(plant, case.days)
   var rows = printed_rows(case, "Suspects")
@@ -223,7 +223,7 @@ test "each suspect is printed with its range and its likes, and nobody else is" 
 }
 
 test "each other meter that a ratio fits is printed as reading low" (seed: u32) {
-  case = draw.each_case(seed)
+  case = draw.either_fault_whole_or_gapped(seed)
   diagnosis = diagnose(case.plant, case.days)
   meters = case.plant.meters()
     .filter(at => diagnosis.fits[at] is not none and not diagnosis.is_accused[at])
@@ -245,7 +245,7 @@ fn day_after(case: Case, lines: [List<Text>], words: Str) -> Size? {
 test "a meter that's off for one run of days is named, with a range and days that hold its fault" (
   seed: u32,
 ) {
-  PassingFault { case: whole, meter, percent, first, last } = draw.passing_fault(seed)
+  PassingFault { case: whole, meter, percent, run } = draw.passing_fault(seed)
   case = draw.whole_or_gapped(whole, seed)
   spell = model.spell(case) else return
   name = name_of(case.plant, meter)
@@ -262,12 +262,12 @@ test "a meter that's off for one run of days is named, with a range and days tha
 
   rest = rows[at + 1..]
   lines = rest[..rest.find_where(cells => cells.size > 1) else rest.size]
-  expect (day_after(case, lines, "it could have begun as early as") else spell.0) <= first
-  expect (day_after(case, lines, "it could have lasted until") else spell.1) >= last
+  expect (day_after(case, lines, "it could have begun as early as") else spell.0) <= run.first
+  expect (day_after(case, lines, "it could have lasted until") else spell.1) >= run.last
 }
 
 test "the headline counts the mismatches, and says if nobody is accused" (seed: u32) {
-  Case { plant, days } = draw.each_case(seed)
+  Case { plant, days } = draw.either_fault_whole_or_gapped(seed)
   diagnosis = diagnose(plant, days)
   text = of_days(plant, days, diagnosis)
   count = days.count(day => not model.can_balance(plant, day.bands))
@@ -286,9 +286,9 @@ test "a sign is doubted exactly when reversing that meter turns a mismatch into 
   seed: u32,
 ) {
   var rng = random.new(seed)
-  Case { plant, days: drawn } = draw.drawn_case(seed)
+  Case { plant, days: drawn } = draw.lasting_fault(seed)
   reversed = rng.choice(plant.meters()) else return
-  honest = draw.days_with_fault(plant, reversed, 100, edit rng)
+  honest = draw.days_with(plant, Fault { meter: reversed, percent: 100 }, edit rng)
   backwards = model.with_signs_reversed(plant, honest, reversed)
 
   // The signs are all right, all wrong, wrong on some days only, or wrong beside another fault.
@@ -319,7 +319,7 @@ fn doubt(case: Case) -> Text {
 }
 
 test "a pipe is printed for two suspects exactly when metering it parts their checks" (seed: u32) {
-  case = draw.each_case(seed)
+  case = draw.either_fault_whole_or_gapped(seed)
   plant = case.plant
   diagnosis = diagnose(plant, case.days)
   suspects = plant.meters().filter(meter => diagnosis.is_accused[meter])
@@ -382,11 +382,8 @@ test "a perfect meter that's said to tell suspects apart clears the innocent sid
   (is_passing, has_gaps) = (each(false, true), each(false, true))
   for faulty in plant.meters() {
     percent = 103 + rng.below(30)
-    whole = if is_passing {
-      draw.days_with_run(all_metered, faulty, percent, 1, 1 + rng.below(2), edit rng)
-    } else {
-      draw.days_with_fault(all_metered, faulty, percent, edit rng)
-    }
+    run: Run? = if is_passing { Run { first: 1, last: 1 + rng.below(2) } } else { none }
+    whole = draw.days_with(all_metered, Fault { meter: faulty, percent, run }, edit rng)
 
     // The new meter is read on every day.
     var days = copy whole
@@ -413,7 +410,7 @@ test "a perfect meter that's said to tell suspects apart clears the innocent sid
 }
 
 test "a pipe within a failed check is decisive, if no meter bypasses it" (seed: u32) {
-  case = draw.each_case(seed)
+  case = draw.either_fault_whole_or_gapped(seed)
   plant = case.plant
   if not plant.meters().all(meter => model.is_checked(plant, meter)) { return }
 
@@ -438,7 +435,7 @@ fn places_in(plant: Plant, list: Str) -> List<Size> {
 }
 
 test "the printed checks are the model's" (seed: u32) {
-  case = draw.whole_or_gapped(draw.drawn_case(seed), seed)
+  case = draw.whole_or_gapped(draw.lasting_fault(seed), seed)
   plant = case.plant
   var expected = model.smallest_checks(plant).map(places => {
     sides = [1, -1].map(direction => {
@@ -456,7 +453,7 @@ test "the printed checks are the model's" (seed: u32) {
 test "a meter is unchecked exactly when no day's checks include it, and isn't then accused" (
   seed: u32,
 ) {
-  case = draw.each_case(seed)
+  case = draw.either_fault_whole_or_gapped(seed)
   plant = case.plant
   suspects = printed_rows(case, "Suspects")
   var expected = List<List<Text>>()
@@ -471,7 +468,7 @@ test "a meter is unchecked exactly when no day's checks include it, and isn't th
 }
 
 test "each day that has gaps is listed with them, and no other is" (seed: u32) {
-  case = draw.whole_or_gapped(draw.drawn_case(seed), seed)
+  case = draw.whole_or_gapped(draw.lasting_fault(seed), seed)
   var expected = List<List<Text>>()
   for day in case.days {
     unread = case.plant.meters().filter(meter => day.bands[meter] is none)
@@ -511,7 +508,7 @@ fn mismatch_row(plant: Plant, day: Day, places: [Size]) -> List<Text>? {
 test "each failed check is printed with its totals, and then any sums of others that fail" (
   seed: u32,
 ) {
-  whole = each(draw.drawn_case(seed), draw.noisy_case(seed), draw.trains_case(seed))
+  whole = each(draw.lasting_fault(seed), draw.noisy_case(seed), draw.trains_case(seed))
   case = draw.whole_or_gapped(whole, seed)
   plant = case.plant
   rows = printed_rows(case, "Mismatches")
@@ -614,7 +611,7 @@ fn expect_flows(rows: [List<Text>], case: Case, trusted: Plant) {
 test "each suspect that fits, or else each low meter, gets flows that keep the rest in tolerance" (
   seed: u32,
 ) {
-  case = draw.each_case(seed)
+  case = draw.either_fault_whole_or_gapped(seed)
   plant = case.plant
   diagnosis = diagnose(plant, case.days)
   fitting = plant.meters().filter(at => diagnosis.fits[at] is not none)
@@ -658,12 +655,8 @@ test "one meter that's off by any constant ratio, down to 0, leaves no day witho
   plant = draw.busy_plant(edit rng)
   percent = each(0, 1 + rng.below(99), 101 + rng.below(200))
   faulty = rng.below(plant.links.size)
-  days = if each(true, false) {
-    draw.days_with_fault(plant, faulty, percent, edit rng)
-  } else {
-    draw.days_with_run(plant, faulty, percent, 1, 1 + rng.below(2), edit rng)
-  }
-
+  run: Run? = if each(true, false) { none } else { Run { first: 1, last: 1 + rng.below(2) } }
+  days = draw.days_with(plant, Fault { meter: faulty, percent, run }, edit rng)
   rows = printed_flows(plant, days)
   expect rows.size >= days.size
   for flows in rows { expect plant.meters().all(meter => flows[meter] is not none) }
@@ -680,7 +673,7 @@ fn agrees(flow: Int, reading: Band, range: (Int, Int?)) -> Bool {
 }
 
 test "a meter's flow in its own table agrees with its reading and its printed range" (seed: u32) {
-  case = draw.each_case(seed)
+  case = draw.either_fault_whole_or_gapped(seed)
   findings = printed_rows(case, "Suspects") + printed_rows(case, "Not accused")
   for meter in case.plant.meters() {
     name = name_of(case.plant, meter)

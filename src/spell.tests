@@ -39,7 +39,7 @@ fn are_same(a: Ratio, b: Ratio) -> Bool {
 }
 
 test "the spell, and each meter's days and ratios, are the model's" (seed: u32) {
-  case = draw.each_case(seed)
+  case = draw.either_fault_whole_or_gapped(seed)
   (plant, days) = (case.plant, case.days)
   expect spell_in(plant, days).map(found => (found.first, found.last)) == model.spell(case)
   spell = spell_in(plant, days) else return
