@@ -5,24 +5,9 @@ import ./draw { Fault, PassingFault }
 import ./model { Case, Finding }
 import ./plant_file
 import ./plants
+import ./printout { Printout, flow_in, range_in }
 import ./ratios { Ratio }
 import ./volume { Band, Tolerance }
-
-fn flow_in(cell: Str) -> Int? { decimal.read(cell.trim_prefix("*"), 3) }
-
-// The rows of every table of flows, with none for a cell that has no number.
-fn printed_flows(plant: Plant, days: [Day]) -> List<List<Int?>> {
-  var rows = List<List<Int?>>(), is_in_flows = false
-  for line in of_days(plant, days, diagnose(plant, days)).lines() {
-    if not line.starts_with(" ") { is_in_flows = line.starts_with("Flows") }
-    words = line.words().list()
-    if is_in_flows and days.any(day => day.name == words[0]) {
-      rows.push(words[1..].map(word => flow_in(word)))
-    }
-  }
-
-  rows
-}
 
 type Percent = Int where 90 <= it <= 130
 
@@ -32,7 +17,7 @@ test "the printed flows balance exactly at every junction" (seed: u32, percent: 
   faulty = rng.below(plant.links.size)
   whole = draw.days_with(plant, Fault { meter: faulty, percent }, edit rng)
   days = draw.whole_or_gapped(Case { plant, days: whole }, seed).days
-  rows = printed_flows(plant, days)
+  rows = Printout.of(Case { plant, days }).flows()
   expect rows.size >= days.size
   for flows in rows {
     if percent >= 100 and days == whole {
@@ -67,7 +52,7 @@ test "with perfect meters, every flow that's printed is the true one" (seed: u32
   truth = draw.true_flows(plant, edit rng)
   whole = Day { name: "Mon", bands: draw.bands_for(plant, truth, edit rng) }
   day = draw.whole_or_gapped(Case { plant, days: [whole] }, seed).days[0]
-  for link, flow in printed_flows(plant, [day])[0] {
+  for link, flow in Printout.of(Case { plant, days: [day] }).flows()[0] {
     expect flow
       == if model.is_determined(model.as_read(plant, day.bands), link) { truth[link] } else { none }
   }
@@ -82,7 +67,7 @@ test "the largest readings and tolerances don't overflow" {
     pipe c o -> o meter 100% + 1000000000000
     """)
   days = readings.parse(plant, "day,a,b,c\nMon,1000000000000,0.001,-1000000000000")
-  expect printed_flows(plant, days) == [
+  expect Printout.of(Case { plant, days }).flows() == [
     [1, 1, -1_000_000_000_000_000],
     [1_000_000_000_000_000, 1_000_000_000_000_000, -1_000_000_000_000_000],
   ]
@@ -92,23 +77,8 @@ test "nor does the least ratio, on a day when gaps put no limit on the flow" {
   plant = plant_file.parse(plants.one_junction("0", "0"))
   days = readings.parse(plant, "day,a,b\nMon,1000000000000,0.001\nTue,,1000000000000")
   most = 1_000_000_000_000_000
-  expect printed_flows(plant, days) == [[1, 1], [most, most], [most, most], [none, none]]
-}
-
-// The cells of each row under the heading that starts like this, or no rows if there's none.
-fn printed_rows(case: Case, heading: Str) -> List<List<Text>> {
-  var rows = List<List<Text>>(), is_under_heading = false
-  for line in of_days(case.plant, case.days, diagnose(case.plant, case.days)).lines() {
-    if not line.starts_with(" ") {
-      is_under_heading = line.starts_with(heading)
-    } else if is_under_heading {
-      rows.push(
-        line.split_text("  ").filter(cell => not cell.is_blank()).map(cell => "{cell.trim()}")
-      )
-    }
-  }
-
-  rows
+  expect Printout.of(Case { plant, days }).flows()
+    == [[1, 1], [most, most], [most, most], [none, none]]
 }
 
 fn name_of(plant: Plant, link: Int) -> Text {
@@ -133,29 +103,10 @@ test "no two pipes or tanks that are accepted can print alike, whichever of them
   for meter in [none, some(Tolerance {})] {
     fitted = plant.with_meter(1, meter).with_meter(2, meter)
     day = Day { name: "Mon", bands: fitted.links.map(link => link.meter?.band(0)) }
-    headings.extend(printed_rows(Case { plant: fitted, days: [day] }, "Flows")[0][2..])
+    headings.extend(Printout.of(Case { plant: fitted, days: [day] }).rows("Flows")[0][2..])
   }
 
   expect Set.of(headings).size == 4
-}
-
-// A percentage such as "7.92%", in hundredths.
-fn hundredths(word: Str) -> Int {
-  number = word.strip_suffix("%") else panic("'{word}' has no percent sign")
-  decimal.read(number, 2) else panic("'{word}' isn't a percentage")
-}
-
-// The least and the most that a meter is said to read high by, in hundredths of a percent.
-fn printed_range(finding: Str) -> (Int, Int?) {
-  range = finding.cut_text(" if it reads ").1 else panic("{finding}")
-  match range.words().list() {
-    ["at", "least", from, "high"] => (hundredths(from), none)
-    [only, "high"] => (hundredths(only), hundredths(only))
-    [only, "low"] => (-hundredths(only), -hundredths(only))
-    [from, "to", to, "high"] => (hundredths(from), hundredths(to))
-    [from, "to", to, "low"] => (-hundredths(to), -hundredths(from))
-    else => panic("{finding}")
-  }
 }
 
 // The words for the days that a meter explains: in its finding, and after its table's heading.
@@ -190,11 +141,11 @@ fn expect_finding(edit rows: List<List<Text>>, case: Case, meter: Size) {
 
   ratios = fault.fitting_ratios(case.plant, case.days[found.first..=found.last], meter)
     else panic("the model found a ratio")
-  printed = printed_range(finding)
+  range = range_in(finding)
   expect not finding.contains("-")
-  expect excess(printed.0, ratios.least) <= 0 < excess(printed.0 + 1, ratios.least)
-  expect (printed.1 is none) == (ratios.most is none)
-  if printed.1 is some(end) and ratios.most is some(most) {
+  expect excess(range.0, ratios.least) <= 0 < excess(range.0 + 1, ratios.least)
+  expect (range.1 is none) == (ratios.most is none)
+  if range.1 is some(end) and ratios.most is some(most) {
     expect excess(end - 1, most) < 0 <= excess(end, most)
   }
 }
@@ -207,9 +158,9 @@ fn excess(error: Int, ratio: Ratio) -> i128 {
 test "each suspect is printed with its range and its likes, and nobody else is" (seed: u32) {
   case = draw.either_fault_whole_or_gapped(seed)
   plant = case.plant
-  diagnosis = diagnose(plant, case.days)
-  var rows = printed_rows(case, "Suspects")
-  for suspect in plant.meters().filter(meter => diagnosis.is_accused[meter]) {
+  printout = Printout.of(case)
+  var rows = printout.rows("Suspects")
+  for suspect in plant.meters().filter(meter => printout.diagnosis.is_accused[meter]) {
     expect_finding(edit rows, case, suspect)
 
     likes = plant.meters()
@@ -224,10 +175,10 @@ test "each suspect is printed with its range and its likes, and nobody else is" 
 
 test "each other meter that a ratio fits is printed as reading low" (seed: u32) {
   case = draw.either_fault_whole_or_gapped(seed)
-  diagnosis = diagnose(case.plant, case.days)
+  printout = Printout.of(case)
   meters = case.plant.meters()
-    .filter(at => diagnosis.fits[at] is not none and not diagnosis.is_accused[at])
-  var rows = printed_rows(case, "Not accused")
+    .filter(at => printout.diagnosis.fits[at] is not none and not printout.diagnosis.is_accused[at])
+  var rows = printout.rows("Not accused")
   for meter in meters {
     expect rows[0][1].ends_with(" low")
     expect_finding(edit rows, case, meter)
@@ -249,14 +200,15 @@ test "a meter that's off for one run of days is named, with a range and days tha
   case = draw.whole_or_gapped(whole, seed)
   spell = model.spell(case) else return
   name = name_of(case.plant, meter)
-  suspects = printed_rows(case, "Suspects")
-  rows = if percent > 100 { suspects } else { suspects + printed_rows(case, "Not accused") }
+  printout = Printout.of(case)
+  suspects = printout.rows("Suspects")
+  rows = if percent > 100 { suspects } else { suspects + printout.rows("Not accused") }
   at = rows.find_where(cells => cells[0] == name) else panic("{name} isn't named")
   finding = rows[at][1]
   expect finding.starts_with("explains ")
   if finding.starts_with("explains every day") { return }
 
-  (least, most) = printed_range(finding)
+  (least, most) = range_in(finding)
   error = (percent - 100) * 100
   expect least <= error <= (most else error)
 
@@ -268,10 +220,9 @@ test "a meter that's off for one run of days is named, with a range and days tha
 
 test "the headline counts the mismatches, and says if nobody is accused" (seed: u32) {
   Case { plant, days } = draw.either_fault_whole_or_gapped(seed)
-  diagnosis = diagnose(plant, days)
-  text = of_days(plant, days, diagnosis)
+  printout = Printout.of(Case { plant, days })
   count = days.count(day => not model.can_balance(plant, day.bands))
-  expect text.starts_with(
+  expect printout.text.starts_with(
     if count == 0 {
       "Every day balances"
     } else {
@@ -279,7 +230,7 @@ test "the headline counts the mismatches, and says if nobody is accused" (seed: 
     }
   )
 
-  expect text.contains("Nobody is accused") == not diagnosis.is_accused.has(true)
+  expect printout.text.contains("Nobody is accused") == not printout.diagnosis.is_accused.has(true)
 }
 
 test "a sign is doubted exactly when reversing that meter turns a mismatch into a balance" (
@@ -301,7 +252,7 @@ test "a sign is doubted exactly when reversing that meter turns a mismatch into 
       and model.with_signs_reversed(plant, days, meter)
         .all(day => model.can_balance(plant, day.bands))
   )
-  expect printed_rows(Case { plant, days }, "Could have the wrong sign")
+  expect Printout.of(Case { plant, days }).rows("Could have the wrong sign")
     == doubted.map(meter => row([
       name_of(plant, meter),
       "every day balances with its signs reversed",
@@ -321,9 +272,9 @@ fn doubt(case: Case) -> Text {
 test "a pipe is printed for two suspects exactly when metering it parts their checks" (seed: u32) {
   case = draw.either_fault_whole_or_gapped(seed)
   plant = case.plant
-  diagnosis = diagnose(plant, case.days)
-  suspects = plant.meters().filter(meter => diagnosis.is_accused[meter])
-  var rows = printed_rows(case, "Another meter")
+  printout = Printout.of(case)
+  suspects = plant.meters().filter(meter => printout.diagnosis.is_accused[meter])
+  var rows = printout.rows("Another meter")
   if suspects.size >= 2 {
     // The doubtful advice comes after all the rest.
     decisive = rows.count(cells => cells[1].starts_with("would tell "))
@@ -331,7 +282,7 @@ test "a pipe is printed for two suspects exactly when metering it parts their ch
       == ["in line with a suspect", "would tell that one from all the others"]
   }
 
-  var printed = List<Text>()
+  var pairs = List<Text>()
   for cells in rows {
     sides = cells[1].strip_prefix("would tell ")
       else cells[1].strip_prefix("might not tell ")?.strip_suffix(doubt(case))
@@ -339,7 +290,7 @@ test "a pipe is printed for two suspects exactly when metering it parts their ch
     (these, some(those)) = sides.cut_text(" from ") else panic("{cells[1]}")
     for a in these.split_text(", ") {
       for b in those.split_text(", ") {
-        printed.extend(["{cells[0]}: {a} {b}", "{cells[0]}: {b} {a}"])
+        pairs.extend(["{cells[0]}: {a} {b}", "{cells[0]}: {b} {a}"])
       }
     }
   }
@@ -356,21 +307,20 @@ test "a pipe is printed for two suspects exactly when metering it parts their ch
     }
   }
 
-  expect printed.sorted() == expected.sorted()
+  expect pairs.sorted() == expected.sorted()
 }
 
-// The same days, with only the readings that this plant's meters would give.
-fn seen_by(plant: Plant, days: [Day]) -> Case {
-  seen = days.map(day => Day {
-    name: day.name,
-    bands: List.filled_by(day.bands.size, at => if plant.links[at].meter is none {
-      none
-    } else {
-      day.bands[at]
-    }),
+// The day's bands, with only the readings that this plant's meters would give.
+fn bands_seen_by(plant: Plant, day: Day) -> List<Band?> {
+  List.filled_by(day.bands.size, at => if plant.links[at].meter is none {
+    none
+  } else {
+    day.bands[at]
   })
+}
 
-  Case { plant, days: seen }
+fn seen_by(plant: Plant, days: [Day]) -> Case {
+  Case { plant, days: days.map(day => Day { name: day.name, bands: bands_seen_by(plant, day) }) }
 }
 
 test "a perfect meter that's said to tell suspects apart clears the innocent side" (seed: u32) {
@@ -393,7 +343,7 @@ test "a perfect meter that's said to tell suspects apart clears the innocent sid
       }
     }
 
-    for cells in printed_rows(seen_by(plant, days), "Another meter") {
+    for cells in Printout.of(seen_by(plant, days)).rows("Another meter") {
       link =
         plant.unmetered().first_where(at => cells[0] == "on {name_of(plant, at)}") else continue
       sides = cells[1].strip_prefix("would tell ") else continue
@@ -417,7 +367,7 @@ test "a pipe within a failed check is decisive, if no meter bypasses it" (seed: 
   whole_days = case.days.filter(day => model.as_read(plant, day.bands) == plant)
   failed = model.smallest_checks(plant)
     .filter(places => whole_days.any(day => mismatch_row(plant, day, places) is not none))
-  for cells in printed_rows(case, "Another meter") {
+  for cells in Printout.of(case).rows("Another meter") {
     link = plant.unmetered().first_where(at => cells[0] == "on {name_of(plant, at)}") else continue
     if failed.any(places => places.has(plant.links[link].from)) {
       expect cells[1].starts_with("would tell ")
@@ -447,7 +397,7 @@ test "the printed checks are the model's" (seed: u32) {
   })
 
   if expected.is_empty() { expected.push(["none"]) }
-  expect printed_rows(case, "Checks") == expected
+  expect Printout.of(case).rows("Checks") == expected
 }
 
 test "a meter is unchecked exactly when no day's checks include it, and isn't then accused" (
@@ -455,7 +405,8 @@ test "a meter is unchecked exactly when no day's checks include it, and isn't th
 ) {
   case = draw.either_fault_whole_or_gapped(seed)
   plant = case.plant
-  suspects = printed_rows(case, "Suspects")
+  printout = Printout.of(case)
+  suspects = printout.rows("Suspects")
   var expected = List<List<Text>>()
   for meter in plant.meters().filter(at => not model.is_ever_checked(case, at)) {
     var cells: List<Text> = [name_of(plant, meter)]
@@ -464,7 +415,7 @@ test "a meter is unchecked exactly when no day's checks include it, and isn't th
     expected.push(cells)
   }
 
-  expect printed_rows(case, "Unchecked") == expected
+  expect printout.rows("Unchecked") == expected
 }
 
 test "each day that has gaps is listed with them, and no other is" (seed: u32) {
@@ -475,7 +426,7 @@ test "each day that has gaps is listed with them, and no other is" (seed: u32) {
     if not unread.is_empty() { expected.push([day.name, names_of(case.plant, unread)]) }
   }
 
-  expect printed_rows(case, "Missing readings") == expected
+  expect Printout.of(case).rows("Missing readings") == expected
 }
 
 // What enters these places less what leaves, and how far from 0 the tolerances allow that to be.
@@ -511,7 +462,7 @@ test "each failed check is printed with its totals, and then any sums of others 
   whole = each(draw.lasting_fault(seed), draw.noisy_case(seed), draw.trains_case(seed))
   case = draw.whole_or_gapped(whole, seed)
   plant = case.plant
-  rows = printed_rows(case, "Mismatches")
+  rows = Printout.of(case).rows("Mismatches")
   var expected: List<List<Text>> = [["day", "check", "in - out", "allowed"]]
   for day in case.days.filter(each_day => not model.can_balance(plant, each_day.bands)) {
     day_checks = model.smallest_checks(model.as_read(plant, day.bands))
@@ -544,7 +495,7 @@ test "each failed check is printed with its totals, and then any sums of others 
 test "no set of places fails without one of them being in that day's mismatches" (seed: u32) {
   case = draw.whole_or_gapped(each(draw.noisy_case(seed), draw.trains_case(seed)), seed)
   plant = case.plant
-  rows = printed_rows(case, "Mismatches")
+  rows = Printout.of(case).rows("Mismatches")
   for day in case.days {
     named = rows.filter(cells => cells[0] == day.name).flat_map(cells => places_in(plant, cells[1]))
     sets = model.enclosed_sets(model.as_read(plant, day.bands))
@@ -566,12 +517,7 @@ fn expect_flows(rows: [List<Text>], case: Case, trusted: Plant) {
     expect rows[number + 1][0] == day.name
     cells = rows[number + 1][1..]
     shown_cells.extend(cells)
-    bands = List.filled_by(day.bands.size, at => if trusted.links[at].meter is none {
-      none
-    } else {
-      day.bands[at]
-    })
-
+    bands = bands_seen_by(trusted, day)
     if not model.can_balance(trusted, bands) {
       expect trusted == case.plant and cells.all(cell => cell == "-")
       continue
@@ -613,16 +559,16 @@ test "each suspect that fits, or else each low meter, gets flows that keep the r
 ) {
   case = draw.either_fault_whole_or_gapped(seed)
   plant = case.plant
-  diagnosis = diagnose(plant, case.days)
-  fitting = plant.meters().filter(at => diagnosis.fits[at] is not none)
-  accused = fitting.filter(at => diagnosis.is_accused[at])
+  printout = Printout.of(case)
+  fitting = plant.meters().filter(at => printout.diagnosis.fits[at] is not none)
+  accused = fitting.filter(at => printout.diagnosis.is_accused[at])
   culprits = if accused.is_empty() { fitting } else { accused }
   var headings = List<Text>(), others = List<Day>()
   for culprit in culprits {
     found = model.finding(case, culprit) else panic("the model has no ratio for {culprit}")
     heading = "Flows if {name_of(plant, culprit)} is at fault{words_for_days(case, found).1}"
     covered = Case { plant, days: case.days[found.first..=found.last] }
-    expect_flows(printed_rows(case, heading), covered, plant.with_meter(culprit, none))
+    expect_flows(printout.rows(heading), covered, plant.with_meter(culprit, none))
     headings.push(heading)
     if covered.days.size < case.days.size {
       others = case.days[..found.first] + case.days[found.last + 1..]
@@ -630,22 +576,18 @@ test "each suspect that fits, or else each low meter, gets flows that keep the r
   }
 
   if culprits.is_empty() {
-    expect_flows(printed_rows(case, "Flows"), case, plant)
+    expect_flows(printout.rows("Flows"), case, plant)
     headings.push("Flows")
   }
 
   if not others.is_empty() {
     heading = "Flows on the other days"
     expect others.all(day => model.can_balance(plant, day.bands))
-    expect_flows(printed_rows(case, heading), Case { plant, days: others }, plant)
+    expect_flows(printout.rows(heading), Case { plant, days: others }, plant)
     headings.push(heading)
   }
 
-  expect of_days(plant, case.days, diagnosis)
-      .lines()
-      .filter(line => line.starts_with("Flows"))
-      .join("\n")
-    == headings.join("\n")
+  expect printout.headings("Flows") == headings
 }
 
 test "one meter that's off by any constant ratio, down to 0, leaves no day without flows" (
@@ -657,7 +599,7 @@ test "one meter that's off by any constant ratio, down to 0, leaves no day witho
   faulty = rng.below(plant.links.size)
   run: Run? = if each(true, false) { none } else { Run { first: 1, last: 1 + rng.below(2) } }
   days = draw.days_with(plant, Fault { meter: faulty, percent, run }, edit rng)
-  rows = printed_flows(plant, days)
+  rows = Printout.of(Case { plant, days }).flows()
   expect rows.size >= days.size
   for flows in rows { expect plant.meters().all(meter => flows[meter] is not none) }
 }
@@ -674,10 +616,11 @@ fn agrees(flow: Int, reading: Band, range: (Int, Int?)) -> Bool {
 
 test "a meter's flow in its own table agrees with its reading and its printed range" (seed: u32) {
   case = draw.either_fault_whole_or_gapped(seed)
-  findings = printed_rows(case, "Suspects") + printed_rows(case, "Not accused")
+  printout = Printout.of(case)
+  findings = printout.rows("Suspects") + printout.rows("Not accused")
   for meter in case.plant.meters() {
     name = name_of(case.plant, meter)
-    rows = printed_rows(case, "Flows if {name} is at fault")
+    rows = printout.rows("Flows if {name} is at fault")
     if rows.is_empty() { continue }
     finding = findings.first_where(cells => cells[0] == name) else panic("{name} has no range")
     found = model.finding(case, meter) else panic("the model has no ratio for {name}")
@@ -690,7 +633,7 @@ test "a meter's flow in its own table agrees with its reading and its printed ra
 
       flow = decimal.read(cell, 3) else panic("{name} has no flow")
       reading = day.bands[meter] else continue
-      expect agrees(flow, reading, printed_range(finding[1]))
+      expect agrees(flow, reading, range_in(finding[1]))
     }
   }
 }
@@ -700,11 +643,9 @@ test "a day with gaps has the mismatches and the flows that it would with no met
 ) {
   Case { plant, days } = draw.with_gaps(draw.noisy_case(seed), seed)
   for day in days {
-    unmetered = model.as_read(plant, day.bands)
-    mismatches = printed_rows(Case { plant, days: [day] }, "Mismatches")
-    expect mismatches == printed_rows(Case { plant: unmetered, days: [day] }, "Mismatches")
-    if mismatches.is_empty() {
-      expect printed_flows(plant, [day]) == printed_flows(unmetered, [day])
-    }
+    gapped = Printout.of(Case { plant, days: [day] })
+    unmetered = Printout.of(Case { plant: model.as_read(plant, day.bands), days: [day] })
+    expect gapped.rows("Mismatches") == unmetered.rows("Mismatches")
+    if gapped.rows("Mismatches").is_empty() { expect gapped.flows() == unmetered.flows() }
   }
 }
