@@ -31,6 +31,16 @@ pub fn Diagnosis.suspects(self) -> List<Size> {
   suspects
 }
 
+// The meters that a ratio fits but that aren't accused, as they could only be reading low.
+pub fn Diagnosis.low_meters(self) -> List<Size> {
+  var meters = List<Size>()
+  for link, fit in @fits {
+    if fit is not none and not @is_accused[link] { meters.push(link) }
+  }
+
+  meters
+}
+
 // Whether this meter, reading high by some constant ratio, would explain every day.
 pub spec fn could_read_high(plant: Plant, days: [Day], meter: Int) -> Bool {
   any ratio: Ratio {

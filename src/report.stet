@@ -7,7 +7,7 @@ import ./checks { Check, Crossing, Zones }
 import ./coverage { Coverage }
 import ./diagnosis { Diagnosis }
 import ./failures
-import ./fault
+import ./flows { Cell, Note, Scope, Table }
 import ./plant { Link, Plant }
 import ./ratios { Ratios }
 import ./readings { Day }
@@ -64,11 +64,7 @@ fn suspects_section(plant: Plant, days: [Day], diagnosis: Diagnosis) -> Text {
   var rows = List<List<Text>>()
   for suspect in suspects {
     link = plant.links[suspect]
-    match diagnosis.fits[suspect] {
-      some(fit) => rows.append(fit_rows(link, days, fit))
-      none => rows.push([label(link), "no constant ratio fits it"])
-    }
-
+    rows.append(fit_rows(link, days, diagnosis.fits[suspect]))
     likes =
       suspects.filter(other => other != suspect and in_spell.are_alike(link, plant.links[other]))
     if not likes.is_empty() {
@@ -104,16 +100,15 @@ fn advice_section(plant: Plant, days: [Day], diagnosis: Diagnosis) -> Text {
 
 fn low_meters_section(plant: Plant, days: [Day], diagnosis: Diagnosis) -> Text {
   var rows = List<List<Text>>()
-  for at, link in plant.links {
-    if diagnosis.fits[at] is some(fit) and not diagnosis.is_accused[at] {
-      rows.append(fit_rows(link, days, fit))
-    }
+  for meter in diagnosis.low_meters() {
+    rows.append(fit_rows(plant.links[meter], days, diagnosis.fits[meter]))
   }
 
   section("Not accused, but could be reading low", rows)
 }
 
-fn fit_rows(link: Link, days: [Day], fit: Fit) -> List<List<Text>> {
+fn fit_rows(link: Link, days: [Day], found: Fit?) -> List<List<Text>> {
+  fit = found else return [[label(link), "no constant ratio fits it"]]
   when = if fit.run.is_all_of(days) { "every day" } else { run_name(days, fit.run) }
   var rows: List<List<Text>> = [
     [label(link), "explains {when} if it reads {error_range(fit.ratios)}"],
@@ -208,101 +203,65 @@ fn mismatches_section(plant: Plant, days: [Day], outcomes: [Outcome]) -> Text {
   if rows.size == 1 { "" } else { section("Mismatches", rows, [:left, :left, :right, :right]) }
 }
 
-// The flows depend on which suspect is to blame, so each that could be gets a table of its own. If
-// there are no suspects, each meter that could be reading low does.
 fn flows_sections(plant: Plant, days: [Day], diagnosis: Diagnosis) -> Text {
-  suspects = diagnosis.suspects()
-  candidates = if suspects.is_empty() { plant.meters() } else { suspects }
-  culprits = candidates.filter(meter => diagnosis.fits[meter] is not none)
-  if culprits.is_empty() {
-    return flows_section("Flows", plant, days, diagnosis.outcomes)
-  }
-
-  var sections = List<Text>(), has_spell = false
-  for culprit in culprits {
-    fit = diagnosis.fits[culprit] else panic("a ratio fits each culprit")
-    sections.push(culprit_section(plant, days, culprit, fit))
-    if not fit.run.is_all_of(days) { has_spell = true }
-  }
-
-  if has_spell and diagnosis.spell is some(run) {
-    others = days[..run.first] + days[run.last + 1..]
-    outcomes = diagnosis.outcomes[..run.first] + diagnosis.outcomes[run.last + 1..]
-    sections.push(flows_section("Flows on the other days", plant, others, outcomes))
-  }
-
-  join_sections(sections)
+  join_sections(flows.scopes(days, diagnosis).map(scope => {
+    found = Table.of(plant, days, diagnosis.outcomes, scope)
+    flows_section(flows_heading(plant, days, scope), plant, days, found)
+  }))
 }
 
-fn culprit_section(plant: Plant, days: [Day], culprit: Size, fit: Fit) -> Text {
-  var heading = "Flows if {label(plant.links[culprit])} is at fault"
-  if not fit.run.is_all_of(days) {
-    preposition = if fit.run.first == fit.run.last { "on" } else { "from" }
-    heading.add(" {preposition} {as_in_a_cell(run_name(days, fit.run))}")
+fn flows_heading(plant: Plant, days: [Day], scope: Scope) -> Text {
+  match scope {
+    :every_day => "Flows"
+    :outside_spell(_) => "Flows on the other days"
+    :at_fault(meter, fit) => {
+      heading = "Flows if {label(plant.links[meter])} is at fault"
+      if fit.run.is_all_of(days) { return heading }
+      preposition = if fit.run.first == fit.run.last { "on" } else { "from" }
+      "{heading} {preposition} {as_in_a_cell(run_name(days, fit.run))}"
+    }
   }
-
-  covered = days[fit.run.first..=fit.run.last]
-  outcomes =
-    covered.map(day => Outcome.balanced(fault.flows_at_fault(plant, day, culprit, fit.ratios)))
-  flows_section(heading, plant.with_meter(culprit, none), covered, outcomes)
 }
 
 // A day's name may hold a line break or an escape, which a table replaces.
 fn as_in_a_cell(text: Str) -> Text { unicode.format_table([row([text])], []).trim_suffix("\n") }
 
-fn flows_section(heading: Str, plant: Plant, days: [Day], outcomes: [Outcome]) -> Text {
-  names = plant.links.map(link => if link.is_metered() { label(link) } else { label(link) + "*" })
-  var rows: List<List<Text>> = [row(["day"]) + names]
+fn flows_section(heading: Str, plant: Plant, days: [Day], found: Table) -> Text {
+  var header: List<Text> = ["day"]
+  for at, link in plant.links {
+    header.push(if found.columns[at] == :metered { label(link) } else { label(link) + "*" })
+  }
 
-  // Which flows are known depends on the day's gaps, and many days have the same ones. Gaps can
-  // only hide flows that a full row would give, and never reveal one.
-  in_full_row = determined_flows(plant)
-  var by_gaps = Map.of_pairs([(List<Size>(), in_full_row)])
-  var has_inferred = not plant.unmetered().is_empty(), has_hidden = false
-  for at, day in days {
-    :balanced(flows) = outcomes[at] else {
-      rows.push(row([day.name]) + List.filled(plant.links.size, "-"))
-      continue
+  var rows: List<List<Text>> = [header]
+  for entry in found.rows {
+    var texts: List<Text> = [days[entry.day].name]
+    match entry.cells {
+      some(cells) => for cell in cells { texts.push(cell_text(cell)) }
+      none => texts.grow_by(plant.links.size, "-")
     }
 
-    gaps = day.gaps(plant)
-    is_determined =
-      by_gaps.get_or_insert_by(gaps, () => determined_flows(plant.without_meters(gaps)))
-    var cells = List.filled_by(plant.links.size, link => if is_determined[link] {
-      volume.text(flows[link])
-    } else {
-      "?"
-    })
-
-    if is_determined != in_full_row { has_hidden = true }
-    for gap in gaps.filter(meter => is_determined[meter]) {
-      cells[gap].insert(0, "*")
-      has_inferred = true
-    }
-
-    rows.push(row([day.name]) + cells)
+    rows.push(texts)
   }
 
   var alignments = List.filled(plant.links.size + 1, unicode.Align.right)
   alignments[0] = :left
 
   var text = section(heading, rows, alignments)
-  if has_inferred { text.add("  * inferred from the meters\n") }
-  if has_hidden {
-    text.add("  ? unknown, as the readings that were taken don't determine it\n")
-  } else if in_full_row.has(false) {
-    text.add("  ? unknown, as it's on a loop that has no meter\n")
-  }
-
-  if outcomes.any(outcome => outcome is :mismatched(_)) {
-    text.add("  - no flows fit that day's readings\n")
-  }
-
+  for note in found.notes() { text.add("  {note_text(note)}\n") }
   text
 }
 
-fn determined_flows(plant: Plant) -> List<Bool> {
-  List.filled_by(plant.links.size, link => checks.is_determined(plant, link))
+table cell_text(cell: Cell) -> Text {
+  :known(flow)        => volume.text(flow)
+  :filled(flow)       => "*" + volume.text(flow)
+  :hidden or :on_loop => "?"
+}
+
+table note_text(note: Note) -> Str {
+  :inferred => "* inferred from the meters"
+  :hidden   => "? unknown, as the readings that were taken don't determine it"
+  :on_loop  => "? unknown, as it's on a loop that has no meter"
+  :no_flows => "- no flows fit that day's readings"
 }
 
 fn place_names(plant: Plant, check: Check) -> Text {

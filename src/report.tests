@@ -2,6 +2,7 @@
 import random
 import ./diagnosis { diagnose }
 import ./draw { Fault, PassingFault }
+import ./fault
 import ./model { Case, Finding }
 import ./plant_file
 import ./plants

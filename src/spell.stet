@@ -12,6 +12,8 @@ import ./readings { Day }
 // An unbroken run of days, by their positions. It includes both ends.
 pub data Run { first: Size, last: Size } where first <= last
 
+pub fn Run.has(self, at: Size) -> Bool { @first <= at <= @last }
+
 pub fn Run.is_all_of(self, days: [Day]) -> Bool { @first == 0 and @last == days.size - 1 }
 
 pub data Fit {
