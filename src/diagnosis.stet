@@ -103,7 +103,7 @@ pub fn diagnose(plant: Plant, days: [Day]) -> Diagnosis {
 
   // Meters that no day of the spell can tell apart are accused together.
   claim if result.spell is some(run) {
-    are_accused_together(plant, days[run.first..=run.last], result.is_accused)
+    are_accused_together(plant, run.days_in(days), result.is_accused)
   }
 
   // A meter that could be causing a mismatch by reading high is accused.
@@ -123,7 +123,7 @@ pub fn diagnose(plant: Plant, days: [Day]) -> Diagnosis {
   claim every at, link in plant.links {
     if result.is_accused[at] {
       result.spell is some(run) and any meter, like in plant.links {
-        are_always_alike(plant, days[run.first..=run.last], link, like)
+        are_always_alike(plant, run.days_in(days), link, like)
           and could_read_high_in(plant, days, run, meter)
       }
     }
@@ -167,7 +167,7 @@ pub fn diagnose(plant: Plant, days: [Day]) -> Diagnosis {
     only_checked_meters_fit(plant, days, outcomes, run, meter)
   }
 
-  is_accused = accuse(plant, days[run.first..=run.last], fits)
+  is_accused = accuse(plant, run.days_in(days), fits)
   wrong_signs = find_wrong_signs(plant, days, outcomes)
   Diagnosis { outcomes, spell: run, fits, is_accused, wrong_signs }
 }

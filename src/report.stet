@@ -59,7 +59,7 @@ fn wrong_signs_section(plant: Plant, meters: [Size]) -> Text {
 
 fn suspects_section(plant: Plant, days: [Day], diagnosis: Diagnosis) -> Text {
   run = diagnosis.spell else return ""
-  in_spell = Coverage.of(plant, days[run.first..=run.last])
+  in_spell = Coverage.of(plant, run.days_in(days))
   suspects = diagnosis.suspects()
   var rows = List<List<Text>>()
   for suspect in suspects {
@@ -80,7 +80,7 @@ fn advice_section(plant: Plant, days: [Day], diagnosis: Diagnosis) -> Text {
   suspects = diagnosis.suspects()
   if suspects.size < 2 { return "" }
 
-  has_gap = days[run.first..=run.last].any(day => not day.gaps(plant).is_empty())
+  has_gap = run.days_in(days).any(day => not day.gaps(plant).is_empty())
   cause = if has_gap { "the tolerances or a gap" } else { "the tolerances" }
   var decisive = List<List<Text>>(), doubtful = List<List<Text>>()
   for item in advice.advise(plant, suspects) {

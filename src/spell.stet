@@ -14,6 +14,8 @@ pub data Run { first: Size, last: Size } where first <= last
 
 pub fn Run.has(self, at: Size) -> Bool { @first <= at <= @last }
 
+pub fn Run.days_in(self, days: [Day]) -> [Day] { days[@first..=@last] }
+
 pub fn Run.is_all_of(self, days: [Day]) -> Bool { @first == 0 and @last == days.size - 1 }
 
 pub data Fit {
@@ -110,7 +112,7 @@ pub fn fit(plant: Plant, days: [Day], spell: Run, meter: Size) -> Fit? {
   require Zones.of(plant).is_checked(plant.links[meter])
   claim is_fit_of(plant, days, spell, meter, result)
 
-  ratios = try fault.fitting_ratios(plant, days[spell.first..=spell.last], meter)
+  ratios = try fault.fitting_ratios(plant, spell.days_in(days), meter)
   (first, before) = reach_back(plant, days, spell, meter, ratios)
   (last, after) = reach_forward(plant, days, spell, meter, ratios)
   reach = Run { first, last }
