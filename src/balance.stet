@@ -2,7 +2,7 @@
 // that balance, or a check that no such flows could pass.
 part proofs/balance
 
-import ./checks { Check, member, weight }
+import ./checks { Check, is_enclosed, member, weight }
 import ./circulation { Circulation, gain }
 import ./plant { Plant }
 import ./volume { Band, Volume }
@@ -34,6 +34,29 @@ pub spec fn Flows.fit(self, plant: Plant, bands: [Band?]) -> Bool {
 
 pub spec fn can_balance(plant: Plant, bands: [Band?]) -> Bool {
   any flows: Flows { flows.fit(plant, bands) }
+}
+
+// The least that the first `count` links can bring across the check's edge.
+pub spec fn least_gain(plant: Plant, bands: [Band?], check: Check, count: Int) -> Int {
+  if count <= 0 or count > plant.links.size or count > bands.size { return 0 }
+  before = least_gain(plant, bands, check, count - 1)
+  band = bands[count - 1] else return before
+  sign = weight(check, plant.links[count - 1])
+  if sign > 0 { before + band.low } else if sign < 0 { before - band.high } else { before }
+}
+
+// The most that they can bring.
+pub spec fn most_gain(plant: Plant, bands: [Band?], check: Check, count: Int) -> Int {
+  if count <= 0 or count > plant.links.size or count > bands.size { return 0 }
+  before = most_gain(plant, bands, check, count - 1)
+  band = bands[count - 1] else return before
+  sign = weight(check, plant.links[count - 1])
+  if sign > 0 { before + band.high } else if sign < 0 { before - band.low } else { before }
+}
+
+// More enters one of the day's checks than leaves it, wherever each flow is within its band.
+pub spec fn is_refuted(plant: Plant, bands: [Band?], check: Check) -> Bool {
+  is_enclosed(plant, bands, check) and least_gain(plant, bands, check, bands.size) > 0
 }
 
 pub spec fn agree_on_meters(plant: Plant, a: [Int], b: [Int]) -> Bool {

@@ -4,7 +4,7 @@ part proofs/checks
 
 import graph
 import ./plant { Link, Plant, outside }
-import ./volume { Tolerance }
+import ./volume { Band, Tolerance }
 
 // A set of places, with a flag for each. What enters it has to equal what leaves.
 pub data Check { is_inside: List<Bool> }
@@ -36,6 +36,12 @@ pub spec fn are_alike_in(plant: Plant, a: Link, b: Link) -> Bool {
     or every check: Check {
       not is_check_of(plant, check) or weight(check, a) == -weight(check, b)
     }
+}
+
+// A day's checks are the sets of places whose edge is only crossed by meters that were read.
+pub spec fn is_enclosed(plant: Plant, bands: [Band?], check: Check) -> Bool {
+  bands.size == plant.links.size
+    and every at in 0..bands.size { bands[at] is not none or weight(check, plant.links[at]) == 0 }
 }
 
 pub type Crossing = enters | leaves | neither

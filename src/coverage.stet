@@ -2,12 +2,10 @@
 // weren't read weren't there, so it may have fewer checks than a full row does.
 part proofs/coverage
 
-import ./balance { is_enclosed }
-import ./checks { Check, Zones, are_alike_in, weight }
+import ./checks { Check, Zones, are_alike_in, is_enclosed, weight }
 import ./plant { Link, Plant }
 import ./readings { Day }
 
-// A day's checks are the sets of places whose edge is only crossed by meters that were read.
 pub spec fn is_checked_on(plant: Plant, day: Day, link: Link) -> Bool {
   any check: Check {
     is_enclosed(plant, day.bands, check) and weight(check, link) != 0

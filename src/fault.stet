@@ -2,7 +2,7 @@
 part proofs/fault
 
 import ./balance { Flows, can_balance }
-import ./checks { Check, Zones, weight }
+import ./checks { Check, Zones, is_enclosed, weight }
 import ./circulation { Circulation, gain }
 import ./plant { Plant }
 import ./ratios { Ratio, Ratios, has }

@@ -2,33 +2,6 @@
 // its edge, which therefore has to be 0, and the bands say that it's more.
 part of balance
 
-pub spec fn is_enclosed(plant: Plant, bands: [Band?], check: Check) -> Bool {
-  bands.size == plant.links.size
-    and every at in 0..bands.size { bands[at] is not none or weight(check, plant.links[at]) == 0 }
-}
-
-// The least that the first `count` links can bring across the check's edge.
-pub spec fn least_gain(plant: Plant, bands: [Band?], check: Check, count: Int) -> Int {
-  if count <= 0 or count > plant.links.size or count > bands.size { return 0 }
-  before = least_gain(plant, bands, check, count - 1)
-  band = bands[count - 1] else return before
-  sign = weight(check, plant.links[count - 1])
-  if sign > 0 { before + band.low } else if sign < 0 { before - band.high } else { before }
-}
-
-// The most that they can bring.
-pub spec fn most_gain(plant: Plant, bands: [Band?], check: Check, count: Int) -> Int {
-  if count <= 0 or count > plant.links.size or count > bands.size { return 0 }
-  before = most_gain(plant, bands, check, count - 1)
-  band = bands[count - 1] else return before
-  sign = weight(check, plant.links[count - 1])
-  if sign > 0 { before + band.high } else if sign < 0 { before - band.low } else { before }
-}
-
-pub spec fn is_refuted(plant: Plant, bands: [Band?], check: Check) -> Bool {
-  is_enclosed(plant, bands, check) and least_gain(plant, bands, check, bands.size) > 0
-}
-
 // What the first `count` links bring to those of the first `places` places that are in the check.
 spec fn joint_gain(plant: Plant, flows: [Int], check: Check, places: Int, count: Int) -> Int {
   if places <= 0 { return 0 }

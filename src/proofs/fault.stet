@@ -22,7 +22,7 @@ proof fn rest_bring_at_least(
   flows: Flows,
   count: Int,
 ) {
-  require is_pinned(others, bands, link, flow) and balance.is_enclosed(plant, bands, check)
+  require is_pinned(others, bands, link, flow) and is_enclosed(plant, bands, check)
   require flows.fit(plant, others) and 0 <= count <= bands.size
 
   spec excess = weight(check, plant.links[link]) * (flows.amounts[link] - flow * flows.parts)
@@ -43,7 +43,7 @@ proof fn check_limits_flow(
   flow: Int,
   check: Check,
 ) {
-  require is_pinned(others, bands, link, flow) and balance.is_enclosed(plant, bands, check)
+  require is_pinned(others, bands, link, flow) and is_enclosed(plant, bands, check)
   require balance.least_gain(plant, bands, check, bands.size) == 0
 
   spec direction = weight(check, plant.links[link])
