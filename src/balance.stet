@@ -64,7 +64,7 @@ pub spec fn agree_on_meters(plant: Plant, a: [Int], b: [Int]) -> Bool {
     and every at, link in plant.links { link.meter is none or a[at] == b[at] }
 }
 
-// A flow that's called determined is the only one that the metered flows allow.
+// Rule 6: a flow that's called determined is the only one that the metered flows allow.
 pub proof fn determined_flow_is_unique(plant: Plant, link: Size, a: [Int], b: [Int]) {
   require link < plant.links.size and balances(plant, a) and balances(plant, b)
   require agree_on_meters(plant, a, b)

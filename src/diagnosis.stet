@@ -4,7 +4,7 @@ part diagnosis_terms, proofs/diagnosis
 import ./balance { Flows, Outcome, can_balance, is_refuted }
 import ./checks { Check, weight }
 import ./coverage { Coverage, are_always_alike, is_ever_checked }
-import ./fault { explains, explains_all, is_explanation }
+import ./fault { explains }
 import ./plant { Link, Plant }
 import ./ratios { Ratio, has }
 import ./readings { Day }
@@ -41,57 +41,32 @@ pub fn Diagnosis.low_meters(self) -> List<Size> {
   meters
 }
 
+// The rules are those of NOTES.md, and the claims' terms are in diagnosis_terms.stet.
 pub fn diagnose(plant: Plant, days: [Day]) -> Diagnosis {
   proved require every day in days { day.is_of(plant) }
   claim result.is_accused.size == plant.links.size
+
+  // Rule 1: each day gets flows that balance, unless no flows fit it.
   claim are_outcomes_of(plant, days, result.outcomes)
+
+  // Rule 2: if the readings could all be right, there's no mismatch, and nobody is accused.
   claim result.has_mismatch() == not all_can_balance(plant, days)
+  claim result.has_mismatch() or not result.is_accused.has(true)
+
+  // A mismatch has a spell, and each meter's range has just the ratios that would explain it.
   claim result.has_mismatch() == (result.spell is not none)
   claim if result.spell is some(run) { run.is_spell_of(plant, days) }
+  claim if result.spell is some(run) { are_fits_of(plant, days, run, result.fits) }
 
-  // A mismatch within the tolerances accuses nobody.
-  claim if every day in days { can_balance(plant, day.bands) } {
-    not result.has_mismatch() and not result.is_accused.has(true)
-  }
-
-  claim result.has_mismatch() or not result.is_accused.has(true)
-  claim are_only_checked_accused(plant, days, result.is_accused)
-
-  // Meters that no day of the spell can tell apart are accused together.
+  // Rule 3: meters that no day of the spell can tell apart are accused together.
   claim if result.spell is some(run) {
     are_accused_together(plant, run.days_in(days), result.is_accused)
   }
 
-  // A meter that could be causing a mismatch by reading high is accused.
-  claim every meter in 0..plant.links.size {
-    if result.has_mismatch() and could_read_high(plant, days, meter) { result.is_accused[meter] }
-  }
+  // Rule 4: an unchecked meter is never accused.
+  claim are_only_checked_accused(plant, days, result.is_accused)
 
-  // So is one that could have been reading high for just the spell.
-  claim every meter in 0..plant.links.size {
-    if result.spell is some(run) and could_read_high_in(plant, days, run, meter) {
-      result.is_accused[meter]
-    }
-  }
-
-  // A meter is only accused if it could be reading high, or no day of the spell can tell it from
-  // one that could.
-  claim every at, link in plant.links {
-    if result.is_accused[at] {
-      result.spell is some(run) and any meter, like in plant.links {
-        are_always_alike(plant, run.days_in(days), link, like)
-          and could_read_high_in(plant, days, run, meter)
-      }
-    }
-  }
-
-  // A meter's range has just the ratios with which it would explain the mismatch.
-  claim if result.spell is some(run) { are_fits_of(plant, days, run, result.fits) }
-  claim every fit in result.fits {
-    if fit is some(found) { found.ratios.are_usable() }
-  }
-
-  // A fault that lasts one run of days is never missed, if it causes a mismatch.
+  // Rule 5: a fault that lasts one run of days is never missed, if it causes a mismatch.
   claim every meter in 0..plant.links.size {
     every ratio: Ratio {
       every fault_days: Run {
@@ -102,7 +77,30 @@ pub fn diagnose(plant: Plant, days: [Day]) -> Diagnosis {
     }
   }
 
-  // A sign is doubted exactly when reversing it turns a mismatch into a balance on every day.
+  // So a meter is accused if it could have read high for the spell, whatever it did on other days.
+  claim every meter in 0..plant.links.size {
+    if result.spell is some(run) and could_read_high_in(plant, days, run, meter) {
+      result.is_accused[meter]
+    }
+  }
+
+  // Nobody is accused unless rules 3 and 5 call for it.
+  claim every at, link in plant.links {
+    if result.is_accused[at] {
+      result.spell is some(run) and any meter, like in plant.links {
+        are_always_alike(plant, run.days_in(days), link, like)
+          and could_read_high_in(plant, days, run, meter)
+      }
+    }
+  }
+
+  // Rule 8: each range is one that `fault.flows_at_fault` can keep a meter's table to.
+  claim every fit in result.fits {
+    if fit is some(found) { found.ratios.are_usable() }
+  }
+
+  // Rule 9: a sign is doubted exactly when reversing it turns a mismatch into a balance on every
+  // day.
   claim every meter: Size {
     result.wrong_signs.has(meter)
       == (not all_can_balance(plant, days) and all_balance_reversed(plant, days, meter))

@@ -35,13 +35,6 @@ pub spec fn are_only_checked_accused(plant: Plant, days: [Day], is_accused: [Boo
   }
 }
 
-// Whether this meter, reading high by some constant ratio, would explain every day.
-pub spec fn could_read_high(plant: Plant, days: [Day], meter: Int) -> Bool {
-  any ratio: Ratio {
-    ratio.numerator > ratio.denominator and explains_all(plant, days, meter, ratio)
-  }
-}
-
 pub spec fn are_fits_of(plant: Plant, days: [Day], run: Run, fits: [Fit?]) -> Bool {
   fits.size == plant.links.size
     and every meter, fit in fits { is_fit_of(plant, days, run, meter, fit) }
@@ -80,7 +73,7 @@ pub spec fn all_balance_reversed(plant: Plant, days: [Day], meter: Int) -> Bool 
   every day in days { balances_reversed(plant, day, meter) }
 }
 
-// Blanking any of a day's readings never turns it from a balance into a mismatch.
+// Rule 2: blanking any of a day's readings never turns it from a balance into a mismatch.
 pub proof fn gaps_cause_no_mismatch(plant: Plant, whole: Day, gapped: Day) {
   require whole.bands.size == gapped.bands.size
   require every at, band in gapped.bands { band is none or band == whole.bands[at] }

@@ -99,8 +99,11 @@ pub fn fitting_day(ratios: Ratios, plant: Plant, day: Day, meter: Size) -> Ratio
 // The day's flows if this meter is off by one of the ratios that fit it. It takes as much of the
 // mismatch as they allow, and the other meters share what's left.
 pub fn flows_at_fault(plant: Plant, day: Day, meter: Size, ratios: Ratios) -> List<Volume> {
+  // Rule 1, with every other meter within its tolerance.
   claim balance.balances(plant, result)
   claim balance.is_within(day.bands.with_item_at(meter, none), result)
+
+  // Rule 8: the meter's own flow agrees with its reading and its range.
   claim if ratios.are_usable() and day.bands[meter] is some(band) {
     ratios.allow(result[meter], band)
   }
