@@ -15,6 +15,7 @@ pub data Diagnosis {
   spell: Run?,              // from the first day with a mismatch to the last
   fits: List<Fit?>,         // for each link, the days and ratios with which it would explain them
   is_accused: List<Bool>,   // for each link
+  likes: List<List<Size>>,  // for each link, the other suspects that the spell can't tell from it
   wrong_signs: List<Size>,  // the meters whose readings could all have the wrong sign
 }
 
@@ -110,7 +111,8 @@ pub fn diagnose(plant: Plant, days: [Day]) -> Diagnosis {
   run = spell.of(outcomes) else {
     fits: List<Fit?> = List.filled(plant.links.size, none)
     is_accused = List.filled(plant.links.size, false)
-    return Diagnosis { outcomes, spell: none, fits, is_accused, wrong_signs: [] }
+    likes = List.filled(plant.links.size, List<Size>())
+    return Diagnosis { outcomes, spell: none, fits, is_accused, likes, wrong_signs: [] }
   }
 
   fits = fit_meters(plant, days, outcomes, run)
@@ -121,9 +123,11 @@ pub fn diagnose(plant: Plant, days: [Day]) -> Diagnosis {
     only_checked_meters_fit(plant, days, outcomes, run, meter)
   }
 
-  is_accused = accuse(plant, run.days_in(days), fits)
+  in_spell = Coverage.of(plant, run.days_in(days))
+  is_accused = accuse(plant, run.days_in(days), in_spell, fits)
+  likes = find_likes(plant, in_spell, is_accused)
   wrong_signs = find_wrong_signs(plant, days, outcomes)
-  Diagnosis { outcomes, spell: run, fits, is_accused, wrong_signs }
+  Diagnosis { outcomes, spell: run, fits, is_accused, likes, wrong_signs }
 }
 
 fn settle_days(plant: Plant, days: [Day]) -> List<Outcome> {
@@ -195,9 +199,9 @@ fn is_in_every_failure(outcomes: [Outcome], link: Link) -> Bool {
 pub fn reads_high(fit: Fit?) -> Bool { fit is some(found) and found.ratios.are_high() }
 
 // Accuses each meter that could be reading high, and all that no day of the spell can tell from it.
-fn accuse(plant: Plant, spell_days: [Day], fits: [Fit?]) -> List<Bool> {
+fn accuse(plant: Plant, spell_days: [Day], in_spell: Coverage, fits: [Fit?]) -> List<Bool> {
   require fits.size == plant.links.size
-  proved require every day in spell_days { day.is_of(plant) }
+  proved require in_spell.describes(plant, spell_days)
   claim are_accused_together(plant, spell_days, result)
   claim every at, link in plant.links {
     result[at] == any meter, like in plant.links {
@@ -207,7 +211,18 @@ fn accuse(plant: Plant, spell_days: [Day], fits: [Fit?]) -> List<Bool> {
     }
   }
 
-  in_spell = Coverage.of(plant, spell_days)
   high = plant.meters().filter(meter => reads_high(fits[meter]))
   plant.links.map(link => high.any(meter => in_spell.are_alike(link, plant.links[meter])))
+}
+
+fn find_likes(plant: Plant, in_spell: Coverage, is_accused: [Bool]) -> List<List<Size>> {
+  suspects = plant.meters().filter(meter => is_accused[meter])
+  var likes = List.filled(plant.links.size, List<Size>())
+  for suspect in suspects {
+    link = plant.links[suspect]
+    likes[suspect] =
+      suspects.filter(other => other != suspect and in_spell.are_alike(link, plant.links[other]))
+  }
+
+  likes
 }

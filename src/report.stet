@@ -4,7 +4,7 @@ import unicode
 import ./advice
 import ./balance { Outcome }
 import ./checks { Check, Crossing, Zones }
-import ./coverage { Coverage }
+import ./coverage
 import ./diagnosis { Diagnosis }
 import ./failures
 import ./flows { Cell, Note, Scope, Table }
@@ -58,15 +58,10 @@ fn wrong_signs_section(plant: Plant, meters: [Size]) -> Text {
 }
 
 fn suspects_section(plant: Plant, days: [Day], diagnosis: Diagnosis) -> Text {
-  run = diagnosis.spell else return ""
-  in_spell = Coverage.of(plant, run.days_in(days))
-  suspects = diagnosis.suspects()
   var rows = List<List<Text>>()
-  for suspect in suspects {
-    link = plant.links[suspect]
-    rows.append(fit_rows(link, days, diagnosis.fits[suspect]))
-    likes =
-      suspects.filter(other => other != suspect and in_spell.are_alike(link, plant.links[other]))
+  for suspect in diagnosis.suspects() {
+    rows.append(fit_rows(plant.links[suspect], days, diagnosis.fits[suspect]))
+    likes = diagnosis.likes[suspect]
     if not likes.is_empty() {
       rows.push(["", "the checks can't tell it from {labels(plant, likes)}"])
     }
