@@ -1,4 +1,5 @@
 // Finds where another meter would tell the suspects apart.
+import ./as_read
 import ./balance
 import ./checks { Zones, are_alike_in, with_new_meter }
 import ./plant { Plant }
@@ -56,16 +57,10 @@ pub fn advise(plant: Plant, suspects: [Size]) -> List<Advice> {
 // of it could pass both, so that the suspects on one side would be cleared.
 pub fn Advice.is_decisive(self, plant: Plant, days: [Day]) -> Bool {
   link = plant.links[@link]
-  finer = Zones.if_metered(plant, @link)
+  var finer = as_read.answers(plant, Zones.if_metered(_, @link))
   days.any(day => {
     // Gaps join checks together, and may leave the new meter in none.
-    gaps = day.gaps(plant)
-    zones = if gaps.is_empty() {
-      finer
-    } else {
-      Zones.if_metered(plant.without_meters(gaps), @link)
-    }
-
+    zones = finer.on(day)
     if not zones.is_checked(link) { return false }
 
     // What it takes from one check it gives to the other, so any reading gives the same total.

@@ -1,7 +1,7 @@
-// What the checks cover on days that may have gaps. Each day is judged as if the meters that
-// weren't read weren't there, so it may have fewer checks than a full row does.
+// What the checks cover on days that may have gaps, and so fewer checks than a full row has.
 part proofs/coverage
 
+import ./as_read { is_as_read }
 import ./checks { Check, Zones, are_alike_in, is_enclosed, weight }
 import ./plant { Link, Plant }
 import ./readings { Day }
@@ -50,7 +50,7 @@ spec fn describe_day(zones: Zones, plant: Plant, day: Day) -> Bool {
 pub fn zones_on(plant: Plant, day: Day) -> Zones {
   claim if day.is_of(plant) { describe_day(result, plant, day) }
 
-  seen = plant.without_meters(day.gaps(plant))
+  seen = as_read.plant_on(plant, day)
   zones = Zones.of(seen)
   prove if day.is_of(plant) { is_as_read(seen, plant, day) }
   prove every a, first in plant.links {

@@ -1,4 +1,5 @@
 // Decides which tables of flows the operator gets, and what's known of each flow in them.
+import ./as_read
 import ./balance { Outcome }
 import ./checks
 import ./diagnosis { Diagnosis }
@@ -54,19 +55,16 @@ pub data Table { columns: List<Column>, rows: List<Row> }
 
 pub fn Table.of(plant: Plant, days: [Day], outcomes: [Outcome], scope: Scope) -> Table {
   trusted = if scope is :at_fault(meter, _) { plant.with_meter(meter, none) } else { plant }
-  in_full_row = determined_flows(trusted)
+  var determined = as_read.answers(trusted, determined_flows)
+  in_full_row = determined.in_full_row()
   columns =
     List.filled_by(plant.links.size, at => column(trusted.links[at].is_metered(), in_full_row[at]))
 
-  // Which flows are known depends on the day's gaps, and many days have the same ones.
-  var by_gaps = Map.of_pairs([(List<Size>(), in_full_row)])
   var rows = List<Row>()
   for at, day in days {
     if not scope.has_day(at) { continue }
     cells = flows_on(plant, day, outcomes[at], scope).map(flows => {
-      gaps = day.gaps(trusted)
-      is_known =
-        by_gaps.get_or_insert_by(gaps, () => determined_flows(trusted.without_meters(gaps)))
+      is_known = determined.on(day)
       List.filled_by(
         flows.size,
         link => cell(columns[link], is_known[link], day.bands[link] is not none, flows[link]),

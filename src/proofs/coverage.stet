@@ -2,16 +2,6 @@
 // that weren't read.
 part of coverage
 
-spec fn is_as_read(seen: Plant, plant: Plant, day: Day) -> Bool {
-  seen.places == plant.places
-    and seen.links.size == plant.links.size == day.bands.size
-    and every at, link in plant.links {
-      seen.links[at].from == link.from
-        and seen.links[at].to == link.to
-        and (seen.links[at].meter is none) == (day.bands[at] is none)
-    }
-}
-
 proof fn alike_as_read(seen: Plant, plant: Plant, day: Day, zones: Zones, a: Size, b: Size) {
   require is_as_read(seen, plant, day) and zones.describe(seen)
   require a < plant.links.size and b < plant.links.size
