@@ -17,9 +17,11 @@ test "the pipe that splits the suspects most evenly comes first" {
     pipe kl k -> l
     pipe dead_end l -> spur
     """)
-  expect advise(plant, [0, 1, 2, 3]) == [
-    Advice { link: 5, these: [0, 1], those: [2, 3] },
-    Advice { link: 4, these: [0], those: [1, 2, 3] },
+  days = readings.parse(plant, "day,a,b,c,d\nMon,110,100,100,100")
+  expect advise(plant, days, diagnosis.diagnose(plant, days)) == [
+    :decisive(Split { link: 5, these: [0, 1], those: [2, 3] }),
+    :decisive(Split { link: 4, these: [0], those: [1, 2, 3] }),
+    :in_line,
   ]
 }
 
@@ -34,7 +36,7 @@ test "advice is decisive on a day with a gap, unless water could bypass the new 
     pipe c l -> o meter 1
     """)
   day = readings.parse(plant, "day,a,bypass,b,c\nMon,110,0,100,100")[0]
-  item = Advice { link: 1, these: [0], those: [3] }
+  item = Split { link: 1, these: [0], those: [3] }
   expect item.is_decisive(plant, [day]) and item.is_decisive(plant, [day.without(3)])
   expect not item.is_decisive(plant, [day.without(2)])
   expect not item.is_decisive(plant, [day.without(0)])
@@ -44,12 +46,12 @@ test "a pipe is advised for two meters exactly when metering it tells them apart
   var rng = random.new(seed)
   plant = draw.busy_plant(edit rng)
   suspects = plant.meters().filter(meter => model.is_checked(plant, meter))
-  advice = advise(plant, suspects)
+  splits = find_splits(plant, suspects)
   for link in plant.unmetered() {
     improved = plant.with_meter(link, Tolerance {})
     for a in suspects {
       for b in suspects.filter(other => other < a) {
-        is_advised = advice.any(
+        is_advised = splits.any(
           item => item.link == link
             and ((item.these.has(a) and item.those.has(b))
               or (item.these.has(b) and item.those.has(a)))

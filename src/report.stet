@@ -1,7 +1,7 @@
 // Words the results for the operator.
 import decimal
 import unicode
-import ./advice
+import ./advice { Advice, Doubt, Split }
 import ./balance { Outcome }
 import ./checks { Check, Crossing, Zones }
 import ./coverage
@@ -24,7 +24,7 @@ pub fn of_days(plant: Plant, days: [Day], diagnosis: Diagnosis) -> Text {
     headline(diagnosis),
     wrong_signs_section(plant, diagnosis.wrong_signs),
     suspects_section(plant, days, diagnosis),
-    advice_section(plant, days, diagnosis),
+    advice_section(plant, advice.advise(plant, days, diagnosis)),
     low_meters_section(plant, days, diagnosis),
     checks_section(plant),
     unchecked_section(plant, coverage.unchecked_meters(plant, days)),
@@ -70,27 +70,28 @@ fn suspects_section(plant: Plant, days: [Day], diagnosis: Diagnosis) -> Text {
   section("Suspects", rows)
 }
 
-fn advice_section(plant: Plant, days: [Day], diagnosis: Diagnosis) -> Text {
-  run = diagnosis.spell else return ""
-  suspects = diagnosis.suspects()
-  if suspects.size < 2 { return "" }
+fn advice_section(plant: Plant, items: [Advice]) -> Text {
+  section("Another meter", items.map(item => advice_row(plant, item)))
+}
 
-  has_gap = run.days_in(days).any(day => not day.gaps(plant).is_empty())
-  cause = if has_gap { "the tolerances or a gap" } else { "the tolerances" }
-  var decisive = List<List<Text>>(), doubtful = List<List<Text>>()
-  for item in advice.advise(plant, suspects) {
-    place = "on {label(plant.links[item.link])}"
-    sides = "{labels(plant, item.these)} from {labels(plant, item.those)}"
-    if item.is_decisive(plant, days) {
-      decisive.push([place, "would tell {sides}"])
-    } else {
-      doubtful.push([place, "might not tell {sides}, as {cause} could hide the fault"])
-    }
+fn advice_row(plant: Plant, item: Advice) -> List<Text> {
+  match item {
+    :decisive(split) => ["on {label(plant.links[split.link])}", "would tell {sides(plant, split)}"]
+    :in_line => ["in line with a suspect", "would tell that one from all the others"]
+    :doubtful(split, doubt) => [
+      "on {label(plant.links[split.link])}",
+      "might not tell {sides(plant, split)}, as {doubt_text(doubt)} could hide the fault",
+    ]
   }
+}
 
-  // This always works, since it gives that suspect a check that no other is in.
-  decisive.push(["in line with a suspect", "would tell that one from all the others"])
-  section("Another meter", decisive + doubtful)
+fn sides(plant: Plant, split: Split) -> Text {
+  "{labels(plant, split.these)} from {labels(plant, split.those)}"
+}
+
+table doubt_text(doubt: Doubt) -> Str {
+  :tolerances        => "the tolerances"
+  :tolerances_or_gap => "the tolerances or a gap"
 }
 
 fn low_meters_section(plant: Plant, days: [Day], diagnosis: Diagnosis) -> Text {
