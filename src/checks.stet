@@ -164,18 +164,6 @@ pub fn Zones.between(self, link: Link) -> (Size, Size)? {
   if from == to { none } else { (min(from, to), max(from, to)) }
 }
 
-pub fn unchecked_meters(plant: Plant) -> List<Size> {
-  claim every at: Size {
-    result.has(at)
-      == (plant.links.get(at) is some(link)
-        and link.meter is not none
-        and not is_in_a_check(plant, link))
-  }
-
-  zones = Zones.of(plant)
-  plant.meters().filter(meter => not zones.is_checked(plant.links[meter]))
-}
-
 pub spec fn with_new_meter(plant: Plant, link: Int) -> Plant {
   unmetered = plant.links.get(link) else return plant
   Plant {

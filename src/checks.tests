@@ -1,11 +1,6 @@
 import ./draw { Sketch }
 import ./model
 
-test "the same meters are unchecked as in the model" (sketches: List<Sketch>) {
-  plant = draw.plant_of(sketches)
-  expect unchecked_meters(plant) == plant.meters().filter(at => not model.is_checked(plant, at))
-}
-
 test "the same meters are alike as in the model" (sketches: List<Sketch>) {
   plant = draw.plant_of(sketches)
   zones = Zones.of(plant)

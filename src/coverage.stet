@@ -2,7 +2,7 @@
 part proofs/coverage
 
 import ./as_read { is_as_read }
-import ./checks { Check, Zones, are_alike_in, is_enclosed, weight }
+import ./checks { Check, Zones, are_alike_in, is_enclosed, is_in_a_check, weight }
 import ./plant { Link, Plant }
 import ./readings { Day }
 
@@ -103,17 +103,35 @@ pub fn Coverage.are_alike(self, a: Link, b: Link) -> Bool {
   @daily.all(zones => zones.are_alike(a, b))
 }
 
-// The meters that are in no check on any of these days, in the order of declaration.
-pub fn unchecked_meters(plant: Plant, days: [Day]) -> List<Size> {
-  claim every at: Size {
-    if every day in days { day.is_of(plant) } {
-      result.has(at)
-        == (plant.links.get(at) is some(link)
-          and link.meter is not none
-          and not is_ever_checked(plant, days, link))
-    }
+// What keeps a meter out of every check.
+pub type Cause =
+  | layout  // not even a full row would check it
+  | gaps
+
+// For each link, why it's an unchecked meter, or none if it isn't one. If there are no days, as
+// when the readings are left out, this goes by a full row.
+pub fn why_unchecked(plant: Plant, days: [Day]) -> List<Cause?> {
+  proved require every day in days { day.is_of(plant) }
+  claim result.size == plant.links.size
+
+  // Rule 4: a meter is unchecked exactly when no day's checks include it.
+  claim every at, link in plant.links {
+    (result[at] is not none) == (link.meter is not none and not is_checked_by(plant, days, link))
   }
 
-  coverage = Coverage.of(plant, days)
-  plant.meters().filter(meter => not coverage.is_checked(plant.links[meter]))
+  claim every at, link in plant.links {
+    (result[at] == :layout) == (link.meter is not none and not is_in_a_check(plant, link))
+  }
+
+  in_full_row = Zones.of(plant)
+  on_days = Coverage.of(plant, days)
+  plant.links.map(link => {
+    if not link.is_metered() { return none }
+    if not in_full_row.is_checked(link) { return some(Cause.layout) }
+    if days.is_empty() or on_days.is_checked(link) { none } else { some(Cause.gaps) }
+  })
+}
+
+spec fn is_checked_by(plant: Plant, days: [Day], link: Link) -> Bool {
+  if days.is_empty() { is_in_a_check(plant, link) } else { is_ever_checked(plant, days, link) }
 }

@@ -4,7 +4,7 @@ import unicode
 import ./advice { Advice, Doubt, Split }
 import ./balance { Outcome }
 import ./checks { Check, Crossing, Zones }
-import ./coverage
+import ./coverage { Cause }
 import ./diagnosis { Diagnosis }
 import ./failures
 import ./flows { Cell, Note, Scope, Table }
@@ -16,10 +16,15 @@ import ./volume
 
 // What the meters can check, whatever they read.
 pub fn of_plant(plant: Plant) -> Text {
-  join_sections([checks_section(plant), unchecked_section(plant, checks.unchecked_meters(plant))])
+  join_sections([
+    checks_section(plant),
+    unchecked_section(plant, coverage.why_unchecked(plant, [])),
+  ])
 }
 
 pub fn of_days(plant: Plant, days: [Day], diagnosis: Diagnosis) -> Text {
+  proved require every day in days { day.is_of(plant) }
+
   join_sections([
     headline(diagnosis),
     wrong_signs_section(plant, diagnosis.wrong_signs),
@@ -27,7 +32,7 @@ pub fn of_days(plant: Plant, days: [Day], diagnosis: Diagnosis) -> Text {
     advice_section(plant, advice.advise(plant, days, diagnosis)),
     low_meters_section(plant, days, diagnosis),
     checks_section(plant),
-    unchecked_section(plant, coverage.unchecked_meters(plant, days)),
+    unchecked_section(plant, coverage.why_unchecked(plant, days)),
     gaps_section(plant, days),
     mismatches_section(plant, days, diagnosis.outcomes),
     flows_sections(plant, days, diagnosis),
@@ -155,21 +160,18 @@ fn terms(plant: Plant, check: Check, crossing: Crossing) -> Text {
   if links.is_empty() { "0" } else { links.map(link => label(link)).join(" + ") }
 }
 
-fn unchecked_section(plant: Plant, meters: [Size]) -> Text {
-  in_full_row = Zones.of(plant)
+fn unchecked_section(plant: Plant, causes: [Cause?]) -> Text {
   var rows = List<List<Text>>()
-  for meter in meters {
-    link = plant.links[meter]
-    reason = if in_full_row.is_checked(link) {
-      "gaps leave it out of every day's checks"
-    } else {
-      ""
-    }
-
-    rows.push([label(link), reason])
+  for at, link in plant.links {
+    if causes[at] is some(cause) { rows.push([label(link), cause_text(cause)]) }
   }
 
   section("Unchecked meters (in no check, so a fault in one would go unseen)", rows)
+}
+
+table cause_text(cause: Cause) -> Str {
+  :layout => ""
+  :gaps   => "gaps leave it out of every day's checks"
 }
 
 fn gaps_section(plant: Plant, days: [Day]) -> Text {
