@@ -66,41 +66,41 @@ pub fn zones_on(plant: Plant, day: Day) -> Zones {
   zones
 }
 
-// The zones on each of some days.
-pub type Coverage { daily: List<Zones> }
+// The different ways in which some days divide the plant into zones. Most days have the same ones.
+pub type Coverage { distinct: Set<Zones> }
 
 pub fn Coverage.of(plant: Plant, days: [Day]) -> Coverage {
   spec are_of_plant = every day in days { day.is_of(plant) }
   claim if are_of_plant { result.describes(plant, days) }
 
-  var daily = List<Zones>()
+  var distinct = Set<Zones>()
   for at, day in days {
-    invariant if are_of_plant { are_zones_of(daily, plant, days, at) }
+    invariant if are_of_plant { are_zones_of(distinct, plant, days, at) }
 
-    // Most days have the same zones as the day before, and so add nothing.
-    zones = zones_on(plant, day)
-    if daily.last() != zones { daily.push(zones) }
+    distinct.add(zones_on(plant, day))
   }
 
-  Coverage { daily }
+  Coverage { distinct }
 }
 
 pub spec fn Coverage.describes(self, plant: Plant, days: [Day]) -> Bool {
-  every zones in @daily { zones.of_place.size == plant.places.size }
+  every zones in @distinct { zones.of_place.size == plant.places.size }
     and every link in plant.links {
-      (any zones in @daily { zones.is_checked(link) }) == is_ever_checked(plant, days, link)
+      (any zones in @distinct { zones.is_checked(link) }) == is_ever_checked(plant, days, link)
     }
     and every a in plant.links {
       every b in plant.links {
-        (every zones in @daily { zones.are_alike(a, b) }) == are_always_alike(plant, days, a, b)
+        (every zones in @distinct { zones.are_alike(a, b) }) == are_always_alike(plant, days, a, b)
       }
     }
 }
 
-pub fn Coverage.is_checked(self, link: Link) -> Bool { @daily.any(zones => zones.is_checked(link)) }
+pub fn Coverage.is_checked(self, link: Link) -> Bool {
+  @distinct.any(zones => zones.is_checked(link))
+}
 
 pub fn Coverage.are_alike(self, a: Link, b: Link) -> Bool {
-  @daily.all(zones => zones.are_alike(a, b))
+  @distinct.all(zones => zones.are_alike(a, b))
 }
 
 // What keeps a meter out of every check.

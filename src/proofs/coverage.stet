@@ -14,12 +14,12 @@ proof fn alike_as_read(seen: Plant, plant: Plant, day: Day, zones: Zones, a: Siz
 }
 
 // Each of these zones is some day's, and each day has its zones among them.
-spec fn are_zones_of(daily: [Zones], plant: Plant, days: [Day], count: Int) -> Bool {
+spec fn are_zones_of(distinct: Set<Zones>, plant: Plant, days: [Day], count: Int) -> Bool {
   0 <= count <= days.size
-    and every zones in daily {
+    and every zones in distinct {
       any at in 0..count { describe_day(zones, plant, days[at]) }
     }
     and every at in 0..count {
-      any zones in daily { describe_day(zones, plant, days[at]) }
+      any zones in distinct { describe_day(zones, plant, days[at]) }
     }
 }
