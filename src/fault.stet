@@ -69,31 +69,33 @@ pub fn fitting_day(ratios: Ratios, plant: Plant, day: Day, meter: Size) -> Ratio
     return if balance.refuting_check(plant, others) is none { ratios } else { none }
   }
 
-  // If gaps leave its flow open, some flow suits the reading at any ratio but 0.
-  if not day.gaps(plant).is_empty() and is_on_unread_loop(plant, others, meter) {
-    if balance.refuting_check(plant, others) is not none { return none }
-    prove every ratio: Ratio {
-      if ratio.numerator >= 0 {
-        explains(plant, day, meter, ratio)
-          == (ratio.numerator > 0 or reading.low <= 0 <= reading.high)
+  match true_flow(plant, others, meter) {
+    :impossible => none
+    :open => {
+      // Some flow suits the reading at any ratio but 0.
+      prove every ratio: Ratio {
+        if ratio.numerator >= 0 {
+          explains(plant, day, meter, ratio)
+            == (ratio.numerator > 0 or reading.low <= 0 <= reading.high)
+        }
+      } by {
+        open_flow_explains(plant, day, meter, ratio, reading)
       }
-    } by {
-      open_flow_explains(plant, day, meter, ratio, reading)
+
+      if reading.has(0) { ratios } else { ratios.above_zero() }
     }
+    :within(truth) => {
+      prove every ratio: Ratio {
+        if ratio.numerator >= 0 {
+          explains(plant, day, meter, ratio) == ratio.spans(truth, reading)
+        }
+      } by {
+        explains_if_it_spans(plant, day, meter, ratio, truth, reading)
+      }
 
-    return if reading.has(0) { ratios } else { ratios.above_zero() }
-  }
-
-  truth = try true_flow(plant, others, meter)
-  prove every ratio: Ratio {
-    if ratio.numerator >= 0 {
-      explains(plant, day, meter, ratio) == ratio.spans(truth, reading)
+      ratios.fitting(truth, reading)
     }
-  } by {
-    explains_if_it_spans(plant, day, meter, ratio, truth, reading)
   }
-
-  ratios.fitting(truth, reading)
 }
 
 // The day's flows if this meter is off by one of the ratios that fit it. It takes as much of the
@@ -121,17 +123,6 @@ pub fn flows_at_fault(plant: Plant, day: Day, meter: Size, ratios: Ratios) -> Li
   flows
 }
 
-// Whether water could go round through this link without passing any of the others' meters.
-fn is_on_unread_loop(plant: Plant, others: [Band?], link: Size) -> Bool {
-  claim if result {
-    any flows: Flows { is_unread_loop(plant, others, link, flows) }
-  }
-
-  var bands = others.map(band => band.map(_ => Band { low: 0, high: 0 }))
-  bands[link] = Band { low: 1, high: 1 }
-  balance.refuting_check(plant, bands) is none
-}
-
 // Whether some flows that fit the bands put just this much through the link.
 spec fn can_carry(plant: Plant, bands: [Band?], link: Int, flow: Int) -> Bool {
   any flows: Flows {
@@ -153,16 +144,28 @@ spec fn is_range_of_flow(plant: Plant, bands: [Band?], link: Int, range: Band) -
     and cannot_pass(plant, bands, link, range.high, 1)
 }
 
-// What the other meters say that this one's flow was, or none if they disagree among themselves.
-fn true_flow(plant: Plant, others: [Band?], meter: Size) -> Band? {
+// What the other meters say that one meter's flow was. It's open if water could go round through
+// that meter without passing any other that was read. For a meter that a full row checks, only
+// gaps can cause that.
+type TrueFlow =
+  | impossible  // they disagree among themselves
+  | open
+  | within(Band)
+
+spec fn is_open(plant: Plant, others: [Band?], link: Int) -> Bool {
+  any flows: Flows { is_unread_loop(plant, others, link, flows) }
+}
+
+fn true_flow(plant: Plant, others: [Band?], meter: Size) -> TrueFlow {
   require others.size == plant.links.size and meter < others.size and others[meter] is none
-  claim if result is none { not can_balance(plant, others) }
-  claim if result is some(range) { is_range_of_flow(plant, others, meter, range) }
+  claim if result is :impossible { not can_balance(plant, others) }
+  claim if result is :open { can_balance(plant, others) and is_open(plant, others, meter) }
+  claim if result is :within(range) { is_range_of_flow(plant, others, meter, range) }
 
   var balanced = Circulation.new(plant, others)
   if balanced.drain(others) is some(trap) {
     balance.confirm_mismatch(plant, others, trap)
-    return none
+    return :impossible
   }
 
   // The other meters in its check can't absorb this much, even if each crosses its whole band.
@@ -171,29 +174,42 @@ fn true_flow(plant: Plant, others: [Band?], meter: Size) -> Band? {
     if band is some(metered) { too_much += metered.high - metered.low }
   }
 
-  Band {
-    low: furthest_flow(balanced, others, meter, -too_much),
-    high: furthest_flow(balanced, others, meter, too_much),
-  }
+  most = furthest_flow(balanced, others, meter, too_much) else return :open
+  least = furthest_flow(balanced, others, meter, -too_much) else return :open
+  :within(Band { low: least, high: most })
 }
 
 // Forces a change on one link, and returns its flow with as much of that as the rest can make up
-// for.
+// for. The change is too much for the other meters, so if all of it is made up for, the flow has no
+// limit, and this returns none.
 fn furthest_flow(
   take circulation: Circulation,
   others: [Band?],
   link: Size,
   change: Volume,
-) -> Volume {
+) -> Volume? {
   require others.size == circulation.flows.size and link < others.size and others[link] is none
-  claim can_carry(old circulation.plant, others, link, result)
-  claim cannot_pass(old circulation.plant, others, link, result, if change > 0 { 1 } else { -1 })
+  claim if result is some(flow) { can_carry(old circulation.plant, others, link, flow) }
+  claim if result is some(flow) {
+    cannot_pass(old circulation.plant, others, link, flow, if change > 0 { 1 } else { -1 })
+  }
+
+  claim if result is none {
+    can_balance(old circulation.plant, others) and is_open(old circulation.plant, others, link)
+  }
 
   plant = circulation.plant
+  balance.confirm_balance(circulation, others)
+  before = circulation.flows
   circulation.add(link, change)
   var bands = copy others
   bands[link] = Band { low: circulation.flows[link], high: circulation.flows[link] }
-  trap = circulation.drain(bands) else panic("the rest can't make up for all of the change")
+  trap = circulation.drain(bands) else {
+    balance.confirm_balance(circulation, others)
+    confirm_open(plant, others, link, before, circulation.flows)
+    return none
+  }
+
   circulation.add(link, -circulation.surplus[plant.links[link].to])
   balance.confirm_balance(circulation, others)
 
@@ -206,4 +222,18 @@ fn furthest_flow(
   if not is_limit { panic("water is only trapped where a check is at its limit") }
   proof check_limits_flow(plant, others, bands, link, flow, trap)
   flow
+}
+
+// The search passes as few meters as it can, so it sends the whole change round an unread loop.
+fn confirm_open(plant: Plant, others: [Band?], link: Size, before: [Volume], after: [Volume]) {
+  require others.size == plant.links.size and link < others.size
+  proved require balance.balances(plant, before) and balance.balances(plant, after)
+  claim is_open(plant, others, link)
+
+  if after[link] == before[link] { panic("the link keeps the change") }
+  for at, band in others {
+    if band is not none and after[at] != before[at] { panic("the change passes no other meter") }
+  }
+
+  proof difference_is_a_loop(plant, others, link, before, after)
 }

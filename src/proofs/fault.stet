@@ -170,6 +170,27 @@ spec fn is_unread_loop(plant: Plant, others: [Band?], link: Int, flows: Flows) -
     and every at in 0..others.size { at == link or others[at] is none or flows.amounts[at] == 0 }
 }
 
+// If two sets of flows differ on the link, but on none of the others' meters, then what one adds to
+// the other goes round an unread loop.
+proof fn difference_is_a_loop(plant: Plant, others: [Band?], link: Int, a: [Int], b: [Int]) {
+  require balance.balances(plant, a) and balance.balances(plant, b)
+  require others.size == plant.links.size and 0 <= link < others.size and a[link] != b[link]
+  require every at in 0..others.size { others[at] is none or a[at] == b[at] }
+  claim is_open(plant, others, link)
+
+  spec sign = if a[link] > b[link] { 1 } else { -1 }
+  spec first = Flows { amounts: a, parts: 1 }
+  spec second = Flows { amounts: b, parts: 1 }
+  spec round = Flows { ..blend(first, sign, second, -sign), parts: (a[link] - b[link]).abs() }
+  prove every place in 0..plant.places.size {
+    gain(plant.links, round.amounts, place, plant.links.size) == 0
+  } by {
+    blend_gains(plant, first, sign, second, -sign, place, plant.links.size)
+  }
+
+  prove is_unread_loop(plant, others, link, round)
+}
+
 // Sending water round the loop changes the meter's flow and no other reading, so just enough can be
 // sent to meet the low end of its own.
 proof fn loop_explains(
@@ -208,7 +229,7 @@ proof fn open_flow_explains(plant: Plant, day: Day, meter: Int, ratio: Ratio, re
   spec others = day.bands.with_item_at(meter, none)
 
   require can_balance(plant, others)
-  require any flows: Flows { is_unread_loop(plant, others, meter, flows) }
+  require is_open(plant, others, meter)
 
   claim if ratio.numerator >= 0 {
     explains(plant, day, meter, ratio) == (ratio.numerator > 0 or reading.low <= 0 <= reading.high)
