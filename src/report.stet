@@ -55,11 +55,12 @@ fn headline(diagnosis: Diagnosis) -> Text {
 }
 
 fn wrong_signs_section(plant: Plant, meters: [Size]) -> Text {
-  finding = "every day balances with its signs reversed"
-  section("Could have the wrong sign", meters.map(meter => row([
-    label(plant.links[meter]),
-    finding,
-  ])))
+  var rows = List<List<Text>>()
+  for meter in meters {
+    rows.push([label(plant.links[meter]), "every day balances with its signs reversed"])
+  }
+
+  section("Could have the wrong sign", rows)
 }
 
 fn suspects_section(plant: Plant, days: [Day], diagnosis: Diagnosis) -> Text {
@@ -148,11 +149,14 @@ fn span(from: i128, to: i128) -> Text {
 fn percent(basis_points: i128) -> Text { decimal.text(basis_points, 2) + "%" }
 
 fn checks_section(plant: Plant) -> Text {
-  rows = Zones.of(plant).checks().map(check => row([
-    place_names(plant, check) + ":",
-    "{terms(plant, check, :enters)} = {terms(plant, check, :leaves)}",
-  ]))
-  section("Checks (in = out)", if rows.is_empty() { [row(["none"])] } else { rows })
+  var rows = List<List<Text>>()
+  for check in Zones.of(plant).checks() {
+    equation = "{terms(plant, check, :enters)} = {terms(plant, check, :leaves)}"
+    rows.push([place_names(plant, check) + ":", equation])
+  }
+
+  if rows.is_empty() { rows.push(["none"]) }
+  section("Checks (in = out)", rows)
 }
 
 fn terms(plant: Plant, check: Check, crossing: Crossing) -> Text {
@@ -222,7 +226,7 @@ fn flows_heading(plant: Plant, days: [Day], scope: Scope) -> Text {
 }
 
 // A day's name may hold a line break or an escape, which a table replaces.
-fn as_in_a_cell(text: Str) -> Text { unicode.format_table([row([text])], []).trim_suffix("\n") }
+fn as_in_a_cell(text: Str) -> Text { unicode.format_table([[text]], []).trim_suffix("\n") }
 
 fn flows_section(heading: Str, plant: Plant, days: [Day], found: Table) -> Text {
   var header: List<Text> = ["day"]
@@ -281,8 +285,6 @@ fn label(link: Link) -> Text {
     :storage => "change({link.name})"
   }
 }
-
-fn row(take cells: List<Text>) -> List<Text> { cells }
 
 // A heading above an indented table, or nothing if there are no rows.
 fn section(heading: Str, rows: [List<Text>], alignments: [unicode.Align] = []) -> Text {

@@ -82,6 +82,9 @@ test "nor does the least ratio, on a day when gaps put no limit on the flow" {
     == [[1, 1], [most, most], [most, most], [none, none]]
 }
 
+// Makes a literal a List where nothing else says that it isn't an array.
+fn row(take cells: List<Text>) -> List<Text> { cells }
+
 fn name_of(plant: Plant, link: Int) -> Text {
   name = plant.links[link].name
   if plant.links[link].kind == :storage { "change({name})" } else { name }
