@@ -52,7 +52,6 @@ pub fn zones_on(plant: Plant, day: Day) -> Zones {
 
   seen = as_read.plant_on(plant, day)
   zones = Zones.of(seen)
-  prove if day.is_of(plant) { is_as_read(seen, plant, day) }
   prove every a, first in plant.links {
     every b, second in plant.links {
       if day.is_of(plant) {

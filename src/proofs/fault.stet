@@ -188,6 +188,7 @@ proof fn difference_is_a_loop(plant: Plant, others: [Band?], link: Int, a: [Int]
     blend_gains(plant, first, sign, second, -sign, place, plant.links.size)
   }
 
+  // This is the loop that makes the flow open.
   prove is_unread_loop(plant, others, link, round)
 }
 
