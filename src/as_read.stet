@@ -36,5 +36,7 @@ pub fn answers<T: Owned + Copy>(plant: Plant, take question: fn(Plant) -> T) -> 
 pub fn Answers.in_full_row(self) -> read T { @by_gaps[List<Size>()] }
 
 pub fn Answers.on(edit self, day: Day) -> T {
-  @by_gaps.get_or_insert_by(day.gaps(@plant), () => @question(plant_on(@plant, day)))
+  // Calling `plant_on` would list the gaps again, which slows the advice by up to a quarter.
+  gaps = day.gaps(@plant)
+  @by_gaps.get_or_insert_by(gaps, () => @question(@plant.without_meters(gaps)))
 }
